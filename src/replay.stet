@@ -1,0 +1,94 @@
+// Runs a driver's time through all of a policy's limits at once.
+import ./duty_log { Minute, Status }
+import ./policy { Policy }
+import ./rest { Rest }
+import ./violation { Drive, Limit, Violation }
+import ./workday { Workday }
+
+// What a rest is worth depends on its whole length, so one that's under way is kept apart, and
+// `clocks` stays at its start until it ends.
+pub type Replay { clocks: Clocks, resting: Rest? }
+
+type Clocks { rules: Policy, now: Int, day: Workday }
+
+// Starts with a driver who has just had a full reset, and has no hours on the week.
+pub fn Replay.rested(rules: Policy, start: Minute) -> Replay {
+  // The reset is still under way, so that more rest at the top of the log doesn't start a workday.
+  reset = Rest { start: start - rules.reset_minutes, minutes: rules.reset_minutes }
+  Replay { clocks: Clocks.new(rules, reset.start), resting: reset }
+}
+
+// Starts after a gap that reaches as far back as any rule can look.
+pub fn Replay.with_unknown_past(rules: Policy, start: Minute) -> Replay {
+  var clocks = Clocks.new(rules, start - policy.max_minutes)
+  clocks.work(:unlogged, policy.max_minutes)
+  Replay { clocks, resting: none }
+}
+
+// Adds the driver's next minutes.
+pub fn Replay.add(edit self, status: Status, minutes: Size) {
+  if minutes == 0 { return }
+
+  if status.is_rest {
+    var longer = @rest_so_far()
+    longer.minutes += minutes
+    @resting = longer
+  } else {
+    @clocks = @clocks_now()
+    @resting = none
+    @clocks.work(status, minutes)
+  }
+}
+
+pub fn Replay.now(self) -> Int { @rest_so_far().end() }
+
+// Returns how long the driver may drive from now without stopping.
+pub fn Replay.minutes_left(self) -> Size { @clocks_now().tightest().minutes }
+
+pub fn Replay.binding_limit(self) -> Limit { @clocks_now().tightest().limit }
+pub fn Replay.allowances(self) -> List<Allowance> { @clocks_now().allowances() }
+pub fn Replay.violations(self) -> List<Violation> { @clocks_now().violations() }
+
+// How long one limit, taken alone, lets the driver drive without stopping.
+pub data Allowance { limit: Limit, minutes: Size }
+
+fn Replay.rest_so_far(self) -> Rest { @resting else Rest { start: @clocks.now } }
+
+// Returns the clocks as they'd be if the driver went back to work now.
+fn Replay.clocks_now(self) -> Clocks {
+  var clocks = @clocks
+  if @resting is some(taken) { clocks.finish_rest(taken) }
+  clocks
+}
+
+fn Clocks.new(rules: Policy, now: Int) -> Clocks { Clocks { rules, now, day: Workday.new(rules) } }
+
+fn Clocks.work(edit self, status: Status, minutes: Size) {
+  if status == :driving {
+    drive = Drive { start: @now, minutes }
+    @day.judge(drive)
+  }
+
+  // A gap may have been spent driving.
+  is_driving = status is :driving | :unlogged
+  @day.spend(minutes, is_driving)
+  @now += minutes
+}
+
+fn Clocks.finish_rest(edit self, taken: Rest) {
+  @day.finish_rest(@rules, taken)
+  @now += taken.minutes
+}
+
+fn Clocks.allowances(self) -> List<Allowance> {
+  [
+    Allowance { limit: :workday, minutes: max(@day.workday_left, 0) },
+    Allowance { limit: :driving, minutes: max(@day.driving_left, 0) },
+  ]
+}
+
+fn Clocks.tightest(self) -> Allowance {
+  @allowances().min_by(each => each.minutes) else panic("every policy limits driving")
+}
+
+fn Clocks.violations(self) -> List<Violation> { violation.joined(@day.violations.oldest_first()) }
