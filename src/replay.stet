@@ -1,5 +1,7 @@
 // Runs a driver's time through all of a policy's limits at once.
+import ./break_clock { BreakClock }
 import ./duty_log { Minute, Status }
+import ./history { History }
 import ./policy { Policy }
 import ./rest { Rest }
 import ./violation { Drive, Limit, Violation }
@@ -9,7 +11,13 @@ import ./workday { Workday }
 // `clocks` stays at its start until it ends.
 pub type Replay { clocks: Clocks, resting: Rest? }
 
-type Clocks { rules: Policy, now: Int, day: Workday }
+type Clocks {
+  rules: Policy,
+  now: Int,
+  day: Workday,
+  breaks: BreakClock?,
+  other_violations: History<Violation>,  // The workday keeps those of its own two limits.
+}
 
 // Starts with a driver who has just had a full reset, and has no hours on the week.
 pub fn Replay.rested(rules: Policy, start: Minute) -> Replay {
@@ -61,34 +69,53 @@ fn Replay.clocks_now(self) -> Clocks {
   clocks
 }
 
-fn Clocks.new(rules: Policy, now: Int) -> Clocks { Clocks { rules, now, day: Workday.new(rules) } }
+fn Clocks.new(rules: Policy, now: Int) -> Clocks {
+  Clocks {
+    rules,
+    now,
+    day: Workday.new(rules),
+    breaks: rules.breaks.map(rule => BreakClock.new(rule)),
+    other_violations: History.new(),
+  }
+}
 
 fn Clocks.work(edit self, status: Status, minutes: Size) {
   if status == :driving {
     drive = Drive { start: @now, minutes }
     @day.judge(drive)
+    if @breaks is some(clock) { clock.judge(drive, edit @other_violations) }
   }
 
   // A gap may have been spent driving.
   is_driving = status is :driving | :unlogged
   @day.spend(minutes, is_driving)
+  if edit @breaks is some(clock) { clock.spend(minutes, is_driving) }
   @now += minutes
 }
 
 fn Clocks.finish_rest(edit self, taken: Rest) {
   @day.finish_rest(@rules, taken)
+  if edit @breaks is some(clock) { clock.rest(taken.minutes) }
   @now += taken.minutes
 }
 
 fn Clocks.allowances(self) -> List<Allowance> {
-  [
+  var all: List<Allowance> = [
     Allowance { limit: :workday, minutes: max(@day.workday_left, 0) },
     Allowance { limit: :driving, minutes: max(@day.driving_left, 0) },
   ]
+
+  if @breaks is some(clock) {
+    all.push(Allowance { limit: :break_due, minutes: max(clock.driving_left, 0) })
+  }
+
+  all
 }
 
 fn Clocks.tightest(self) -> Allowance {
   @allowances().min_by(each => each.minutes) else panic("every policy limits driving")
 }
 
-fn Clocks.violations(self) -> List<Violation> { violation.joined(@day.violations.oldest_first()) }
+fn Clocks.violations(self) -> List<Violation> {
+  violation.joined(@day.violations.oldest_first() + @other_violations.oldest_first())
+}
