@@ -5,6 +5,7 @@ import ./history { History }
 import ./policy { Policy }
 import ./rest { Rest }
 import ./violation { Drive, Limit, Violation }
+import ./week { Week }
 import ./workday { Workday }
 
 // What a rest is worth depends on its whole length, so one that's under way is kept apart, and
@@ -15,6 +16,7 @@ type Clocks {
   rules: Policy,
   now: Int,
   day: Workday,
+  week: Week,
   breaks: BreakClock?,
   other_violations: History<Violation>,  // The workday keeps those of its own two limits.
 }
@@ -74,6 +76,7 @@ fn Clocks.new(rules: Policy, now: Int) -> Clocks {
     rules,
     now,
     day: Workday.new(rules),
+    week: Week.new(rules.week, rules.utc_offset_minutes, now),
     breaks: rules.breaks.map(rule => BreakClock.new(rule)),
     other_violations: History.new(),
   }
@@ -83,24 +86,28 @@ fn Clocks.work(edit self, status: Status, minutes: Size) {
   if status == :driving {
     drive = Drive { start: @now, minutes }
     @day.judge(drive)
+    @week.judge(drive, edit @other_violations)
     if @breaks is some(clock) { clock.judge(drive, edit @other_violations) }
   }
 
   // A gap may have been spent driving.
   is_driving = status is :driving | :unlogged
   @day.spend(minutes, is_driving)
+  @week.spend(minutes)
   if edit @breaks is some(clock) { clock.spend(minutes, is_driving) }
   @now += minutes
 }
 
 fn Clocks.finish_rest(edit self, taken: Rest) {
   @day.finish_rest(@rules, taken)
+  @week.finish_rest(taken.minutes)
   if edit @breaks is some(clock) { clock.rest(taken.minutes) }
   @now += taken.minutes
 }
 
 fn Clocks.allowances(self) -> List<Allowance> {
   var all: List<Allowance> = [
+    Allowance { limit: :week, minutes: @week.driving_left() },
     Allowance { limit: :workday, minutes: max(@day.workday_left, 0) },
     Allowance { limit: :driving, minutes: max(@day.driving_left, 0) },
   ]

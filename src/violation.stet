@@ -2,7 +2,7 @@
 import ./history { History }
 
 // When two limits run out together, the one listed first binds, since it takes more rest to renew.
-pub type Limit = workday | driving | break_due
+pub type Limit = week | workday | driving | break_due
 
 // The driver drove from `start` up to `end` with nothing left under `limit`.
 pub data Violation { limit: Limit, start: Int, end: Int }

@@ -1,0 +1,78 @@
+// The limit on work in the rolling week. A day's hours come back when it drops out of the week.
+import time
+import ./duty_log { minutes_per_day }
+import ./history { History }
+import ./policy { WeekRule }
+import ./violation { Drive, Violation }
+
+type RestOfDay = Int where 1 <= it <= minutes_per_day
+
+// `room[0]` is how much more work fits in the week that ends today, `room[1]` in the one that ends
+// tomorrow, and so on for each week that today is part of. An overdrawn week's room is negative.
+pub type Week { rule: WeekRule, room: List<Int>, until_tomorrow: RestOfDay }
+  claim @room.size == @rule.days
+
+pub fn Week.new(rule: WeekRule, utc_offset: time.Offset, now: Int) -> Week {
+  into_day = (now + utc_offset - rule.day_start_minutes).floor_mod(minutes_per_day)
+  Week { rule, room: full_room(rule), until_tomorrow: minutes_per_day - into_day }
+}
+
+fn full_room(rule: WeekRule) -> List<Int> { List.filled(rule.days, Int(rule.duty_minutes)) }
+
+// Returns how long the driver may drive without stopping, counting hours that come back on the way.
+pub fn Week.driving_left(self) -> Size {
+  for day, room in @room {
+    if room < @until_end_of(day) { return max(room, 0) }
+  }
+
+  // No week that includes today can be filled, so the first to fill is the one from tomorrow.
+  @until_tomorrow + @rule.duty_minutes
+}
+
+// Records what's over the limit in a drive that's about to be spent.
+pub fn Week.judge(self, drive: Drive, edit violations: History<Violation>) {
+  var ahead = copy self, done = 0
+  while done < drive.minutes {
+    minutes = min(drive.minutes - done, ahead.until_tomorrow)
+    in_one_day = Drive { start: drive.start + done, minutes }
+    in_one_day.record_excess(:week, ahead.room[0], edit violations)
+    ahead.pass_within_day(minutes, is_work: true)
+    done += minutes
+  }
+}
+
+pub fn Week.spend(edit self, minutes: Size) { @pass(minutes, is_work: true) }
+
+// `minutes` is the whole length of an unbroken rest.
+pub fn Week.finish_rest(edit self, minutes: Size) {
+  @pass(minutes, is_work: false)
+  if @rule.restart_minutes is some(restart) and minutes >= restart { @room = full_room(@rule) }
+}
+
+// Today is day 0.
+fn Week.until_end_of(self, day: Int) -> Int { @until_tomorrow + day * minutes_per_day }
+
+fn Week.pass(edit self, minutes: Size, is_work: Bool) {
+  var left = minutes
+  while left > 0 {
+    today = min(left, @until_tomorrow)
+    @pass_within_day(today, is_work)
+    left -= today
+  }
+}
+
+fn Week.pass_within_day(edit self, minutes: Size, is_work: Bool) {
+  require minutes <= @until_tomorrow
+
+  if is_work {
+    for edit room in @room { room -= minutes }
+  }
+
+  if minutes < @until_tomorrow {
+    @until_tomorrow -= minutes
+  } else {
+    _ = @room.remove(0)
+    @room.push(@rule.duty_minutes)
+    @until_tomorrow = minutes_per_day
+  }
+}
