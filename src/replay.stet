@@ -41,7 +41,7 @@ pub fn Replay.add(edit self, status: Status, minutes: Size) {
 
   if status.is_rest {
     var longer = @rest_so_far()
-    longer.minutes += minutes
+    longer.extend(minutes, is_in_berth: status == :sleeper)
     @resting = longer
   } else {
     @clocks = @clocks_now()

@@ -1,5 +1,48 @@
 // A rest is an unbroken run of time off duty or in the sleeper berth, in any mix.
+import ./policy { Policy, SplitRule }
 
-pub data Rest { start: Int, minutes: Size = 0 }
+pub data Rest {
+  start: Int,
+  minutes: Size = 0,
+  longest_sleep: Size = 0,  // The longest unbroken stretch in the berth.
+  latest_sleep: Size = 0,   // The stretch in the berth that the rest ends with, if any.
+} where latest_sleep <= longest_sleep <= minutes
 
 pub fn Rest.end(self) -> Int { @start + @minutes }
+
+pub fn Rest.extend(edit self, minutes: Size, is_in_berth: Bool) {
+  @minutes += minutes
+  @latest_sleep = if is_in_berth { @latest_sleep + minutes } else { 0 }
+  @longest_sleep = max(@longest_sleep, @latest_sleep)
+}
+
+// Two rests that together stand in for a reset.
+pub type Pair { pub readonly first: Rest, pub readonly second: Rest }
+
+// This is the only way to make a Pair. It returns none if the policy doesn't allow this one.
+pub fn Pair.of(rules: Policy, first: Rest, second: Rest) -> Pair? {
+  // Rests are never paired against the policy, or when they're too little rest.
+  claim if result is some(pair) {
+    pair.first == first
+      and pair.second == second
+      and rules.split is some(split)
+      and max(first.longest_sleep, second.longest_sleep) >= split.sleeper_minutes
+      and min(first.minutes, second.minutes) >= split.other_minutes
+      and first.minutes + second.minutes >= split.total_minutes
+  }
+
+  rule = try rules.split
+  is_near = 0 <= second.start - first.end() <= rules.workday_minutes
+  adds_up = completes(rule, first, second) or completes(rule, second, first)
+  if can_begin_pair(rules, first) and is_near and adds_up { Pair { first, second } } else { none }
+}
+
+pub fn can_begin_pair(rules: Policy, first: Rest) -> Bool {
+  rules.split is some(rule) and rule.other_minutes <= first.minutes < rules.reset_minutes
+}
+
+fn completes(rule: SplitRule, in_berth: Rest, other: Rest) -> Bool {
+  in_berth.longest_sleep >= rule.sleeper_minutes
+    and other.minutes >= rule.other_minutes
+    and in_berth.longest_sleep + other.minutes >= rule.total_minutes
+}
