@@ -2,11 +2,11 @@
 import ./break_clock { BreakClock }
 import ./duty_log { Minute, Status }
 import ./history { History }
+import ./pairings { Pairings }
 import ./policy { Policy }
-import ./rest { Rest }
+import ./rest { Pair, Rest }
 import ./violation { Drive, Limit, Violation }
 import ./week { Week }
-import ./workday { Workday }
 
 // What a rest is worth depends on its whole length, so one that's under way is kept apart, and
 // `clocks` stays at its start until it ends.
@@ -15,10 +15,10 @@ pub type Replay { clocks: Clocks, resting: Rest? }
 type Clocks {
   rules: Policy,
   now: Int,
-  day: Workday,
+  day: Pairings,
   week: Week,
   breaks: BreakClock?,
-  other_violations: History<Violation>,  // The workday keeps those of its own two limits.
+  other_violations: History<Violation>,  // Each pairing has its own, of the two daily limits.
 }
 
 // Starts with a driver who has just had a full reset, and has no hours on the week.
@@ -58,6 +58,7 @@ pub fn Replay.minutes_left(self) -> Size { @clocks_now().tightest().minutes }
 pub fn Replay.binding_limit(self) -> Limit { @clocks_now().tightest().limit }
 pub fn Replay.allowances(self) -> List<Allowance> { @clocks_now().allowances() }
 pub fn Replay.violations(self) -> List<Violation> { @clocks_now().violations() }
+pub fn Replay.pairs(self) -> List<Pair> { @clocks_now().day.chosen().pairs.oldest_first() }
 
 // How long one limit, taken alone, lets the driver drive without stopping.
 pub data Allowance { limit: Limit, minutes: Size }
@@ -75,7 +76,7 @@ fn Clocks.new(rules: Policy, now: Int) -> Clocks {
   Clocks {
     rules,
     now,
-    day: Workday.new(rules),
+    day: Pairings.new(rules),
     week: Week.new(rules.week, rules.utc_offset_minutes, now),
     breaks: rules.breaks.map(rule => BreakClock.new(rule)),
     other_violations: History.new(),
@@ -106,10 +107,11 @@ fn Clocks.finish_rest(edit self, taken: Rest) {
 }
 
 fn Clocks.allowances(self) -> List<Allowance> {
+  today = @day.chosen().left
   var all: List<Allowance> = [
     Allowance { limit: :week, minutes: @week.driving_left() },
-    Allowance { limit: :workday, minutes: max(@day.workday_left, 0) },
-    Allowance { limit: :driving, minutes: max(@day.driving_left, 0) },
+    Allowance { limit: :workday, minutes: max(today.workday, 0) },
+    Allowance { limit: :driving, minutes: max(today.driving, 0) },
   ]
 
   if @breaks is some(clock) {
@@ -124,5 +126,5 @@ fn Clocks.tightest(self) -> Allowance {
 }
 
 fn Clocks.violations(self) -> List<Violation> {
-  violation.joined(@day.violations.oldest_first() + @other_violations.oldest_first())
+  violation.joined(@day.chosen().violations.oldest_first() + @other_violations.oldest_first())
 }

@@ -1,0 +1,78 @@
+// Chooses among the ways to pair a log's rests.
+//
+// The number of ways grows exponentially with the rests, and a later rest can change which is best.
+// So they're all replayed side by side, and each is dropped as soon as it can never be chosen.
+import ./policy { Policy, Preference }
+import ./rest { Rest }
+import ./violation { Drive }
+import ./workday { Workday }
+
+// `ways` is in order of how soon they pair, which is what settles a tie.
+pub type Pairings { prefer: Preference, ways: List<Workday> }
+
+pub fn Pairings.new(rules: Policy) -> Pairings {
+  // With no split rule there's only ever one way, so any preference will do.
+  Pairings { prefer: rules.split?.prefer else :earliest, ways: [Workday.new(rules)] }
+}
+
+// Returns the way that the policy prefers, of those that don't count on a rest that's yet to come.
+pub fn Pairings.chosen(self) -> read Workday { @ways[@chosen_index()] }
+
+// Records what's over the limits in a drive that's about to be spent.
+pub fn Pairings.judge(edit self, drive: Drive) {
+  for edit way in @ways { way.judge(drive) }
+}
+
+pub fn Pairings.spend(edit self, minutes: Size, is_driving: Bool) {
+  for edit way in @ways { way.spend(minutes, is_driving) }
+}
+
+pub fn Pairings.finish_rest(edit self, rules: Policy, taken: Rest) {
+  @ways = contenders(@prefer, @ways.flat_map(way => way.after_rest(rules, taken)))
+}
+
+fn Pairings.chosen_index(self) -> Size {
+  var best: Size? = none
+  for at, way in @ways {
+    if way.first_half is not none { continue }
+    if best is some(earlier) and not is_preferred(@prefer, way, @ways[earlier]) { continue }
+    best = at
+  }
+
+  best else panic("a way that's waiting for no rest is only ever dropped for another")
+}
+
+// Time left isn't cut off at 0 here. Driving then takes the same from every way, so using up the
+// chosen way's minutes can't tip the choice to one in which they were a violation.
+fn is_preferred(prefer: Preference, way: Workday, other: Workday) -> Bool {
+  (left, other_left) = (way.left.least(), other.left.least())
+  (over, other_over) = (way.minutes_over, other.minutes_over)
+  match prefer {
+    :fewest_violations => over < other_over or (over == other_over and left > other_left)
+    :most_time_left => left > other_left or (left == other_left and over < other_over)
+    :earliest => false
+  }
+}
+
+// Returns the ways that could still be chosen, in the same order.
+fn contenders(prefer: Preference, take ways: List<Workday>) -> List<Workday> {
+  var kept = List<Workday>()
+  for way in take ways {
+    if kept.any(earlier => stays_ahead(prefer, earlier, way, wins_ties: true)) { continue }
+    kept.retain(earlier => not stays_ahead(prefer, way, earlier, wins_ties: false))
+    kept.push(way)
+  }
+
+  kept
+}
+
+// Whether `way` will be chosen over `other`, whatever the driver does next.
+fn stays_ahead(prefer: Preference, way: Workday, other: Workday, wins_ties: Bool) -> Bool {
+  if way.first_half != other.first_half { return false }
+  if prefer == :earliest { return wins_ties }
+
+  way.left.driving >= other.left.driving
+    and way.left.workday >= other.left.workday
+    and (way.minutes_over < other.minutes_over
+      or (way.minutes_over == other.minutes_over and wins_ties))
+}

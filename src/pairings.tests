@@ -1,0 +1,88 @@
+import ./duty_log { Status }
+import ./policy { SplitRule }
+import ./replay { Replay }
+import ./samples { left, over, replayed, us, us_split }
+
+const no_breaks = Policy { ..us, breaks: none }
+
+fn preferring(prefer: Preference) -> Policy {
+  Policy { ..no_breaks, split: SplitRule { ..us_split, prefer } }
+}
+
+// Returns the hours at which the rests of each pair began.
+fn paired_hours(driver: Replay) -> List<(Int, Int)> {
+  driver.pairs().map(pair => (pair.first.start / 60, pair.second.start / 60))
+}
+
+test "after a pair, the limits count from the end of its first rest, without its second" {
+  steps: List<(Status, Duration)> = [
+    (:driving, 5h),
+    (:sleeper, 7h),
+    (:driving, 6h),
+    (:off_duty, 3h),
+  ]
+  driver = replayed(no_breaks, steps)
+  expect paired_hours(driver) == [(5, 18)]
+  expect driver.allowances().map(each => each.minutes / 60) == [59, 8, 5]
+  expect replayed(Policy { ..no_breaks, split: none }, steps).minutes_left() == 0
+}
+
+test "half a split earns nothing until the other half is taken" {
+  var driver = replayed(no_breaks, [(:driving, 5h), (:sleeper, 7h)])
+  expect left(driver) == (2h, :workday)
+  driver.add(:driving, 360)
+  driver.add(:off_duty, 179)
+  expect driver.violations() == [over(:workday, 14h, 18h)]
+  driver.add(:off_duty, 1)
+  expect driver.violations() == []
+}
+
+test "a gap can't be the other half" {
+  expect replayed(us, [(:driving, 5h), (:sleeper, 8h), (:driving, 1h), (:unlogged, 3h)]).pairs()
+    == []
+}
+
+test "one rest can end a pair and begin the next" {
+  var driver = replayed(no_breaks, [])
+  for _ in 0..2 {
+    driver.add(:driving, 300)
+    driver.add(:sleeper, 480)
+    driver.add(:driving, 360)
+    driver.add(:off_duty, 120)
+  }
+
+  expect paired_hours(driver) == [(5, 19), (19, 26), (26, 40)]
+  expect driver.violations() == [] and left(driver) == (5h, :driving)
+}
+
+test "of two partners for a sleep, the later leaves more time" {
+  steps: List<(Status, Duration)> = [
+    (:driving, 2h),
+    (:off_duty, 2h),
+    (:driving, 3h),
+    (:off_duty, 2h),
+    (:driving, 1h),
+    (:sleeper, 8h),
+  ]
+  soonest = replayed(preferring(:earliest), steps)
+  expect paired_hours(soonest) == [(2, 10)] and left(soonest) == (7h, :driving)
+  best = replayed(preferring(each(:fewest_violations, :most_time_left)), steps)
+  expect paired_hours(best) == [(7, 10)] and left(best) == (10h, :driving)
+}
+
+test "the preference decides between a clean record and more time" {
+  steps: List<(Status, Duration)> = [
+    (:on_duty, 6h),
+    (:off_duty, 5h),
+    (:driving, 3h),
+    (:off_duty, 2h),
+    (:driving, 2h),
+    (:sleeper, 8h),
+  ]
+  clean = replayed(preferring(:fewest_violations), steps)
+  expect paired_hours(clean) == [(6, 18)]
+  expect left(clean) == (6h, :driving) and clean.violations() == []
+  longest = replayed(preferring(:most_time_left), steps)
+  expect paired_hours(longest) == [(14, 18)]
+  expect left(longest) == (9h, :driving) and longest.violations() == [over(:workday, 16h, 18h)]
+}
