@@ -1,0 +1,81 @@
+// Random policies and logs, small enough that limits, ties and rival pairings come up often.
+import random
+import ./duty_log { Status }
+import ./policy { BreakRule, Policy, Preference, SplitRule, WeekRule }
+import ./replay { Replay }
+
+// Every length is a whole number of ticks. Short ticks try single minutes, and long ones whole
+// weeks.
+pub data Scene {
+  tick: Int,
+  rules: Policy,
+  starts_rested: Bool,
+  steps: List<(Status, Int)>,  // Each status and its minutes, from minute 0.
+}
+
+pub fn scene(seed: Int) -> Scene {
+  var rng = random.new(u64(seed))
+  tick = [1, 60, 180][rng.below(3)]
+  rules = random_policy(edit rng, tick)
+  var steps = List<(Status, Int)>()
+  for _ in 0..rng.below(9) {
+    for _ in 0..between(edit rng, if steps.is_empty() { 0 } else { 1 }, 2) {
+      status = [Status.driving, :driving, :driving, :on_duty, :on_duty, :unlogged][rng.below(6)]
+      steps.push((status, tick * between(edit rng, 1, 3)))
+    }
+
+    for _ in 0..[0, 1, 1, 1, 2, 3][rng.below(6)] {
+      steps.push(([Status.off_duty, :sleeper][rng.below(2)], tick * between(edit rng, 1, 5)))
+    }
+  }
+
+  Scene { tick, rules, starts_rested: rng.below(5) > 0, steps }
+}
+
+pub fn Scene.replay(self) -> Replay {
+  var driver = if @starts_rested {
+    Replay.rested(@rules, 0)
+  } else {
+    Replay.with_unknown_past(@rules, 0)
+  }
+
+  for (status, minutes) in @steps { driver.add(status, minutes) }
+  driver
+}
+
+fn between(edit rng: random.Rng, low: Int, high: Int) -> Int { low + rng.below(high - low + 1) }
+
+fn random_policy(edit rng: random.Rng, tick: Int) -> Policy {
+  reset = between(edit rng, 5, 10)
+  days = between(edit rng, 1, 4)
+  sleep = between(edit rng, 2, 4)
+  week = WeekRule {
+    duty_minutes: tick * between(edit rng, 1, min(40, days * 1440 / tick - 1)),
+    days,
+    day_start_minutes: tick * rng.below(8),
+    restart_minutes: if rng.below(3) > 0 { tick * between(edit rng, reset, 14) } else { none },
+  }
+
+  breaks = BreakRule {
+    after_driving_minutes: tick * between(edit rng, 2, 8),
+    minutes: tick * between(edit rng, 1, 4),
+    other_work_counts: rng.below(2) == 0,
+  }
+
+  split = SplitRule {
+    sleeper_minutes: tick * sleep,
+    other_minutes: tick * between(edit rng, 1, 2),
+    total_minutes: tick * between(edit rng, sleep, sleep + 3),
+    prefer: Preference.all[rng.below(3)],
+  }
+
+  Policy {
+    driving_minutes: tick * between(edit rng, 3, 11),
+    workday_minutes: tick * between(edit rng, 5, 16),
+    reset_minutes: tick * reset,
+    utc_offset_minutes: tick * between(edit rng, -7, 7),
+    week,
+    breaks: if rng.below(3) > 0 { breaks } else { none },
+    split: if rng.below(8) > 0 { split } else { none },
+  }
+}

@@ -1,0 +1,195 @@
+// Compares the replay with a slow model, which shares none of its logic. The model holds a status
+// for every tick, recounts the past at each one, and tries every way to pair the rests.
+import ./policy { BreakRule }
+import ./random_logs { Scene, scene }
+
+// `origin` is the minute at which the first tick starts.
+data Model { rules: Policy, tick: Int, origin: Int, ticks: List<Status> }
+
+// A rest, as a range of ticks.
+data Run { from: Int, to: Int }
+
+type Pairing = List<(Run, Run)>
+
+fn Model.of(given: Scene) -> Model {
+  var ticks = if given.starts_rested {
+    List.filled(given.rules.reset_minutes / given.tick, Status.off_duty)
+  } else {
+    List.filled(5 * 1440 / given.tick, Status.unlogged)
+  }
+
+  origin = -ticks.size * given.tick
+  for (status, minutes) in given.steps { ticks.grow_by(minutes / given.tick, status) }
+  Model { rules: given.rules, tick: given.tick, origin, ticks }
+}
+
+fn Model.minute(self, at: Int) -> Int { @origin + at * @tick }
+fn Model.length(self, run: Run) -> Int { (run.to - run.from) * @tick }
+
+fn Model.runs(self, from: Int, to: Int, statuses: [Status]) -> List<Run> {
+  var runs = List<Run>()
+  for at in from..to {
+    if not statuses.has(@ticks[at]) { continue }
+    if edit runs.last() is some(run) and run.to == at {
+      run.to += 1
+    } else {
+      runs.push(Run { from: at, to: at + 1 })
+    }
+  }
+
+  runs
+}
+
+fn Model.rests_before(self, at: Int) -> List<Run> { @runs(0, at, [:off_duty, :sleeper]) }
+
+// Returns where the last of the runs that's long enough ends.
+fn Model.end_of_last(self, runs: [Run], minutes: Int) -> Int {
+  runs.last_where(run => @length(run) >= minutes)?.to else 0
+}
+
+fn Model.may_pair(self, first: Run, second: Run) -> Bool {
+  split = @rules.split else return false
+  if (second.from - first.to) * @tick > @rules.workday_minutes { return false }
+
+  [(first, second), (second, first)].any(((long, short)) => {
+    @runs(long.from, long.to, [:sleeper]).any(sleep => {
+      @length(sleep) >= split.sleeper_minutes
+        and @length(short) >= split.other_minutes
+        and @length(sleep) + @length(short) >= split.total_minutes
+    })
+  })
+}
+
+// Lists every pairing of these rests, earliest first. A pair may end with a reset, but can't
+// begin with one or reach across one.
+fn Model.pairings(self, rests: [Run]) -> List<Pairing> {
+  var all = List<Pairing>()
+  for i in 0..rests.size {
+    for j in i + 1..rests.size {
+      if rests[i..j].any(run => @length(run) >= @rules.reset_minutes) { continue }
+      if not @may_pair(rests[i], rests[j]) { continue }
+      for later in @pairings(rests[j..]) { all.push([(rests[i], rests[j])] + later) }
+    }
+  }
+
+  all.push([])
+  all
+}
+
+fn Model.minutes_in(self, from: Int, to: Int, statuses: [Status]) -> Int {
+  @ticks[from..to].count(status => statuses.has(status)) * @tick
+}
+
+// Returns the minutes left under a limit as tick `at` begins, or none if the policy lacks it.
+fn Model.left(self, pairing: Pairing, limit: Limit, at: Int) -> Int? {
+  match limit {
+    :week => @week_left(at)
+    :workday => @workday_left(pairing, at)
+    :driving => @driving_left(pairing, at)
+    :break_due => @left_until_break(try @rules.breaks, at)
+  }
+}
+
+fn Model.day_began(self, pairing: Pairing, at: Int) -> Int {
+  after_pair = pairing.last_where(pair => pair.1.to <= at).map(pair => pair.0.to) else 0
+  max(after_pair, @end_of_last(@rests_before(at), @rules.reset_minutes))
+}
+
+fn Model.driving_left(self, pairing: Pairing, at: Int) -> Int {
+  @rules.driving_minutes - @minutes_in(@day_began(pairing, at), at, [:driving, :unlogged])
+}
+
+fn Model.workday_left(self, pairing: Pairing, at: Int) -> Int {
+  var left = Int(@rules.workday_minutes)
+  for past in @day_began(pairing, at)..at {
+    if not pairing.any(((a, b)) => a.from <= past < a.to or b.from <= past < b.to) { left -= @tick }
+  }
+
+  left
+}
+
+fn Model.week_left(self, at: Int) -> Int {
+  rule = @rules.week
+  var from = rule.restart_minutes.map(minutes => @end_of_last(@rests_before(at), minutes)) else 0
+  while @day_number(from) <= @day_number(at) - rule.days { from += 1 }
+  rule.duty_minutes - @minutes_in(from, at, [:driving, :on_duty, :unlogged])
+}
+
+fn Model.day_number(self, at: Int) -> Int {
+  (@minute(at) + @rules.utc_offset_minutes - @rules.week.day_start_minutes).floor_div(1440)
+}
+
+fn Model.left_until_break(self, rule: BreakRule, at: Int) -> Int {
+  var stopped: List<Status> = [:off_duty, :sleeper]
+  if rule.other_work_counts { stopped.push(:on_duty) }
+  from = @end_of_last(@runs(0, at, stopped), rule.minutes)
+  rule.after_driving_minutes - @minutes_in(from, at, [:driving, :unlogged])
+}
+
+fn Model.is_used_up(self, pairing: Pairing, limit: Limit, at: Int) -> Bool {
+  @left(pairing, limit, at) is some(left) and left <= 0
+}
+
+fn Model.violates(self, pairing: Pairing, limit: Limit, at: Int) -> Bool {
+  @ticks.get(at) == :driving and @is_used_up(pairing, limit, at)
+}
+
+// A lower score is better.
+fn Model.score(self, pairing: Pairing) -> (Int, Int) {
+  var over = 0
+  for at in 0..@ticks.size {
+    if @violates(pairing, :driving, at) or @violates(pairing, :workday, at) { over += 1 }
+  }
+
+  left = min(@driving_left(pairing, @ticks.size), @workday_left(pairing, @ticks.size))
+  match @rules.split?.prefer else :earliest {
+    :fewest_violations => (over, -left)
+    :most_time_left => (-left, over)
+    :earliest => (0, 0)
+  }
+}
+
+fn Model.violations(self, pairing: Pairing) -> List<Violation> {
+  var found = List<Violation>()
+  for at in 0..@ticks.size {
+    for limit in Limit.all {
+      if not @violates(pairing, limit, at) or @violates(pairing, limit, at - 1) { continue }
+      var to = at
+      while @violates(pairing, limit, to) { to += 1 }
+      found.push(Violation { limit, start: @minute(at), end: @minute(to) })
+    }
+  }
+
+  found
+}
+
+// Drives a tick at a time until the limit is used up.
+fn Model.allowance(self, pairing: Pairing, limit: Limit) -> Allowance? {
+  _ = try @left(pairing, limit, @ticks.size)
+  var ahead = copy self
+  while not ahead.is_used_up(pairing, limit, ahead.ticks.size) { ahead.ticks.push(:driving) }
+  Allowance { limit, minutes: (ahead.ticks.size - @ticks.size) * @tick }
+}
+
+test "the pairs, the violations and the minutes left all match the model" {
+  given = scene(each(0..10_000))
+  (driver, model) = (given.replay(), Model.of(given))
+  candidates = model.pairings(model.rests_before(model.ticks.size))
+  pairing = candidates.min_by(each => model.score(each)) else panic("no pairs is a pairing too")
+
+  expect driver.now() == model.minute(model.ticks.size)
+  expect driver.pairs().map(pair => (pair.first.start, pair.second.end()))
+    == pairing.map(((first, second)) => (model.minute(first.from), model.minute(second.to)))
+  expect driver.violations() == model.violations(pairing)
+  expect driver.allowances() == Limit.all.filter_map(limit => model.allowance(pairing, limit))
+}
+
+test "driving the minutes left is no violation, and one more breaks the binding limit" {
+  given = scene(each(0..10_000))
+  var driver = given.replay()
+  (before, limit) = (driver.violations(), driver.binding_limit())
+  driver.add(:driving, driver.minutes_left())
+  expect driver.violations() == before and driver.minutes_left() == 0
+  driver.add(:driving, 1)
+  expect driver.violations().any(each => each.limit == limit and each.end == driver.now())
+}
