@@ -18,6 +18,9 @@ pub fn Pairings.new(rules: Policy) -> Pairings {
 // Returns the way that the policy prefers, of those that don't count on a rest that's yet to come.
 pub fn Pairings.chosen(self) -> read Workday { @ways[@chosen_index()] }
 
+// Returns the rests that the next one might be paired with, some of them more than once.
+pub fn Pairings.first_halves(self) -> List<Rest> { @ways.filter_map(way => way.first_half?.taken) }
+
 // Records what's over the limits in a drive that's about to be spent.
 pub fn Pairings.judge(edit self, drive: Drive) {
   for edit way in @ways { way.judge(drive) }

@@ -54,3 +54,9 @@ pub type Preference =
 
 // An unknown name is refused, since a misspelled rule would otherwise go unenforced.
 pub fn Policy.from_json(source: [u8]) -> Policy { json.decode_strict<Policy>(source) }
+
+// A fully rested driver may drive at least this long without stopping.
+pub fn Policy.smallest_limit(self) -> Length {
+  smallest = min(min(@driving_minutes, @workday_minutes), @week.duty_minutes)
+  if @breaks is some(rule) { min(smallest, rule.after_driving_minutes) } else { smallest }
+}

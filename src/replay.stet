@@ -50,6 +50,7 @@ pub fn Replay.add(edit self, status: Status, minutes: Size) {
   }
 }
 
+pub fn Replay.rules(self) -> Policy { @clocks.rules }
 pub fn Replay.now(self) -> Int { @rest_so_far().end() }
 
 // Returns how long the driver may drive from now without stopping.
@@ -59,6 +60,25 @@ pub fn Replay.binding_limit(self) -> Limit { @clocks_now().tightest().limit }
 pub fn Replay.allowances(self) -> List<Allowance> { @clocks_now().allowances() }
 pub fn Replay.violations(self) -> List<Violation> { @clocks_now().violations() }
 pub fn Replay.pairs(self) -> List<Pair> { @clocks_now().day.chosen().pairs.oldest_first() }
+
+// Returns, in order, the lengths of further rest at which a limit can give time back. A new rule
+// has to add its own here, or the forecast will miss them.
+pub fn Replay.rests_worth_trying(self) -> List<Size> {
+  (rules, so_far, clocks) = (@rules(), @rest_so_far(), @clocks_now())
+  var lengths = clocks.week.waits_worth_trying()
+  lengths.push(rules.reset_minutes - so_far.minutes)
+  if rules.week.restart_minutes is some(restart) { lengths.push(restart - so_far.minutes) }
+  if clocks.breaks is some(clock) { lengths.push(clock.break_left) }
+  if rules.split is some(rule) {
+    for first in @clocks.day.first_halves() {
+      lengths.extend(rest.minutes_to_pair(rule, first, so_far))
+    }
+  }
+
+  lengths.sort()
+  lengths.dedup()
+  lengths.filter(minutes => minutes > 0).map(minutes => Size(minutes))
+}
 
 // How long one limit, taken alone, lets the driver drive without stopping.
 pub data Allowance { limit: Limit, minutes: Size }

@@ -41,6 +41,15 @@ pub fn can_begin_pair(rules: Policy, first: Rest) -> Bool {
   rules.split is some(rule) and rule.other_minutes <= first.minutes < rules.reset_minutes
 }
 
+// Returns how much longer `second` has to go on to pair with `first`: once as the rest in the
+// berth, and once as the other. Whether `first` can play the opposite part is left to `Pair.of`.
+pub fn minutes_to_pair(rule: SplitRule, first: Rest, second: Rest) -> [Int; 2] {
+  [
+    max(rule.sleeper_minutes, rule.total_minutes - first.minutes) - second.latest_sleep,
+    max(rule.other_minutes, rule.total_minutes - first.longest_sleep) - second.minutes,
+  ]
+}
+
 fn completes(rule: SplitRule, in_berth: Rest, other: Rest) -> Bool {
   in_berth.longest_sleep >= rule.sleeper_minutes
     and other.minutes >= rule.other_minutes

@@ -29,6 +29,11 @@ pub fn Week.driving_left(self) -> Size {
   @until_tomorrow + @rule.duty_minutes
 }
 
+// Returns, for each day, the wait after which that day's room would last until its end.
+pub fn Week.waits_worth_trying(self) -> List<Int> {
+  List.filled_by(@room.size, day => @until_end_of(day) - max(@room[day], 0))
+}
+
 // Records what's over the limit in a drive that's about to be spent.
 pub fn Week.judge(self, drive: Drive, edit violations: History<Violation>) {
   var ahead = copy self, done = 0

@@ -1,0 +1,63 @@
+// Which rests would give a driver more time, and how much.
+import ./duty_log { Status }
+import ./replay { Replay }
+import ./violation { Limit }
+
+// After `minutes` more in `status`, the driver would have `minutes_left`, under `binding_limit`.
+pub data RestOption { status: Status, minutes: Size, minutes_left: Size, binding_limit: Limit }
+
+// Lists each rest that leaves more time than any shorter one would, shortest first, up to the one
+// that leaves the driver as well off as a fresh one. The berth is listed only where it beats time
+// off duty. Time off duty is compared only with itself, for a driver who can't use the berth.
+pub fn rest_options(driver: Replay) -> List<RestOption> {
+  // Every rest that's suggested helps.
+  claim every option in result {
+    option.status.is_rest and option.minutes_left > driver.minutes_left()
+  }
+
+  now = driver.minutes_left()
+  enough = driver.rules().smallest_limit()
+  var options = List<RestOption>(), best_off_duty = now, best = now
+  for minutes in driver.rests_worth_trying() {
+    if best_off_duty >= enough { break }
+
+    off_duty = try_rest(driver, :off_duty, minutes)
+    if off_duty.minutes_left > best_off_duty {
+      options.push(off_duty)
+      best_off_duty = off_duty.minutes_left
+      best = max(best, best_off_duty)
+    }
+
+    sleeper = try_rest(driver, :sleeper, minutes)
+    if best < enough and sleeper.minutes_left > best {
+      options.push(sleeper)
+      best = sleeper.minutes_left
+    }
+  }
+
+  options
+}
+
+// Returns the rest that leaves the most time, and the shortest of those that tie.
+pub fn most_helpful(options: [RestOption]) -> RestOption? {
+  claim (result is none) == options.is_empty()
+  claim if result is some(best) {
+    options.has(best) and every other in options {
+      other.minutes_left < best.minutes_left
+        or (other.minutes_left == best.minutes_left and other.minutes >= best.minutes)
+    }
+  }
+
+  options.min_by(option => (-option.minutes_left, option.minutes))
+}
+
+fn try_rest(driver: Replay, status: Status, minutes: Size) -> RestOption {
+  var rested = copy driver
+  rested.add(status, minutes)
+  RestOption {
+    status,
+    minutes,
+    minutes_left: rested.minutes_left(),
+    binding_limit: rested.binding_limit(),
+  }
+}

@@ -1,0 +1,50 @@
+import ./policy { Policy, WeekRule }
+import ./random_logs { scene }
+import ./samples { replayed, us }
+
+fn advice(driver: Replay) -> List<(Status, Duration, Duration)> {
+  rest_options(driver).map(option => (option.status, 1m * option.minutes, 1m * option.minutes_left))
+}
+
+expect advice(replayed(us, [])) == []
+
+test "a break, the other half of a split and a reset each give more" {
+  driver = replayed(us, [(:driving, 1h), (:off_duty, 2h), (:driving, 8h)])
+  expect advice(driver) == [(:off_duty, 30m, 2h), (:sleeper, 8h, 3h), (:off_duty, 10h, 8h)]
+  expect most_helpful(rest_options(driver))?.minutes == 600
+}
+
+test "a rest that's under way only has to be finished" {
+  expect advice(replayed(us, [(:driving, 11h), (:off_duty, 9h)])) == [(:off_duty, 1h, 8h)]
+}
+
+test "a full week takes a restart, or else a wait for its first day to drop out" {
+  no_restart = Policy { ..us, week: WeekRule { ..us.week, restart_minutes: none } }
+  expect advice(replayed(us, [(:on_duty, 70h)])) == [(:off_duty, 34h, 8h)]
+  expect advice(replayed(no_restart, [(:on_duty, 70h)])) == [(:off_duty, 24h * 8 - 70h, 8h)]
+}
+
+test "the options are those found by resting one tick at a time" {
+  given = scene(each(0..2000))
+  (driver, rules) = (given.replay(), given.rules)
+  var limits: List<Int> = [rules.driving_minutes, rules.workday_minutes, rules.week.duty_minutes]
+  if rules.breaks is some(rule) { limits.push(rule.after_driving_minutes) }
+
+  var expected = List<RestOption>(), best = driver.minutes_left(), best_off_duty = best
+  var drivers = [driver, driver], minutes = 0
+  while limits.all(limit => best_off_duty < limit) {
+    minutes += given.tick
+    for at, status in [Status.off_duty, Status.sleeper] {
+      drivers[at].add(status, given.tick)
+      (minutes_left, binding_limit) = (drivers[at].minutes_left(), drivers[at].binding_limit())
+      to_beat = if status == :off_duty { best_off_duty } else { best }
+      if minutes_left > to_beat and limits.all(limit => to_beat < limit) {
+        expected.push(RestOption { status, minutes, minutes_left, binding_limit })
+        best = max(best, minutes_left)
+        if status == :off_duty { best_off_duty = minutes_left }
+      }
+    }
+  }
+
+  expect rest_options(driver) == expected
+}
