@@ -6,7 +6,7 @@ import ./pairings { Pairings }
 import ./policy { Policy }
 import ./rest { Pair, Rest }
 import ./violation { Drive, Limit, Violation }
-import ./week { Week }
+import ./week { HoursBack, Week }
 
 // What a rest is worth depends on its whole length, so one that's under way is kept apart, and
 // `clocks` stays at its start until it ends.
@@ -59,6 +59,7 @@ pub fn Replay.minutes_left(self) -> Size { @clocks_now().tightest().minutes }
 pub fn Replay.binding_limit(self) -> Limit { @clocks_now().tightest().limit }
 pub fn Replay.allowances(self) -> List<Allowance> { @clocks_now().allowances() }
 pub fn Replay.violations(self) -> List<Violation> { @clocks_now().violations() }
+pub fn Replay.hours_back(self) -> List<HoursBack> { @clocks_now().week.hours_back(@now()) }
 pub fn Replay.pairs(self) -> List<Pair> { @clocks_now().day.chosen().pairs.oldest_first() }
 
 // Returns, in order, the lengths of further rest at which a limit can give time back. A new rule

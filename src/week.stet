@@ -12,6 +12,10 @@ type RestOfDay = Int where 1 <= it <= minutes_per_day
 pub type Week { rule: WeekRule, room: List<Int>, until_tomorrow: RestOfDay }
   claim @room.size == @rule.days
 
+// At the time `at`, a day with `minutes` of work drops out of the week. If the driver has done no
+// more work by then, the week has `room` for that many minutes.
+pub data HoursBack { at: Int, minutes: Int, room: Size }
+
 pub fn Week.new(rule: WeekRule, utc_offset: time.Offset, now: Int) -> Week {
   into_day = (now + utc_offset - rule.day_start_minutes).floor_mod(minutes_per_day)
   Week { rule, room: full_room(rule), until_tomorrow: minutes_per_day - into_day }
@@ -27,6 +31,22 @@ pub fn Week.driving_left(self) -> Size {
 
   // No week that includes today can be filled, so the first to fill is the one from tomorrow.
   @until_tomorrow + @rule.duty_minutes
+}
+
+pub fn Week.hours_back(self, now: Int) -> List<HoursBack> {
+  var all = List<HoursBack>()
+  for day, before in @room {
+    after = if day + 1 < @room.size { @room[day + 1] } else { @rule.duty_minutes }
+    if after > before {
+      all.push(HoursBack {
+        at: now + @until_end_of(day),
+        minutes: after - before,
+        room: max(after, 0),
+      })
+    }
+  }
+
+  all
 }
 
 // Returns, for each day, the wait after which that day's room would last until its end.

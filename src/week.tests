@@ -43,3 +43,17 @@ test "a daily reset doesn't make up for an unknown week" {
   driver.add(each(Status.off_duty, Status.sleeper), 600)
   expect left(driver) == (0m, :week)
 }
+
+test "each day's work comes back when the day drops out, and first pays off what's overdrawn" {
+  driver = replayed(short_week, [(:on_duty, 3h), (:off_duty, 21h), (:on_duty, 21h)])
+  expect driver.hours_back() == [
+    HoursBack { at: 2 * 1440, minutes: 180, room: 0 },
+    HoursBack { at: 3 * 1440, minutes: 1260, room: 1200 },
+  ]
+}
+
+test "a day off brings nothing back, and nor does a day before a restart" {
+  expect replayed(us, [(:driving, 5h)]).hours_back()
+    == [HoursBack { at: 8 * 1440, minutes: 300, room: 4200 }]
+  expect replayed(us, [(:driving, 5h), (:off_duty, 34h)]).hours_back() == []
+}
