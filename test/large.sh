@@ -1,0 +1,30 @@
+#!/bin/sh
+# Runs the built program, $PROGRAM, on a very long log and on the longest entry that can be written.
+set -eu
+
+policy=$(dirname "$0")/../examples/policy.json
+
+# A century of split rests with no reset, so that every rest could pair with the one on either side.
+awk 'BEGIN {
+  print "start,end,status"
+  split("31 28 31 30 31 30 31 31 30 31 30 31", days, " ")
+  for (year = 2000; year < 2100; year++) for (month = 1; month <= 12; month++) {
+    for (day = 1; day <= days[month] + (month == 2 && year % 4 == 0); day++) {
+      date = sprintf("%d-%02d-%02dT", year, month, day)
+      print date "00:00Z," date "04:00Z,driving"
+      print date "04:00Z," date "12:00Z,sleeper"
+      print date "12:00Z," date "16:00Z,driving"
+      print date "16:00Z," date "24:00Z,off_duty"
+    }
+  }
+}' > century.csv
+"$PROGRAM" "$policy" century.csv --starts-rested > out
+grep -qx 'May drive: 420 minutes (7h00m)' out
+grep -qx 'Violations: none' out
+test "$(grep -c ', with ' out)" = $((36525 * 2 - 1))
+
+printf 'start,end,status\n0001-01-01T00:00Z,9998-01-01T00:00Z,driving\n' > forever.csv
+sed 's/"days": 8/"days": 366/' "$policy" > yearly.json
+"$PROGRAM" yearly.json forever.csv > out
+grep -qx 'May drive: 0 minutes (0h00m)' out
+test "$(grep -c ': over the ' out)" = 4
