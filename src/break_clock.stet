@@ -1,12 +1,12 @@
 // The limit on driving between breaks.
 import ./history { History }
-import ./policy { BreakRule }
+import ./policy { Balance, BreakRule }
 import ./violation { Drive, Violation }
 
 pub type BreakClock {
   rule: BreakRule,
-  pub readonly driving_left: Int,  // This goes below 0 once the limit is overdrawn.
-  pub readonly break_left: Size,   // How much longer the driver has to stop, to have had a break.
+  pub readonly driving_left: Balance,
+  pub readonly break_left: Size,  // How much longer the driver has to stop, to have had a break.
 }
 
 pub fn BreakClock.new(rule: BreakRule) -> BreakClock {

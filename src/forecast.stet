@@ -19,6 +19,9 @@ pub fn rest_options(driver: Replay) -> List<RestOption> {
   enough = driver.rules().smallest_limit()
   var options = List<RestOption>(), best_off_duty = now, best = now
   for minutes in driver.rests_worth_trying() {
+    invariant now <= best_off_duty <= best
+    invariant every option in options { option.status.is_rest and option.minutes_left > now }
+
     if best_off_duty >= enough { break }
 
     off_duty = try_rest(driver, :off_duty, minutes)

@@ -8,37 +8,92 @@ import ./violation { Drive }
 import ./workday { Workday }
 
 // `ways` is in order of how soon they pair, which is what settles a tie.
-pub type Pairings { prefer: Preference, ways: List<Workday> }
+pub type Pairings { prefer: Preference, ways: List<Workday>, best: Size }
+  claim is_best(@prefer, @ways, @best)
 
 pub fn Pairings.new(rules: Policy) -> Pairings {
   // With no split rule there's only ever one way, so any preference will do.
-  Pairings { prefer: rules.split?.prefer else :earliest, ways: [Workday.new(rules)] }
+  Pairings { prefer: rules.split?.prefer else :earliest, ways: [Workday.new(rules)], best: 0 }
 }
 
 // Returns the way that the policy prefers, of those that don't count on a rest that's yet to come.
-pub fn Pairings.chosen(self) -> read Workday { @ways[@chosen_index()] }
+pub fn Pairings.chosen(self) -> read Workday { @ways[@best] }
 
 // Returns the rests that the next one might be paired with, some of them more than once.
 pub fn Pairings.first_halves(self) -> List<Rest> { @ways.filter_map(way => way.first_half?.taken) }
 
 // Records what's over the limits in a drive that's about to be spent.
 pub fn Pairings.judge(edit self, drive: Drive) {
-  for edit way in @ways { way.judge(drive) }
+  // A drive that fits the chosen way adds nothing to it, and doesn't change the choice.
+  claim if drive.minutes <= (old self).chosen().left.least() {
+    identical(@chosen(), (old self).chosen())
+  }
+
+  for at in 0..@ways.size {
+    invariant @ways.size == (old @ways).size
+    invariant every i in 0..@ways.size {
+      (before, after) = ((old @ways)[i], @ways[i])
+      if i >= at or drive.minutes <= before.left.least() {
+        identical(after, before)
+      } else {
+        after.left == before.left
+          and after.first_half == before.first_half
+          and after.minutes_over >= before.minutes_over
+      }
+    }
+
+    @ways[at].judge(drive)
+  }
+
+  @best = find_best(@prefer, @ways)
 }
 
 pub fn Pairings.spend(edit self, minutes: Size, is_driving: Bool) {
-  for edit way in @ways { way.spend(minutes, is_driving) }
+  // Driving doesn't change the choice.
+  claim if is_driving { @chosen().is_after_driving((old self).chosen(), minutes) }
+
+  for at in 0..@ways.size {
+    invariant @ways.size == (old @ways).size
+    invariant every i in at..@ways.size { identical(@ways[i], (old @ways)[i]) }
+    invariant every i in 0..at {
+      if is_driving { @ways[i].is_after_driving((old @ways)[i], minutes) }
+    }
+
+    @ways[at].spend(minutes, is_driving)
+  }
+
+  @best = find_best(@prefer, @ways)
 }
 
 pub fn Pairings.finish_rest(edit self, rules: Policy, taken: Rest) {
   @ways = contenders(@prefer, @ways.flat_map(way => way.after_rest(rules, taken)))
+  @best = find_best(@prefer, @ways)
 }
 
-fn Pairings.chosen_index(self) -> Size {
+// Whether `best` is the earliest of the preferred ways, leaving out any that's waiting for a rest.
+spec fn is_best(prefer: Preference, ways: [Workday], best: Int) -> Bool {
+  0 <= best < ways.size and ways[best].first_half is none and every at, way in ways {
+    way.first_half is not none
+      or if at < best {
+        is_preferred(prefer, ways[best], way)
+      } else {
+        not is_preferred(prefer, way, ways[best])
+      }
+  }
+}
+
+fn find_best(prefer: Preference, ways: [Workday]) -> Size {
+  claim is_best(prefer, ways, result)
+
   var best: Size? = none
-  for at, way in @ways {
+  for at, way in ways {
+    invariant if best is some(found) { is_best(prefer, ways[..at], found) }
+    invariant if best is none {
+      every earlier in ways[..at] { earlier.first_half is not none }
+    }
+
     if way.first_half is not none { continue }
-    if best is some(earlier) and not is_preferred(@prefer, way, @ways[earlier]) { continue }
+    if best is some(earlier) and not is_preferred(prefer, way, ways[earlier]) { continue }
     best = at
   }
 

@@ -11,6 +11,9 @@ pub type Length = Int where 1 <= it <= max_minutes
 pub type Days = Int where 1 <= it <= max_days
 pub type MinuteOfDay = Int where 0 <= it < minutes_per_day
 
+// The minutes that are left of a limit, which go below 0 once it's overdrawn.
+pub type Balance = Int where it <= max_minutes
+
 pub data Policy {
   driving_minutes: Length,          // The most driving in a workday.
   workday_minutes: Length,          // Driving has to end this long after coming on duty.

@@ -37,6 +37,11 @@ pub fn Replay.with_unknown_past(rules: Policy, start: Minute) -> Replay {
 
 // Adds the driver's next minutes.
 pub fn Replay.add(edit self, status: Status, minutes: Size) {
+  // Driving the minutes left, or fewer, adds no violation and changes none.
+  claim if status == :driving and minutes <= (old self).minutes_left() {
+    @violations() == (old self).violations()
+  }
+
   if minutes == 0 { return }
 
   if status.is_rest {
@@ -105,6 +110,11 @@ fn Clocks.new(rules: Policy, now: Int) -> Clocks {
 }
 
 fn Clocks.work(edit self, status: Status, minutes: Size) {
+  claim if 0 < minutes <= (old self).tightest().minutes and status == :driving {
+    identical(@other_violations, old @other_violations)
+      and identical(@day.chosen().violations, (old @day).chosen().violations)
+  }
+
   if status == :driving {
     drive = Drive { start: @now, minutes }
     @day.judge(drive)
@@ -143,6 +153,12 @@ fn Clocks.allowances(self) -> List<Allowance> {
 }
 
 fn Clocks.tightest(self) -> Allowance {
+  claim if result.minutes > 0 {
+    result.minutes <= @day.chosen().left.least()
+      and result.minutes <= @week.driving_left()
+      and if @breaks is some(clock) { result.minutes <= clock.driving_left }
+  }
+
   @allowances().min_by(each => each.minutes) else panic("every policy limits driving")
 }
 

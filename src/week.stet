@@ -11,6 +11,7 @@ type RestOfDay = Int where 1 <= it <= minutes_per_day
 // tomorrow, and so on for each week that today is part of. An overdrawn week's room is negative.
 pub type Week { rule: WeekRule, room: List<Int>, until_tomorrow: RestOfDay }
   claim @room.size == @rule.days
+  claim every room in @room { room <= @rule.duty_minutes }
 
 // At the time `at`, a day with `minutes` of work drops out of the week. If the driver has done no
 // more work by then, the week has `room` for that many minutes.
@@ -23,9 +24,24 @@ pub fn Week.new(rule: WeekRule, utc_offset: time.Offset, now: Int) -> Week {
 
 fn full_room(rule: WeekRule) -> List<Int> { List.filled(rule.days, Int(rule.duty_minutes)) }
 
+// Whether driving this long from now stays within the room of each day that it reaches.
+pub spec fn Week.has_room_for(self, minutes: Int) -> Bool {
+  minutes <= 0
+    or (minutes <= @until_tomorrow + @rule.duty_minutes and every day in 0..@room.size {
+      end = @until_tomorrow + day * minutes_per_day
+      if minutes > end - minutes_per_day { min(minutes, end) <= @room[day] }
+    })
+}
+
 // Returns how long the driver may drive without stopping, counting hours that come back on the way.
 pub fn Week.driving_left(self) -> Size {
+  claim every minutes in 0..=result { @has_room_for(minutes) }
+
   for day, room in @room {
+    invariant every earlier in 0..day {
+      @room[earlier] >= @until_tomorrow + earlier * minutes_per_day
+    }
+
     if room < @until_end_of(day) { return max(room, 0) }
   }
 
@@ -56,8 +72,14 @@ pub fn Week.waits_worth_trying(self) -> List<Int> {
 
 // Records what's over the limit in a drive that's about to be spent.
 pub fn Week.judge(self, drive: Drive, edit violations: History<Violation>) {
+  claim if @has_room_for(drive.minutes) { identical(violations, old violations) }
+
   var ahead = copy self, done = 0
   while done < drive.minutes {
+    invariant if @has_room_for(drive.minutes) {
+      ahead.has_room_for(drive.minutes - done) and identical(violations, old violations)
+    }
+
     minutes = min(drive.minutes - done, ahead.until_tomorrow)
     in_one_day = Drive { start: drive.start + done, minutes }
     in_one_day.record_excess(:week, ahead.room[0], edit violations)

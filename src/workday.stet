@@ -1,7 +1,7 @@
 // The two daily limits, on driving and on how long after coming on duty one may still drive, as
 // they stand under one way of pairing the rests.
 import ./history { History }
-import ./policy { Policy }
+import ./policy { Balance, Policy }
 import ./rest { Pair, Rest }
 import ./violation { Drive, Violation }
 
@@ -13,8 +13,7 @@ pub type Workday {
   pub readonly minutes_over: Int,  // A minute that was over both limits counts once.
 }
 
-// These go below 0 once a limit is overdrawn.
-pub data TimeLeft { driving: Int, workday: Int }
+pub data TimeLeft { driving: Balance, workday: Balance }
 
 // A rest that has been left out of the workday, on condition that a later one is paired with it.
 // The limits will then count from its end, which gives `left`.
@@ -46,6 +45,16 @@ pub fn Workday.judge(edit self, drive: Drive) {
   drive.record_excess(:driving, @left.driving, edit @violations)
   drive.record_excess(:workday, @left.workday, edit @violations)
   @minutes_over += drive.excess(@left.least())
+}
+
+// Whether this is `before` with the time taken off both limits, and nothing added to its record.
+pub spec fn Workday.is_after_driving(self, before: Workday, minutes: Int) -> Bool {
+  @left.driving == before.left.driving - minutes
+    and @left.workday == before.left.workday - minutes
+    and (@first_half is none) == (before.first_half is none)
+    and @minutes_over == before.minutes_over
+    and identical(@pairs, before.pairs)
+    and identical(@violations, before.violations)
 }
 
 pub fn Workday.spend(edit self, minutes: Size, is_driving: Bool) {
