@@ -42,6 +42,11 @@ pub fn Replay.add(edit self, status: Status, minutes: Size) {
     @violations() == (old self).violations()
   }
 
+  // A gap is never a break, a reset or half of a pair.
+  claim if status == :unlogged and minutes > 0 {
+    @resting is none and @clocks.is_after_gap((old self).clocks_now(), minutes)
+  }
+
   if minutes == 0 { return }
 
   if status.is_rest {
@@ -109,11 +114,21 @@ fn Clocks.new(rules: Policy, now: Int) -> Clocks {
   }
 }
 
+// Whether this is `before` with the whole gap taken off the daily limits and the time to a break.
+spec fn Clocks.is_after_gap(self, before: Clocks, minutes: Int) -> Bool {
+  @day.chosen().is_after_driving(before.day.chosen(), minutes)
+    and if before.breaks is some(earlier) {
+      @breaks is some(clock) and clock.driving_left == earlier.driving_left - minutes
+    }
+}
+
 fn Clocks.work(edit self, status: Status, minutes: Size) {
   claim if 0 < minutes <= (old self).tightest().minutes and status == :driving {
     identical(@other_violations, old @other_violations)
       and identical(@day.chosen().violations, (old @day).chosen().violations)
   }
+
+  claim if status == :unlogged { @is_after_gap(old self, minutes) }
 
   if status == :driving {
     drive = Drive { start: @now, minutes }
