@@ -29,23 +29,8 @@ pub fn Pairings.judge(edit self, drive: Drive) {
     identical(@chosen(), (old self).chosen())
   }
 
-  for at in 0..@ways.size {
-    invariant @ways.size == (old @ways).size
-    invariant every i in 0..@ways.size {
-      (before, after) = ((old @ways)[i], @ways[i])
-      if i >= at or drive.minutes <= before.left.least() {
-        identical(after, before)
-      } else {
-        after.left == before.left
-          and after.first_half == before.first_half
-          and after.minutes_over >= before.minutes_over
-      }
-    }
-
-    @ways[at].judge(drive)
-  }
-
-  @best = find_best(@prefer, @ways)
+  @commit_to(@minutes_relied_on(drive))
+  @judge_each(drive)
 }
 
 pub fn Pairings.spend(edit self, minutes: Size, is_driving: Bool) {
@@ -67,6 +52,62 @@ pub fn Pairings.spend(edit self, minutes: Size, is_driving: Bool) {
 
 pub fn Pairings.finish_rest(edit self, rules: Policy, taken: Rest) {
   @ways = contenders(@prefer, @ways.flat_map(way => way.after_rest(rules, taken)))
+  @best = find_best(@prefer, @ways)
+}
+
+// Returns how far into the drive the last minute ends that the way chosen just before it allowed.
+// The choice can change partway, as violations pile up, and a report could be made at any minute.
+fn Pairings.minutes_relied_on(self, drive: Drive) -> Int {
+  claim if drive.minutes <= @chosen().left.least() { result == drive.minutes }
+
+  if drive.minutes <= @chosen().left.least() { return drive.minutes }
+
+  var longest = 0
+  for way in @ways {
+    minutes = min(drive.minutes, way.left.least())
+    if way.first_half is not none or minutes <= longest { continue }
+
+    var ahead = copy self
+    ahead.judge_each(Drive { ..drive, minutes: minutes - 1 })
+    ahead.spend(minutes - 1, is_driving: true)
+    if ahead.chosen().left.least() > 0 { longest = minutes }
+  }
+
+  longest
+}
+
+// Drops each way in which these next minutes of driving would be a violation. Otherwise a later
+// rest could make one of those the choice, and blame the driver for doing as they were told.
+fn Pairings.commit_to(edit self, minutes: Int) {
+  claim if minutes <= (old self).chosen().left.least() { identical(@chosen(), (old self).chosen()) }
+
+  if minutes == 0 { return }
+
+  @ways.retain(way => way.left.least() >= minutes)
+  @best = find_best(@prefer, @ways)
+}
+
+fn Pairings.judge_each(edit self, drive: Drive) {
+  claim if drive.minutes <= (old self).chosen().left.least() {
+    identical(@chosen(), (old self).chosen())
+  }
+
+  for at in 0..@ways.size {
+    invariant @ways.size == (old @ways).size
+    invariant every i in 0..@ways.size {
+      (before, after) = ((old @ways)[i], @ways[i])
+      if i >= at or drive.minutes <= before.left.least() {
+        identical(after, before)
+      } else {
+        after.left == before.left
+          and after.first_half == before.first_half
+          and after.minutes_over >= before.minutes_over
+      }
+    }
+
+    @ways[at].judge(drive)
+  }
+
   @best = find_best(@prefer, @ways)
 }
 

@@ -86,3 +86,40 @@ test "the preference decides between a clean record and more time" {
   expect paired_hours(longest) == [(14, 18)]
   expect left(longest) == (9h, :driving) and longest.violations() == [over(:workday, 16h, 18h)]
 }
+
+test "a later rest can't take away a pair that the driver has relied on" {
+  var driver = replayed(preferring(each(Preference.all)), [
+    (:driving, 9h),
+    (:off_duty, 2h),
+    (:driving, 1h),
+    (:sleeper, 7h),
+    (:driving, 1h),
+    (:off_duty, 3h),
+  ])
+  expect paired_hours(driver) == [(12, 20)] and left(driver) == (10h, :driving)
+  driver.add(:driving, 120)
+
+  // This could pair with the very first rest, which would be earlier, but undo the pair between.
+  driver.add(:sleeper, 480)
+  expect paired_hours(driver) == [(12, 20), (20, 25)] and driver.violations() == []
+}
+
+test "a way that becomes the choice partway through a drive is relied on too" {
+  // This leaves one way with 6 hours and a clean record, and one with 9 hours that's 2 hours over.
+  var day = Pairings.new(no_breaks)
+  day.spend(360, is_driving: false)
+  for (taken, minutes) in [
+    (Rest { start: 360, minutes: 300 }, 180),
+    (Rest { start: 840, minutes: 120 }, 120),
+  ] {
+    day.finish_rest(no_breaks, taken)
+    day.judge(Drive { start: taken.end(), minutes })
+    day.spend(minutes, is_driving: true)
+  }
+
+  day.finish_rest(no_breaks, Rest { start: 1080, minutes: 480, longest_sleep: 480 })
+
+  // After 8 hours both are 2 hours over, so a report would offer the second way's last hour.
+  (driven, relied_on) = each((300, 300), (480, 360), (481, 481), (720, 540))
+  expect day.minutes_relied_on(Drive { start: 1560, minutes: driven }) == relied_on
+}

@@ -134,11 +134,15 @@ fn Model.violates(self, pairing: Pairing, limit: Limit, at: Int) -> Bool {
   @ticks.get(at) == :driving and @is_used_up(pairing, limit, at)
 }
 
+fn Model.breaks_daily_limit(self, pairing: Pairing, at: Int) -> Bool {
+  @violates(pairing, :driving, at) or @violates(pairing, :workday, at)
+}
+
 // A lower score is better.
 fn Model.score(self, pairing: Pairing) -> (Int, Int) {
   var over = 0
   for at in 0..@ticks.size {
-    if @violates(pairing, :driving, at) or @violates(pairing, :workday, at) { over += 1 }
+    if @breaks_daily_limit(pairing, at) { over += 1 }
   }
 
   left = min(@driving_left(pairing, @ticks.size), @workday_left(pairing, @ticks.size))
@@ -147,6 +151,25 @@ fn Model.score(self, pairing: Pairing) -> (Int, Int) {
     :most_time_left => (-left, over)
     :earliest => (0, 0)
   }
+}
+
+// Returns the preferred pairing, of those under which none of the `allowed` ticks is a violation.
+fn Model.preferred(self, allowed: [Int]) -> Pairing {
+  fair = @pairings(@rests_before(@ticks.size))
+    .filter(pairing => { not allowed.any(at => @breaks_daily_limit(pairing, at)) })
+  fair.min_by(pairing => @score(pairing)) else panic("the last choice is still fair")
+}
+
+// A tick of driving is allowed if it was legal under the pairing that was chosen as it began.
+fn Model.chosen(self) -> Pairing {
+  var allowed = List<Int>()
+  for at, status in @ticks {
+    if status != :driving { continue }
+    so_far = Model { ..self, ticks: @ticks[..at] }
+    if not @breaks_daily_limit(so_far.preferred(allowed), at) { allowed.push(at) }
+  }
+
+  @preferred(allowed)
 }
 
 fn Model.violations(self, pairing: Pairing) -> List<Violation> {
@@ -174,8 +197,7 @@ fn Model.allowance(self, pairing: Pairing, limit: Limit) -> Allowance? {
 test "the pairs, the violations and the minutes left all match the model" {
   given = scene(each(0..10_000))
   (driver, model) = (given.replay(), Model.of(given))
-  candidates = model.pairings(model.rests_before(model.ticks.size))
-  pairing = candidates.min_by(each => model.score(each)) else panic("no pairs is a pairing too")
+  pairing = model.chosen()
 
   expect driver.now() == model.minute(model.ticks.size)
   expect driver.pairs().map(pair => (pair.first.start, pair.second.end()))
@@ -192,4 +214,29 @@ test "driving the minutes left is no violation, and one more breaks the binding 
   expect driver.violations() == before and driver.minutes_left() == 0
   driver.add(:driving, 1)
   expect driver.violations().any(each => each.limit == limit and each.end == driver.now())
+}
+
+test "minutes that were reported as left never become a violation, whatever follows" {
+  given = scene(each(0..10_000))
+  var driver = Scene { ..given, steps: [] }.replay(), allowed = List<(Int, Int)>()
+  for (status, minutes) in given.steps {
+    if status == :driving and driver.minutes_left() > 0 {
+      allowed.push((driver.now(), driver.now() + min(minutes, driver.minutes_left())))
+    }
+
+    driver.add(status, minutes)
+    for found in driver.violations() {
+      expect allowed.all(((start, end)) => end <= found.start or found.end <= start)
+    }
+  }
+}
+
+test "it makes no difference how a status is cut into entries" {
+  given = scene(each(0..30_000))
+  steps = given.steps.flat_map(
+    ((status, minutes)) => List.filled(minutes / given.tick, (status, given.tick))
+  )
+  (whole, cut) = (given.replay(), Scene { ..given, steps }.replay())
+  expect whole.pairs() == cut.pairs() and whole.violations() == cut.violations()
+  expect whole.allowances() == cut.allowances()
 }
