@@ -20,3 +20,17 @@ SPEC.md is a short brief. Where it's silent, the program follows the shape of th
 5. Only rests that the policy allows are paired, and where there's a choice, it follows the policy's preference.
 6. Every minute that I drove over a limit is reported, and no other minute is.
 7. If I take a rest that was suggested, I get the minutes that it promised.
+
+## Other rules
+- A rest is an unbroken run of `off_duty` and `sleeper`, in any mix. The whole of a paired rest is left out of the workday, though only its longest unbroken stretch in the berth counts as sleep.
+- The second rest of a pair has to start within `workday_minutes` of the end of the first, with no reset between them.
+- One rest may end a pair and begin the next, but pairs don't cross or nest.
+- A preference looks only at the driving and workday limits, since pairing affects no others. When every pairing is out of time, the least overdrawn has the most left.
+- Only driving is a violation. Other work past a limit is allowed, and still counts.
+- When limits run out together, the one named is the first of week, workday, driving and break.
+- Hours that come back to the week during a drive count only if the driver can legally drive until then.
+- A suggested rest is counted from now, on top of any that's under way, and its minutes are for a rest of just that length.
+- Rests are listed until one gives as much as the policy's smallest limit. The berth is listed only where it beats time off duty.
+- `--now` can't be before the end of the log.
+- Every length in a policy is from 1 minute to 366 days, and every time is in the years 1 to 9997.
+- A policy is refused if it has an unknown name, a restart shorter than its reset, a break longer than its reset, `other_minutes` above `sleeper_minutes`, or a week that could never be filled.
