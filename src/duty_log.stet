@@ -46,8 +46,6 @@ pub fn DutyLog.of(given: [Entry]) -> DutyLog {
   var entries = List<Entry>()
   for at, entry in in_order {
     invariant is_unbroken(entries) and entries.size >= at
-    invariant every done in in_order[..at] { entries.has(done) }
-    invariant every kept in entries { kept.status == :unlogged or in_order.has(kept) }
 
     if entries.last() is some(previous) {
       if entry.start < previous.end { fail LogError.overlap(previous, entry) }

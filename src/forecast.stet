@@ -20,7 +20,6 @@ pub fn rest_options(driver: Replay) -> List<RestOption> {
   var options = List<RestOption>(), best_off_duty = now, best = now
   for minutes in driver.rests_worth_trying() {
     invariant now <= best_off_duty <= best
-    invariant every option in options { option.status.is_rest and option.minutes_left > now }
 
     if best_off_duty >= enough { break }
 

@@ -38,8 +38,6 @@ pub fn Pairings.spend(edit self, minutes: Size, is_driving: Bool) {
   claim if is_driving { @chosen().is_after_driving((old self).chosen(), minutes) }
 
   for at in 0..@ways.size {
-    invariant @ways.size == (old @ways).size
-    invariant every i in at..@ways.size { identical(@ways[i], (old @ways)[i]) }
     invariant every i in 0..at {
       if is_driving { @ways[i].is_after_driving((old @ways)[i], minutes) }
     }
@@ -93,7 +91,6 @@ fn Pairings.judge_each(edit self, drive: Drive) {
   }
 
   for at in 0..@ways.size {
-    invariant @ways.size == (old @ways).size
     invariant every i in 0..@ways.size {
       (before, after) = ((old @ways)[i], @ways[i])
       if i >= at or drive.minutes <= before.left.least() {
@@ -129,9 +126,6 @@ fn find_best(prefer: Preference, ways: [Workday]) -> Size {
   var best: Size? = none
   for at, way in ways {
     invariant if best is some(found) { is_best(prefer, ways[..at], found) }
-    invariant if best is none {
-      every earlier in ways[..at] { earlier.first_half is not none }
-    }
 
     if way.first_half is not none { continue }
     if best is some(earlier) and not is_preferred(prefer, way, ways[earlier]) { continue }

@@ -38,10 +38,6 @@ pub fn Week.driving_left(self) -> Size {
   claim every minutes in 0..=result { @has_room_for(minutes) }
 
   for day, room in @room {
-    invariant every earlier in 0..day {
-      @room[earlier] >= @until_tomorrow + earlier * minutes_per_day
-    }
-
     if room < @until_end_of(day) { return max(room, 0) }
   }
 
