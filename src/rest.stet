@@ -19,13 +19,33 @@ pub fn Rest.extend(edit self, minutes: Size, is_in_berth: Bool) {
 // Two rests that together stand in for a reset.
 pub type Pair { pub readonly first: Rest, pub readonly second: Rest }
 
+// The policy's rule for a pair. It's kept apart from the code below, which is proved against it.
+pub spec fn may_pair(rules: Policy, first: Rest, second: Rest) -> Bool {
+  split = rules.split else return false
+  between = second.start - (first.start + first.minutes)
+  0 <= between <= rules.workday_minutes
+    and first.minutes < rules.reset_minutes
+    and (is_enough(split, first.longest_sleep, second.minutes)
+      or is_enough(split, second.longest_sleep, first.minutes))
+}
+
+spec fn is_enough(split: SplitRule, unbroken_sleep: Int, other_rest: Int) -> Bool {
+  unbroken_sleep >= split.sleeper_minutes
+    and other_rest >= split.other_minutes
+    and unbroken_sleep + other_rest >= split.total_minutes
+}
+
 // This is the only way to make a Pair. It returns none if the policy doesn't allow this one.
 pub fn Pair.of(rules: Policy, first: Rest, second: Rest) -> Pair? {
+  claim (result is not none) == may_pair(rules, first, second)
+  claim if result is some(pair) { pair.first == first and pair.second == second }
+
+  // No minute of rest is counted twice, so a rest is never paired with itself.
+  claim if result is not none { first.start < first.start + first.minutes <= second.start }
+
   // Rests are never paired against the policy, or when they're too little rest.
-  claim if result is some(pair) {
-    pair.first == first
-      and pair.second == second
-      and rules.split is some(split)
+  claim if result is not none {
+    rules.split is some(split)
       and max(first.longest_sleep, second.longest_sleep) >= split.sleeper_minutes
       and min(first.minutes, second.minutes) >= split.other_minutes
       and first.minutes + second.minutes >= split.total_minutes

@@ -31,6 +31,11 @@ test "the second rest has to start within a workday of the first" {
   expect not pairs(resting(0, 480, 480), resting(480 + 841, 120))
 }
 
+test "a rest can't be paired with itself, or with one that began before it ended" {
+  sleep = resting(0, 480, 480)
+  expect not pairs(sleep, each(sleep, resting(479, 120), resting(-200, 120)))
+}
+
 test "a reset can end a pair, but not begin one" {
   expect pairs(resting(0, 120), resting(900, 600, 600))
   expect not pairs(resting(0, 600, 600), resting(900, 120))
