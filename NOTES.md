@@ -11,10 +11,11 @@ SPEC.md is a short brief. Where it's silent, the program follows the shape of th
 6. **Does a violation between two rests spoil their pair?** No. The violation is reported, and the pair stands.
 7. **Which rest "helps most"?** The one that leaves the most minutes of driving, and not the most for each minute of rest. The shorter rests that help are listed beside it.
 8. **Does the week roll by the day or by the minute?** By the day. Days are 24 hours long, at a fixed offset from UTC, so they don't follow daylight saving time.
+9. **May driving alone change which rests are paired?** Yes, under `fewest_violations`. A driver who goes past a limit can reach a minute at which another pairing has no more violations, and more time. The report then shows that pairing's earlier violation, and not this minute. So "one more minute breaks the limit that was named" can't always hold together with "the choice follows the stated preference". SPEC.md states only the second, so it wins.
 
 ## Rules that must always hold
 1. If I drive the minutes that I was told I have, they're no violation, then or later.
-2. I'm never told that I have fewer minutes than I do: one more would break the limit that was named.
+2. I'm never told that I have fewer minutes than I do: one more would break the limit that was named. The next report shows that, unless this minute tips `fewest_violations` to another pairing, which then has one more minute in violation instead (question 9).
 3. Every minute of my log has exactly one duty status.
 4. Time that nobody logged never counts as rest.
 5. Only rests that the policy allows are paired, and where there's a choice, it follows the policy's preference.

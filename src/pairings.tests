@@ -87,6 +87,24 @@ test "the preference decides between a clean record and more time" {
   expect left(longest) == (9h, :driving) and longest.violations() == [over(:workday, 16h, 18h)]
 }
 
+test "one minute too many can tip `fewest_violations` to a pairing that was over earlier" {
+  var driver = replayed(preferring(:fewest_violations), [
+    (:on_duty, 6h),
+    (:off_duty, 5h),
+    (:driving, 3h),
+    (:off_duty, 2h),
+    (:driving, 1m),
+    (:sleeper, 8h),
+  ])
+  expect paired_hours(driver) == [(6, 16)]
+  expect left(driver) == (479m, :driving) and driver.violations() == []
+
+  // Both pairings are now a minute over, and the other one has more time left.
+  driver.add(:driving, 480)
+  expect paired_hours(driver) == [(14, 16)]
+  expect left(driver) == (179m, :driving) and driver.violations() == [over(:workday, 16h, 16h + 1m)]
+}
+
 test "a later rest can't take away a pair that the driver has relied on" {
   var driver = replayed(preferring(each(Preference.all)), [
     (:driving, 9h),
