@@ -7,11 +7,27 @@ type Link<T: Owned + Copy> { item: T, earlier: Frozen<Link<T>>? }
 
 pub fn History.new() -> History<T> { History { newest: none } }
 
-pub fn History.add(edit self, take item: T) { @newest = Frozen.of(Link { item, earlier: @newest }) }
+// The items, oldest first.
+pub spec fn History.items(self) -> [T] { items_up_to(@newest) }
+
+spec fn items_up_to<T: Owned + Copy>(newest: Frozen<Link<T>>?) -> [T] {
+  link = newest else return []
+  items_up_to(link.earlier) + [link.item]
+}
+
+pub fn History.add(edit self, take item: T) {
+  claim identical(@items(), (old self).items() + [old item])
+
+  @newest = Frozen.of(Link { item, earlier: @newest })
+}
 
 pub fn History.oldest_first(self) -> List<T> {
+  claim identical(result, @items())
+
   var items = List<T>(), next = @newest
   while next is some(link) {
+    invariant identical(items_up_to(next) + items.reversed(), @items())
+
     items.push(link.item)
     next = link.earlier
   }
