@@ -3,7 +3,7 @@ import time
 import ./duty_log { minutes_per_day }
 import ./history { History }
 import ./policy { WeekRule }
-import ./violation { Drive, Violation }
+import ./violation { Drive, Limit, Violation, blames }
 
 type RestOfDay = Int where 1 <= it <= minutes_per_day
 
@@ -12,6 +12,7 @@ type RestOfDay = Int where 1 <= it <= minutes_per_day
 pub type Week { rule: WeekRule, room: List<Int>, until_tomorrow: RestOfDay }
   claim @room.size == @rule.days
   claim every room in @room { room <= @rule.duty_minutes }
+  claim every day in 1..@room.size { @room[day - 1] <= @room[day] }
 
 // At the time `at`, a day with `minutes` of work drops out of the week. If the driver has done no
 // more work by then, the week has `room` for that many minutes.
@@ -24,18 +25,34 @@ pub fn Week.new(rule: WeekRule, utc_offset: time.Offset, now: Int) -> Week {
 
 fn full_room(rule: WeekRule) -> List<Int> { List.filled(rule.days, Int(rule.duty_minutes)) }
 
-// Whether driving this long from now stays within the room of each day that it reaches.
-pub spec fn Week.has_room_for(self, minutes: Int) -> Bool {
-  minutes <= 0
-    or (minutes <= @until_tomorrow + @rule.duty_minutes and every day in 0..@room.size {
-      end = @until_tomorrow + day * minutes_per_day
-      if minutes > end - minutes_per_day { min(minutes, end) <= @room[day] }
-    })
+// The day that it will be after this many minutes. Today is day 0.
+spec fn Week.day_after(self, minutes: Int) -> Int {
+  (minutes + minutes_per_day - @until_tomorrow) / minutes_per_day
+}
+
+// The room in the week that ends on `day`, after this much work from now.
+spec fn Week.room_on(self, day: Int, work: Int) -> Int {
+  until_it_begins = @until_tomorrow + (day - @rule.days) * minutes_per_day
+  (@room.get(day) else @rule.duty_minutes) - max(work - max(until_it_begins, 0), 0)
+}
+
+// Whether a driver who works this long from now finds the week full, whichever week it is by then.
+pub spec fn Week.is_full_after(self, work: Int) -> Bool { @room_on(@day_after(work), work) <= 0 }
+
+// Whether this is `before`, that many minutes later and with no restart.
+pub spec fn Week.is_after(self, before: Week, minutes: Int, is_work: Bool) -> Bool {
+  days = before.day_after(minutes)
+  @rule == before.rule
+    and @until_tomorrow == before.until_tomorrow + days * minutes_per_day - minutes
+    and every day, room in @room {
+      room == before.room_on(days + day, if is_work { minutes } else { 0 })
+    }
 }
 
 // Returns how long the driver may drive without stopping, counting hours that come back on the way.
 pub fn Week.driving_left(self) -> Size {
-  claim every minutes in 0..=result { @has_room_for(minutes) }
+  claim every minutes in 0..result { not @is_full_after(minutes) }
+  claim @is_full_after(result)
 
   for day, room in @room {
     if room < @until_end_of(day) { return max(room, 0) }
@@ -68,12 +85,28 @@ pub fn Week.waits_worth_trying(self) -> List<Int> {
 
 // Records what's over the limit in a drive that's about to be spent.
 pub fn Week.judge(self, drive: Drive, edit violations: History<Violation>) {
-  claim if @has_room_for(drive.minutes) { identical(violations, old violations) }
+  spec fits = every minutes in 0..drive.minutes { not @is_full_after(minutes) }
+
+  claim if fits { identical(violations, old violations) }
+  claim every limit: Limit {
+    every minute: Int {
+      blames(violations.items(), limit, minute)
+        == (blames((old violations).items(), limit, minute)
+          or (limit == :week and drive.includes(minute) and @is_full_after(minute - drive.start)))
+    }
+  }
 
   var ahead = copy self, done = 0
   while done < drive.minutes {
-    invariant if @has_room_for(drive.minutes) {
-      ahead.has_room_for(drive.minutes - done) and identical(violations, old violations)
+    invariant 0 <= done <= drive.minutes and ahead.is_after(self, done, is_work: true)
+    invariant if fits { identical(violations, old violations) }
+    invariant every limit: Limit {
+      every minute: Int {
+        into = minute - drive.start
+        blames(violations.items(), limit, minute)
+          == (blames((old violations).items(), limit, minute)
+            or (limit == :week and 0 <= into < done and @is_full_after(into)))
+      }
     }
 
     minutes = min(drive.minutes - done, ahead.until_tomorrow)
@@ -96,8 +129,12 @@ pub fn Week.finish_rest(edit self, minutes: Size) {
 fn Week.until_end_of(self, day: Int) -> Int { @until_tomorrow + day * minutes_per_day }
 
 fn Week.pass(edit self, minutes: Size, is_work: Bool) {
+  claim @is_after(old self, minutes, is_work)
+
   var left = minutes
   while left > 0 {
+    invariant left <= minutes and @is_after(old self, minutes - left, is_work)
+
     today = min(left, @until_tomorrow)
     @pass_within_day(today, is_work)
     left -= today
@@ -106,6 +143,8 @@ fn Week.pass(edit self, minutes: Size, is_work: Bool) {
 
 fn Week.pass_within_day(edit self, minutes: Size, is_work: Bool) {
   require minutes <= @until_tomorrow
+
+  claim @is_after(old self, minutes, is_work)
 
   if is_work {
     for edit room in @room { room -= minutes }
