@@ -8,7 +8,7 @@ import ./violation { Drive }
 import ./workday { Workday }
 
 // `ways` is in order of how soon they pair, which is what settles a tie.
-pub type Pairings { prefer: Preference, ways: List<Workday>, best: Size }
+pub type Pairings { pub readonly prefer: Preference, pub readonly ways: List<Workday>, best: Size }
   claim is_best(@prefer, @ways, @best)
 
 pub fn Pairings.new(rules: Policy) -> Pairings {
@@ -29,8 +29,24 @@ pub fn Pairings.judge(edit self, drive: Drive) {
     identical(@chosen(), (old self).chosen())
   }
 
+  // One minute more adds a minute of violation. It changes the choice only for a way that allows
+  // it.
+  claim if drive.minutes == max((old self).chosen().left.least(), 0) + 1 {
+    @is_one_minute_over((old self).chosen(), drive)
+  }
+
+  claim every way in @ways {
+    any before in old @ways { way.is_after_judging(before, drive) }
+  }
+
   @commit_to(@minutes_relied_on(drive))
   @judge_each(drive)
+}
+
+spec fn Pairings.is_one_minute_over(self, before: Workday, drive: Drive) -> Bool {
+  @chosen().minutes_over == before.minutes_over + 1
+    and (@chosen().left == before.left
+      or (@prefer == :fewest_violations and @chosen().left.least() >= drive.minutes))
 }
 
 pub fn Pairings.spend(edit self, minutes: Size, is_driving: Bool) {
@@ -56,12 +72,17 @@ pub fn Pairings.finish_rest(edit self, rules: Policy, taken: Rest) {
 // Returns how far into the drive the last minute ends that the way chosen just before it allowed.
 // The choice can change partway, as violations pile up, and a report could be made at any minute.
 fn Pairings.minutes_relied_on(self, drive: Drive) -> Int {
+  spec allowed = max(@chosen().left.least(), 0)
+
   claim if drive.minutes <= @chosen().left.least() { result == drive.minutes }
+  claim if drive.minutes == allowed + 1 { result <= allowed }
 
   if drive.minutes <= @chosen().left.least() { return drive.minutes }
 
   var longest = 0
   for way in @ways {
+    invariant longest >= 0 and if drive.minutes == allowed + 1 { longest <= allowed }
+
     minutes = min(drive.minutes, way.left.least())
     if way.first_half is not none or minutes <= longest { continue }
 
@@ -77,7 +98,9 @@ fn Pairings.minutes_relied_on(self, drive: Drive) -> Int {
 // Drops each way in which these next minutes of driving would be a violation. Otherwise a later
 // rest could make one of those the choice, and blame the driver for doing as they were told.
 fn Pairings.commit_to(edit self, minutes: Int) {
-  claim if minutes <= (old self).chosen().left.least() { identical(@chosen(), (old self).chosen()) }
+  claim if minutes == 0 or minutes <= (old self).chosen().left.least() {
+    identical(@chosen(), (old self).chosen())
+  }
 
   if minutes == 0 { return }
 
@@ -86,20 +109,22 @@ fn Pairings.commit_to(edit self, minutes: Int) {
 }
 
 fn Pairings.judge_each(edit self, drive: Drive) {
-  claim if drive.minutes <= (old self).chosen().left.least() {
+  claim if drive.minutes <= max((old self).chosen().left.least(), 0) {
     identical(@chosen(), (old self).chosen())
   }
 
+  claim if drive.minutes == max((old self).chosen().left.least(), 0) + 1 {
+    @is_one_minute_over((old self).chosen(), drive)
+  }
+
+  claim @ways.size == old @ways.size
+    and every at, way in @ways { way.is_after_judging((old @ways)[at], drive) }
+
   for at in 0..@ways.size {
+    invariant every i in 0..at { @ways[i].is_after_judging((old @ways)[i], drive) }
     invariant every i in 0..@ways.size {
       (before, after) = ((old @ways)[i], @ways[i])
-      if i >= at or drive.minutes <= before.left.least() {
-        identical(after, before)
-      } else {
-        after.left == before.left
-          and after.first_half == before.first_half
-          and after.minutes_over >= before.minutes_over
-      }
+      if i >= at or drive.minutes <= max(before.left.least(), 0) { identical(after, before) }
     }
 
     @ways[at].judge(drive)

@@ -5,7 +5,7 @@ import ./history { History }
 import ./pairings { Pairings }
 import ./policy { Policy }
 import ./rest { Pair, Rest }
-import ./violation { Drive, Limit, Violation }
+import ./violation { Drive, Limit, Violation, blames }
 import ./week { HoursBack, Week }
 
 // What a rest is worth depends on its whole length, so one that's under way is kept apart, and
@@ -20,6 +20,7 @@ type Clocks {
   breaks: BreakClock?,
   other_violations: History<Violation>,  // Each pairing has its own, of the two daily limits.
 }
+  claim @day.prefer == (@rules.split?.prefer else :earliest)
 
 // Starts with a driver who has just had a full reset, and has no hours on the week.
 pub fn Replay.rested(rules: Policy, start: Minute) -> Replay {
@@ -37,9 +38,15 @@ pub fn Replay.with_unknown_past(rules: Policy, start: Minute) -> Replay {
 
 // Adds the driver's next minutes.
 pub fn Replay.add(edit self, status: Status, minutes: Size) {
+  spec allowed = (old self).minutes_left()
+
   // Driving the minutes left, or fewer, adds no violation and changes none.
-  claim if status == :driving and minutes <= (old self).minutes_left() {
-    @violations() == (old self).violations()
+  claim if status == :driving and minutes <= allowed { @violations() == (old self).violations() }
+
+  // One more is a violation of the limit that was named, unless it changes which rests are paired.
+  claim if status == :driving and minutes == allowed + 1 and @violations() returns found {
+    blames(found, (old self).binding_limit(), @now() - 1)
+      or @clocks.has_tipped_from((old self).clocks_now())
   }
 
   // A gap is never a break, a reset or half of a pair.
@@ -122,10 +129,38 @@ spec fn Clocks.is_after_gap(self, before: Clocks, minutes: Int) -> Bool {
     }
 }
 
+// Whether the minute that was just driven over a daily limit has made `fewest_violations` choose
+// another pairing, which allows it but was over for one more minute in the past.
+spec fn Clocks.has_tipped_from(self, before: Clocks) -> Bool {
+  @rules.split?.prefer == :fewest_violations
+    and before.day.chosen().left.least() < @now - before.now
+    and @day.chosen().left.least() >= 0
+    and @day.chosen().minutes_over == before.day.chosen().minutes_over + 1
+}
+
+spec fn Clocks.blames(self, limit: Limit, minute: Int) -> Bool {
+  blames(@day.chosen().violations.items(), limit, minute)
+    or blames(@other_violations.items(), limit, minute)
+}
+
+// Whether this much driving from now leaves nothing under the limit.
+spec fn Clocks.is_used_up_by(self, limit: Limit, driving: Int) -> Bool {
+  match limit {
+    :week => @week.is_full_after(driving)
+    :workday | :driving => @day.chosen().left.is_used_up_by(limit, driving)
+    :break_due => @breaks is some(clock) and driving >= clock.driving_left
+  }
+}
+
 fn Clocks.work(edit self, status: Status, minutes: Size) {
+  claim @rules == old @rules and @now == old @now + minutes
   claim if 0 < minutes <= (old self).tightest().minutes and status == :driving {
     identical(@other_violations, old @other_violations)
       and identical(@day.chosen().violations, (old @day).chosen().violations)
+  }
+
+  claim if status == :driving and minutes == (old self).tightest().minutes + 1 {
+    @blames((old self).tightest().limit, @now - 1) or @has_tipped_from(old self)
   }
 
   claim if status == :unlogged { @is_after_gap(old self, minutes) }
@@ -174,9 +209,15 @@ fn Clocks.tightest(self) -> Allowance {
       and if @breaks is some(clock) { result.minutes <= clock.driving_left }
   }
 
+  claim @is_used_up_by(result.limit, result.minutes)
+
   @allowances().min_by(each => each.minutes) else panic("every policy limits driving")
 }
 
 fn Clocks.violations(self) -> List<Violation> {
+  claim every limit: Limit {
+    every minute: Int { blames(result, limit, minute) == @blames(limit, minute) }
+  }
+
   violation.joined(@day.chosen().violations.oldest_first() + @other_violations.oldest_first())
 }

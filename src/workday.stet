@@ -3,7 +3,7 @@
 import ./history { History }
 import ./policy { Balance, Policy }
 import ./rest { Pair, Rest }
-import ./violation { Drive, Violation }
+import ./violation { Drive, Limit, Violation, blames }
 
 pub type Workday {
   pub readonly left: TimeLeft,
@@ -20,6 +20,11 @@ pub data TimeLeft { driving: Balance, workday: Balance }
 pub data FirstHalf { taken: Rest, left: TimeLeft }
 
 pub fn TimeLeft.least(self) -> Int { min(@driving, @workday) }
+
+// Whether this much driving uses up one of the two daily limits.
+pub spec fn TimeLeft.is_used_up_by(self, limit: Limit, driving: Int) -> Bool {
+  (limit == :driving and driving >= @driving) or (limit == :workday and driving >= @workday)
+}
 
 fn TimeLeft.full(rules: Policy) -> TimeLeft {
   TimeLeft { driving: rules.driving_minutes, workday: rules.workday_minutes }
@@ -40,8 +45,26 @@ pub fn Workday.new(rules: Policy) -> Workday {
   }
 }
 
+// Whether this is `before`, with just those minutes of the drive recorded that are over a limit.
+pub spec fn Workday.is_after_judging(self, before: Workday, drive: Drive) -> Bool {
+  @left == before.left
+    and @first_half == before.first_half
+    and identical(@pairs, before.pairs)
+    and @minutes_over == before.minutes_over + max(drive.minutes - max(@left.least(), 0), 0)
+    and every limit: Limit {
+      every minute: Int {
+        blames(@violations.items(), limit, minute)
+          == (blames(before.violations.items(), limit, minute)
+            or (drive.includes(minute) and @left.is_used_up_by(limit, minute - drive.start)))
+      }
+    }
+}
+
 // Records what's over the limits in a drive that's about to be spent.
 pub fn Workday.judge(edit self, drive: Drive) {
+  claim @is_after_judging(old self, drive)
+  claim if drive.minutes <= max(@left.least(), 0) { identical(self, old self) }
+
   drive.record_excess(:driving, @left.driving, edit @violations)
   drive.record_excess(:workday, @left.workday, edit @violations)
   @minutes_over += drive.excess(@left.least())
