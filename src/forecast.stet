@@ -15,6 +15,12 @@ pub fn rest_options(driver: Replay) -> List<RestOption> {
     option.status.is_rest and option.minutes_left > driver.minutes_left()
   }
 
+  // It gives what it promises.
+  claim every option in result {
+    try_rest(driver, option.status, option.minutes) returns _
+      and option == try_rest(driver, option.status, option.minutes)
+  }
+
   now = driver.minutes_left()
   enough = driver.rules().smallest_limit()
   var options = List<RestOption>(), best_off_duty = now, best = now
@@ -54,8 +60,7 @@ pub fn most_helpful(options: [RestOption]) -> RestOption? {
 }
 
 fn try_rest(driver: Replay, status: Status, minutes: Size) -> RestOption {
-  var rested = copy driver
-  rested.add(status, minutes)
+  rested = driver.after(status, minutes)
   RestOption {
     status,
     minutes,

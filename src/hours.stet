@@ -1,11 +1,13 @@
 // The library's entry point: all that a dispatcher needs to know, from a policy and a log.
-import ./duty_log { DutyLog, Entry }
+import ./duty_log { DutyLog, Entry, Minute }
 import ./forecast { RestOption }
 import ./policy { Policy }
 import ./replay { Allowance, Replay }
 import ./rest { Pair }
 import ./violation { Limit, Violation }
 import ./week { HoursBack }
+
+part promises, proofs/hours
 
 // What came before the log.
 pub type Past =
@@ -28,13 +30,21 @@ pub data Report {
 }
 
 pub fn report(rules: Policy, log: DutyLog, past: Past = :unknown) -> Report {
-  var driver = match past {
-    :unknown => Replay.with_unknown_past(rules, log.start())
-    :rested => Replay.rested(rules, log.start())
+  spec last = replayed(at_start(rules, log.start(), past), log.entries)
+
+  claim result.minutes_left == last.minutes_left() and result.binding_limit == last.binding_limit()
+  claim result.violations == last.violations() and result.pairs == last.pairs()
+  claim result.rest_options == forecast.rest_options(last)
+
+  // Every rest that's suggested helps, and the best is one of them that gives the most.
+  claim (result.best_rest is none) == result.rest_options.is_empty()
+  claim if result.best_rest is some(best) {
+    result.rest_options.has(best) and every option in result.rest_options {
+      result.minutes_left < option.minutes_left <= best.minutes_left
+    }
   }
 
-  for entry in log.entries { driver.add(entry.status, entry.minutes()) }
-
+  driver = replayed(at_start(rules, log.start(), past), log.entries)
   rest_options = forecast.rest_options(driver)
   Report {
     now: driver.now(),
@@ -48,5 +58,18 @@ pub fn report(rules: Policy, log: DutyLog, past: Past = :unknown) -> Report {
     best_rest: forecast.most_helpful(rest_options),
     rest_options,
     hours_back: driver.hours_back(),
+  }
+}
+
+fn replayed(first: Replay, entries: [Entry]) -> Replay {
+  var driver = copy first
+  for entry in entries { driver.add(entry.status, entry.minutes()) }
+  driver
+}
+
+fn at_start(rules: Policy, start: Minute, past: Past) -> Replay {
+  match past {
+    :unknown => Replay.with_unknown_past(rules, start)
+    :rested => Replay.rested(rules, start)
   }
 }

@@ -67,6 +67,13 @@ pub fn Replay.add(edit self, status: Status, minutes: Size) {
   }
 }
 
+// Returns the replay as it would be after these minutes.
+pub fn Replay.after(self, status: Status, minutes: Size) -> Replay {
+  var later = copy self
+  later.add(status, minutes)
+  later
+}
+
 pub fn Replay.rules(self) -> Policy { @clocks.rules }
 pub fn Replay.now(self) -> Int { @rest_so_far().end() }
 
