@@ -17,6 +17,8 @@ pub proof fn minutes_left_are_legal(
     after.violations == before.violations
   } by {
     one_more_entry(at_start(rules, log.start(), past), log.entries, drive, longer.entries)
+    prove longer.start() == log.start()
+    legal_for_a_replay(replayed(at_start(rules, log.start(), past), log.entries), drive.minutes())
   }
 }
 

@@ -5,12 +5,15 @@ import ./history { History }
 import ./pairings { Pairings }
 import ./policy { Policy }
 import ./rest { Pair, Rest }
+import ./timeline { Timeline }
 import ./violation { Drive, Limit, Violation, blames }
 import ./week { HoursBack, Week }
 
 // What a rest is worth depends on its whole length, so one that's under way is kept apart, and
 // `clocks` stays at its start until it ends.
-pub type Replay { clocks: Clocks, resting: Rest? }
+pub type Replay { clocks: Clocks, resting: Rest?, pub readonly past: ProofOnly<Timeline> }
+  claim @clocks.past == @past.before_rest()
+  claim if @resting is some(taken) { @past.ends_with(taken) } else { @clocks.past == @past }
 
 type Clocks {
   rules: Policy,
@@ -19,21 +22,36 @@ type Clocks {
   week: Week,
   breaks: BreakClock?,
   other_violations: History<Violation>,  // Each pairing has its own, of the two daily limits.
+  past: ProofOnly<Timeline>,
 }
   claim @day.prefer == (@rules.split?.prefer else :earliest)
+  claim @now == @past.end()
+  // Each clock shows what the rulebook counts from the driver's whole past.
+  claim (@breaks is none) == (@rules.breaks is none)
+  claim if @breaks is some(clock) and @rules.breaks is some(rule) { clock.follows(rule, @past) }
 
 // Starts with a driver who has just had a full reset, and has no hours on the week.
 pub fn Replay.rested(rules: Policy, start: Minute) -> Replay {
+  claim result.rules() == rules
+  claim result.past == timeline.up_to(start, :off_duty, rules.reset_minutes)
+
   // The reset is still under way, so that more rest at the top of the log doesn't start a workday.
   reset = Rest { start: start - rules.reset_minutes, minutes: rules.reset_minutes }
-  Replay { clocks: Clocks.new(rules, reset.start), resting: reset }
+  Replay {
+    clocks: Clocks.new(rules, reset.start),
+    resting: reset,
+    past: proof_only(timeline.up_to(start, :off_duty, reset.minutes)),
+  }
 }
 
 // Starts after a gap that reaches as far back as any rule can look.
 pub fn Replay.with_unknown_past(rules: Policy, start: Minute) -> Replay {
+  claim result.rules() == rules
+  claim result.past == timeline.up_to(start, :unlogged, policy.max_minutes)
+
   var clocks = Clocks.new(rules, start - policy.max_minutes)
   clocks.work(:unlogged, policy.max_minutes)
-  Replay { clocks, resting: none }
+  Replay { past: proof_only(clocks.past), clocks, resting: none }
 }
 
 // Adds the driver's next minutes.
@@ -54,6 +72,9 @@ pub fn Replay.add(edit self, status: Status, minutes: Size) {
     @resting is none and @clocks.is_after_gap((old self).clocks_now(), minutes)
   }
 
+  claim @rules() == (old self).rules()
+  claim if minutes > 0 { @past == (old @past).then(status, minutes) }
+
   if minutes == 0 { return }
 
   if status.is_rest {
@@ -65,6 +86,8 @@ pub fn Replay.add(edit self, status: Status, minutes: Size) {
     @resting = none
     @clocks.work(status, minutes)
   }
+
+  @past = proof_only(@past.then(status, minutes))
 }
 
 // Returns the replay as it would be after these minutes.
@@ -112,8 +135,10 @@ fn Replay.rest_so_far(self) -> Rest { @resting else Rest { start: @clocks.now } 
 
 // Returns the clocks as they'd be if the driver went back to work now.
 fn Replay.clocks_now(self) -> Clocks {
+  claim result.rules == @clocks.rules and result.past == @past
+
   var clocks = @clocks
-  if @resting is some(taken) { clocks.finish_rest(taken) }
+  if @resting is some(taken) { clocks.finish_rest(taken, @past) }
   clocks
 }
 
@@ -125,6 +150,7 @@ fn Clocks.new(rules: Policy, now: Int) -> Clocks {
     week: Week.new(rules.week, rules.utc_offset_minutes, now),
     breaks: rules.breaks.map(rule => BreakClock.new(rule)),
     other_violations: History.new(),
+    past: proof_only(:begins(now)),
   }
 }
 
@@ -160,7 +186,9 @@ spec fn Clocks.is_used_up_by(self, limit: Limit, driving: Int) -> Bool {
 }
 
 fn Clocks.work(edit self, status: Status, minutes: Size) {
-  claim @rules == old @rules and @now == old @now + minutes
+  proved require not status.is_rest
+
+  claim @rules == old @rules and @past == (old @past).then(status, minutes)
   claim if 0 < minutes <= (old self).tightest().minutes and status == :driving {
     identical(@other_violations, old @other_violations)
       and identical(@day.chosen().violations, (old @day).chosen().violations)
@@ -185,13 +213,19 @@ fn Clocks.work(edit self, status: Status, minutes: Size) {
   @week.spend(minutes)
   if edit @breaks is some(clock) { clock.spend(minutes, is_driving) }
   @now += minutes
+  @past = proof_only(@past.then(status, minutes))
 }
 
-fn Clocks.finish_rest(edit self, taken: Rest) {
+fn Clocks.finish_rest(edit self, taken: Rest, past: ProofOnly<Timeline>) {
+  proved require past.before_rest() == @past and past.ends_with(taken)
+
+  claim @rules == old @rules and @past == past
+
   @day.finish_rest(@rules, taken)
   @week.finish_rest(taken.minutes)
   if edit @breaks is some(clock) { clock.rest(taken.minutes) }
   @now += taken.minutes
+  @past = past
 }
 
 fn Clocks.allowances(self) -> List<Allowance> {

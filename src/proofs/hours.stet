@@ -27,3 +27,13 @@ proof fn one_more_entry(first: Replay, entries: [Entry], last: Entry, longer: [E
     replayed.given(first, longer).after(entries.size + 1).driver,
   )
 }
+
+proof fn legal_for_a_replay(driver: Replay, minutes: Size) {
+  claim if driver.after(:driving, minutes) returns later
+      and driver.minutes_left() returns left
+      and driver.violations() returns before
+      and later.violations() returns after
+      and minutes <= left {
+    after == before
+  }
+}
