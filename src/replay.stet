@@ -27,6 +27,7 @@ type Clocks {
   claim @day.prefer == (@rules.split?.prefer else :earliest)
   claim @now == @past.end()
   // Each clock shows what the rulebook counts from the driver's whole past.
+  claim @week.follows(@rules, @past)
   claim (@breaks is none) == (@rules.breaks is none)
   claim if @breaks is some(clock) and @rules.breaks is some(rule) { clock.follows(rule, @past) }
 
@@ -67,7 +68,7 @@ pub fn Replay.add(edit self, status: Status, minutes: Size) {
       or @clocks.has_tipped_from((old self).clocks_now())
   }
 
-  // A gap is never a break, a reset or half of a pair.
+  // A gap is never a break, a reset, a restart or half of a pair.
   claim if status == :unlogged and minutes > 0 {
     @resting is none and @clocks.is_after_gap((old self).clocks_now(), minutes)
   }
@@ -154,9 +155,10 @@ fn Clocks.new(rules: Policy, now: Int) -> Clocks {
   }
 }
 
-// Whether this is `before` with the whole gap taken off the daily limits and the time to a break.
+// Whether this is `before` with the whole gap taken off every limit.
 spec fn Clocks.is_after_gap(self, before: Clocks, minutes: Int) -> Bool {
   @day.chosen().is_after_driving(before.day.chosen(), minutes)
+    and @week.is_after(before.week, minutes, is_work: true)
     and if before.breaks is some(earlier) {
       @breaks is some(clock) and clock.driving_left == earlier.driving_left - minutes
     }
@@ -211,6 +213,7 @@ fn Clocks.work(edit self, status: Status, minutes: Size) {
   is_driving = status is :driving | :unlogged
   @day.spend(minutes, is_driving)
   @week.spend(minutes)
+  proof week.work_is_counted(@rules, old @week, @week, @past, status, minutes)
   if edit @breaks is some(clock) { clock.spend(minutes, is_driving) }
   @now += minutes
   @past = proof_only(@past.then(status, minutes))
@@ -223,6 +226,7 @@ fn Clocks.finish_rest(edit self, taken: Rest, past: ProofOnly<Timeline>) {
 
   @day.finish_rest(@rules, taken)
   @week.finish_rest(taken.minutes)
+  proof week.rest_is_counted(@rules, old @week, @week, past)
   if edit @breaks is some(clock) { clock.rest(taken.minutes) }
   @now += taken.minutes
   @past = past

@@ -1,9 +1,13 @@
 // The limit on work in the rolling week. A day's hours come back when it drops out of the week.
 import time
-import ./duty_log { minutes_per_day }
+import ./duty_log { Status, minutes_per_day }
 import ./history { History }
-import ./policy { WeekRule }
+import ./policy { Policy, WeekRule }
+import ./rulebook
+import ./timeline { Activity, Timeline }
 import ./violation { Drive, Limit, Violation, blames }
+
+part proofs/week
 
 type RestOfDay = Int where 1 <= it <= minutes_per_day
 
@@ -39,14 +43,17 @@ spec fn Week.room_on(self, day: Int, work: Int) -> Int {
 // Whether a driver who works this long from now finds the week full, whichever week it is by then.
 pub spec fn Week.is_full_after(self, work: Int) -> Bool { @room_on(@day_after(work), work) <= 0 }
 
+spec fn Week.is_later_by(self, before: Week, minutes: Int) -> Bool {
+  @rule == before.rule
+    and minutes + @until_tomorrow
+      == before.until_tomorrow + before.day_after(minutes) * minutes_per_day
+}
+
 // Whether this is `before`, that many minutes later and with no restart.
 pub spec fn Week.is_after(self, before: Week, minutes: Int, is_work: Bool) -> Bool {
-  days = before.day_after(minutes)
-  @rule == before.rule
-    and @until_tomorrow == before.until_tomorrow + days * minutes_per_day - minutes
-    and every day, room in @room {
-      room == before.room_on(days + day, if is_work { minutes } else { 0 })
-    }
+  @is_later_by(before, minutes) and every day, room in @room {
+    room == before.room_on(before.day_after(minutes) + day, if is_work { minutes } else { 0 })
+  }
 }
 
 // Returns how long the driver may drive without stopping, counting hours that come back on the way.
@@ -117,10 +124,25 @@ pub fn Week.judge(self, drive: Drive, edit violations: History<Violation>) {
   }
 }
 
-pub fn Week.spend(edit self, minutes: Size) { @pass(minutes, is_work: true) }
+pub fn Week.spend(edit self, minutes: Size) {
+  claim @is_after(old self, minutes, is_work: true)
+
+  @pass(minutes, is_work: true)
+}
+
+// A rest empties the week if it's as long as a restart. Otherwise the days just go by.
+pub spec fn Week.is_after_rest(self, before: Week, minutes: Int) -> Bool {
+  if before.rule.restart_minutes is some(restart) and minutes >= restart {
+    @is_later_by(before, minutes) and every room in @room { room == @rule.duty_minutes }
+  } else {
+    @is_after(before, minutes, is_work: false)
+  }
+}
 
 // `minutes` is the whole length of an unbroken rest.
 pub fn Week.finish_rest(edit self, minutes: Size) {
+  claim @is_after_rest(old self, minutes)
+
   @pass(minutes, is_work: false)
   if @rule.restart_minutes is some(restart) and minutes >= restart { @room = full_room(@rule) }
 }

@@ -20,6 +20,12 @@ test "a restart empties the week, where the policy has one" {
   expect left(replayed(no_restart, [(:on_duty, 70h), (:off_duty, 34h)])) == (0m, :week)
 }
 
+test "a gap is no restart, and interrupts one" {
+  expect replayed(us, [(:on_duty, 30h), (:unlogged, 34h), (:off_duty, 10h)]).minutes_left() == 360
+  driver = replayed(us, [(:on_duty, 70h), (:off_duty, 33h), (:unlogged, 1m), (:sleeper, 33h)])
+  expect left(driver) == (0m, :week)
+}
+
 test "hours that come back at midnight count only if the driver can drive until then" {
   expect left(replayed(short_week, [(:on_duty, 18h), (:off_duty, 28h - 1m)])) == (2h, :week)
   expect left(replayed(short_week, [(:on_duty, 18h), (:off_duty, 28h)])) == (11h, :driving)
