@@ -51,11 +51,16 @@ spec fn Pairings.is_one_minute_over(self, before: Workday, drive: Drive) -> Bool
 
 pub fn Pairings.spend(edit self, minutes: Size, is_driving: Bool) {
   // Driving doesn't change the choice.
-  claim if is_driving { @chosen().is_after_driving((old self).chosen(), minutes) }
+  claim if is_driving {
+    @chosen().is_after_spending((old self).chosen(), minutes, is_driving)
+  }
+
+  claim @ways.size == old @ways.size
+  claim every at, way in @ways { way.is_after_spending((old @ways)[at], minutes, is_driving) }
 
   for at in 0..@ways.size {
     invariant every i in 0..at {
-      if is_driving { @ways[i].is_after_driving((old @ways)[i], minutes) }
+      @ways[i].is_after_spending((old @ways)[i], minutes, is_driving)
     }
 
     @ways[at].spend(minutes, is_driving)
@@ -65,6 +70,10 @@ pub fn Pairings.spend(edit self, minutes: Size, is_driving: Bool) {
 }
 
 pub fn Pairings.finish_rest(edit self, rules: Policy, taken: Rest) {
+  claim every way in @ways {
+    any before in old @ways { way.is_after_rest(before, rules, taken) }
+  }
+
   @ways = contenders(@prefer, @ways.flat_map(way => way.after_rest(rules, taken)))
   @best = find_best(@prefer, @ways)
 }
@@ -174,6 +183,10 @@ fn is_preferred(prefer: Preference, way: Workday, other: Workday) -> Bool {
 
 // Returns the ways that could still be chosen, in the same order.
 fn contenders(prefer: Preference, take ways: List<Workday>) -> List<Workday> {
+  claim every way in result {
+    any given in old ways { identical(way, given) }
+  }
+
   var kept = List<Workday>()
   for way in take ways {
     if kept.any(earlier => stays_ahead(prefer, earlier, way, wins_ties: true)) { continue }

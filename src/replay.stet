@@ -8,6 +8,7 @@ import ./rest { Pair, Rest }
 import ./timeline { Timeline }
 import ./violation { Drive, Limit, Violation, blames }
 import ./week { HoursBack, Week }
+import ./workday
 
 // What a rest is worth depends on its whole length, so one that's under way is kept apart, and
 // `clocks` stays at its start until it ends.
@@ -27,6 +28,7 @@ type Clocks {
   claim @day.prefer == (@rules.split?.prefer else :earliest)
   claim @now == @past.end()
   // Each clock shows what the rulebook counts from the driver's whole past.
+  claim every way in @day.ways { way.follows(@rules, @past) }
   claim @week.follows(@rules, @past)
   claim (@breaks is none) == (@rules.breaks is none)
   claim if @breaks is some(clock) and @rules.breaks is some(rule) { clock.follows(rule, @past) }
@@ -157,7 +159,7 @@ fn Clocks.new(rules: Policy, now: Int) -> Clocks {
 
 // Whether this is `before` with the whole gap taken off every limit.
 spec fn Clocks.is_after_gap(self, before: Clocks, minutes: Int) -> Bool {
-  @day.chosen().is_after_driving(before.day.chosen(), minutes)
+  @day.chosen().is_after_spending(before.day.chosen(), minutes, is_driving: true)
     and @week.is_after(before.week, minutes, is_work: true)
     and if before.breaks is some(earlier) {
       @breaks is some(clock) and clock.driving_left == earlier.driving_left - minutes
@@ -211,7 +213,15 @@ fn Clocks.work(edit self, status: Status, minutes: Size) {
 
   // A gap may have been spent driving.
   is_driving = status is :driving | :unlogged
+  spec judged = @day.ways
+  prove every way in judged { way.follows(@rules, @past) }
   @day.spend(minutes, is_driving)
+  prove every at in 0..@day.ways.size {
+    @day.ways[at].follows(@rules, @past.then(status, minutes))
+  } by {
+    workday.work_is_counted(@rules, judged[at], @day.ways[at], @past, status, minutes)
+  }
+
   @week.spend(minutes)
   proof week.work_is_counted(@rules, old @week, @week, @past, status, minutes)
   if edit @breaks is some(clock) { clock.spend(minutes, is_driving) }
@@ -225,6 +235,14 @@ fn Clocks.finish_rest(edit self, taken: Rest, past: ProofOnly<Timeline>) {
   claim @rules == old @rules and @past == past
 
   @day.finish_rest(@rules, taken)
+  prove every way in @day.ways {
+    every before in old @day.ways {
+      if way.is_after_rest(before, @rules, taken) { way.follows(@rules, past) }
+    }
+  } by {
+    workday.rest_is_counted(@rules, before, way, past, taken)
+  }
+
   @week.finish_rest(taken.minutes)
   proof week.rest_is_counted(@rules, old @week, @week, past)
   if edit @breaks is some(clock) { clock.rest(taken.minutes) }

@@ -91,6 +91,20 @@ pub spec fn Timeline.ends_with(self, taken: Rest) -> Bool {
     and taken.latest_sleep == @current_run(:sleep)
 }
 
+// Whether `taken` is the whole of one of the rests, the last of which may still be under way.
+pub spec fn Timeline.has_rest(self, taken: Rest) -> Bool {
+  claim if result { taken.start < taken.start + taken.minutes <= @end() }
+
+  @ends_with(taken) or @has_work_after(taken)
+}
+
+spec fn Timeline.has_work_after(self, taken: Rest) -> Bool {
+  claim if result { taken.start < taken.start + taken.minutes <= @end() }
+
+  :goes_on(before, status, _) = self else return false
+  (Activity.work.includes(status) and before.ends_with(taken)) or before.has_work_after(taken)
+}
+
 // Leaves out the rest that's under way at the end, if there is one.
 pub spec fn Timeline.before_rest(self) -> Timeline {
   claim result.start() == @start() and result.end() == @end() - @current_run(:rest)
@@ -113,4 +127,8 @@ pub proof fn short_rest_renews_nothing(timeline: Timeline, activity: Activity, l
   claim if timeline.current_run(activity) < length {
     timeline.end_of_last(activity, length) == timeline.before_rest().end_of_last(activity, length)
   }
+}
+
+pub proof fn rest_ends_no_other(timeline: Timeline, taken: Rest) {
+  claim timeline.has_work_after(taken) == timeline.before_rest().has_work_after(taken)
 }

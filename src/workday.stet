@@ -1,9 +1,14 @@
 // The two daily limits, on driving and on how long after coming on duty one may still drive, as
 // they stand under one way of pairing the rests.
+import ./duty_log { Status }
 import ./history { History }
 import ./policy { Balance, Policy }
 import ./rest { Pair, Rest }
+import ./rulebook
+import ./timeline { Activity, Timeline }
 import ./violation { Drive, Limit, Violation, blames }
+
+part proofs/workday
 
 pub type Workday {
   pub readonly left: TimeLeft,
@@ -28,6 +33,11 @@ pub spec fn TimeLeft.is_used_up_by(self, limit: Limit, driving: Int) -> Bool {
 
 fn TimeLeft.full(rules: Policy) -> TimeLeft {
   TimeLeft { driving: rules.driving_minutes, workday: rules.workday_minutes }
+}
+
+spec fn TimeLeft.is_after_spending(self, before: TimeLeft, minutes: Int, is_driving: Bool) -> Bool {
+  @workday == before.workday - minutes
+    and @driving == before.driving - if is_driving { minutes } else { 0 }
 }
 
 fn TimeLeft.spend(edit self, minutes: Size, is_driving: Bool) {
@@ -70,11 +80,18 @@ pub fn Workday.judge(edit self, drive: Drive) {
   @minutes_over += drive.excess(@left.least())
 }
 
-// Whether this is `before` with the time taken off both limits, and nothing added to its record.
-pub spec fn Workday.is_after_driving(self, before: Workday, minutes: Int) -> Bool {
-  @left.driving == before.left.driving - minutes
-    and @left.workday == before.left.workday - minutes
-    and (@first_half is none) == (before.first_half is none)
+// Whether this is `before` with the time taken off its limits, and nothing added to its record.
+pub spec fn Workday.is_after_spending(
+  self,
+  before: Workday,
+  minutes: Int,
+  is_driving: Bool,
+) -> Bool {
+  @left.is_after_spending(before.left, minutes, is_driving)
+    and @first_half?.taken == before.first_half?.taken
+    and (if @first_half is some(half) and before.first_half is some(earlier) {
+      half.left.is_after_spending(earlier.left, minutes, is_driving)
+    })
     and @minutes_over == before.minutes_over
     and identical(@pairs, before.pairs)
     and identical(@violations, before.violations)
@@ -85,9 +102,40 @@ pub fn Workday.spend(edit self, minutes: Size, is_driving: Bool) {
   if edit @first_half is some(half) { half.left.spend(minutes, is_driving) }
 }
 
+// Whether this is one of the ways to count a rest that followed `before`. Only a reset, or the end
+// of a pair, gives any time back.
+pub spec fn Workday.is_after_rest(self, before: Workday, rules: Policy, taken: Rest) -> Bool {
+  is_reset = taken.minutes >= rules.reset_minutes
+  if not is_reset and @is_after_spending(before, taken.minutes, is_driving: false) { return true }
+
+  full = TimeLeft { driving: rules.driving_minutes, workday: rules.workday_minutes }
+  has_right_pairs = if before.first_half is some(half) {
+    @pairs.items().last() is some(pair)
+      and @pairs.items() == before.pairs.items() + [pair]
+      and pair.first == half.taken
+      and pair.second == taken
+      and rest.may_pair(rules, half.taken, taken)
+  } else {
+    identical(@pairs, before.pairs)
+  }
+
+  has_right_pairs
+    and identical(@violations, before.violations)
+    and @minutes_over == before.minutes_over
+    and if @first_half is some(half) {
+      not is_reset and half == FirstHalf { taken, left: full }
+    } else if is_reset {
+      @left == full
+    } else {
+      @left == before.first_half?.left
+    }
+}
+
 // Returns each way to count a finished rest, with the one that pairs soonest first. There may be
 // none, if this workday counted on a pair that can no longer be made.
 pub fn Workday.after_rest(self, rules: Policy, taken: Rest) -> List<Workday> {
+  claim every way in result { way.is_after_rest(self, rules, taken) }
+
   // Pairs can't cross, so a rest has to end the pair that's under way before it begins another.
   settled = if @first_half is some(half) { @ending_pair(rules, half, taken) } else { some(self) }
   var ways = List<Workday>()
