@@ -4,6 +4,8 @@ import ./forecast { RestOption }
 import ./policy { Policy }
 import ./replay { Allowance, Replay }
 import ./rest { Pair }
+import ./rulebook
+import ./timeline { Timeline }
 import ./violation { Limit, Violation }
 import ./week { HoursBack }
 
@@ -29,12 +31,33 @@ pub data Report {
   hours_back: List<HoursBack>,
 }
 
-pub fn report(rules: Policy, log: DutyLog, past: Past = :unknown) -> Report {
-  spec last = replayed(at_start(rules, log.start(), past), log.entries)
+// The log, after whatever came before it.
+spec fn whole_past(rules: Policy, log: DutyLog, past: Past) -> Timeline {
+  before = match past {
+    :unknown => timeline.up_to(log.start(), :unlogged, policy.max_minutes)
+    :rested => timeline.up_to(log.start(), :off_duty, rules.reset_minutes)
+  }
 
-  claim result.minutes_left == last.minutes_left() and result.binding_limit == last.binding_limit()
-  claim result.violations == last.violations() and result.pairs == last.pairs()
-  claim result.rest_options == forecast.rest_options(last)
+  before.then_all(log.entries)
+}
+
+pub fn report(rules: Policy, log: DutyLog, past: Past = :unknown) -> Report {
+  spec whole = whole_past(rules, log, past)
+
+  claim result.now == log.end() == whole.end()
+
+  // Every limit allows the minutes left, and the one that's named allows no more.
+  claim every limit: Limit {
+    rulebook.allows(rules, whole, result.pairs, limit, result.minutes_left)
+  }
+
+  claim rulebook.allows_just(rules, whole, result.pairs, result.binding_limit, result.minutes_left)
+  claim every each in result.allowances {
+    rulebook.allows_just(rules, whole, result.pairs, each.limit, each.minutes)
+  }
+
+  // The pairs are rests from the log, which the policy allows to be paired.
+  claim rulebook.is_pairing(rules, whole, result.pairs)
 
   // Every rest that's suggested helps, and the best is one of them that gives the most.
   claim (result.best_rest is none) == result.rest_options.is_empty()
@@ -44,7 +67,7 @@ pub fn report(rules: Policy, log: DutyLog, past: Past = :unknown) -> Report {
     }
   }
 
-  driver = replayed(at_start(rules, log.start(), past), log.entries)
+  driver = replay_log(rules, log, past)
   rest_options = forecast.rest_options(driver)
   Report {
     now: driver.now(),
@@ -61,9 +84,25 @@ pub fn report(rules: Policy, log: DutyLog, past: Past = :unknown) -> Report {
   }
 }
 
+fn replay_log(rules: Policy, log: DutyLog, past: Past) -> Replay {
+  claim result.rules() == rules and result.past == whole_past(rules, log, past)
+  claim result.past.end() == log.end()
+
+  first = at_start(rules, log.start(), past)
+  proof ends_with_the_log(first.past, log, log.entries.size)
+  replayed(first, log.entries)
+}
+
 fn replayed(first: Replay, entries: [Entry]) -> Replay {
+  claim result.rules() == first.rules() and result.past == first.past.then_all(entries)
+
   var driver = copy first
-  for entry in entries { driver.add(entry.status, entry.minutes()) }
+  for at, entry in entries {
+    invariant driver.rules() == first.rules() and driver.past == first.past.then_all(entries[..at])
+
+    driver.add(entry.status, entry.minutes())
+  }
+
   driver
 }
 

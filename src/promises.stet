@@ -16,9 +16,7 @@ pub proof fn minutes_left_are_legal(
       and drive.end - drive.start <= before.minutes_left {
     after.violations == before.violations
   } by {
-    one_more_entry(at_start(rules, log.start(), past), log.entries, drive, longer.entries)
-    prove longer.start() == log.start()
-    legal_for_a_replay(replayed(at_start(rules, log.start(), past), log.entries), drive.minutes())
+    next_report(rules, past, log, drive, longer)
   }
 }
 
@@ -33,18 +31,16 @@ pub proof fn suggested_rest_delivers(
   require longer.entries == log.entries + [taken]
 
   claim if report(rules, log, past) returns before and report(rules, longer, past) returns after {
-    every option in before.rest_options {
-      if option.status == taken.status and option.minutes == taken.end - taken.start {
-        after.minutes_left == option.minutes_left and after.binding_limit == option.binding_limit
-      }
-    }
+    after.gives_what_was_promised(before, taken)
   } by {
-    one_more_entry(at_start(rules, log.start(), past), log.entries, taken, longer.entries)
-    first = at_start(rules, log.start(), past)
-    driver = replayed(first, log.entries)
-    prove longer.start() == log.start()
-    prove report(rules, log, past).rest_options == forecast.rest_options(driver)
-    prove report(rules, longer, past).minutes_left == replayed(first, longer.entries).minutes_left()
-    prove identical(replayed(first, longer.entries), driver.after(taken.status, taken.minutes()))
+    next_report(rules, past, log, taken, longer)
+  }
+}
+
+spec fn Report.gives_what_was_promised(self, before: Report, taken: Entry) -> Bool {
+  every option in before.rest_options {
+    if option.status == taken.status and option.minutes == taken.end - taken.start {
+      @minutes_left == option.minutes_left and @binding_limit == option.binding_limit
+    }
   }
 }

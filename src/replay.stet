@@ -5,10 +5,13 @@ import ./history { History }
 import ./pairings { Pairings }
 import ./policy { Policy }
 import ./rest { Pair, Rest }
+import ./rulebook
 import ./timeline { Timeline }
 import ./violation { Drive, Limit, Violation, blames }
 import ./week { HoursBack, Week }
 import ./workday
+
+part proofs/replay
 
 // What a rest is worth depends on its whole length, so one that's under way is kept apart, and
 // `clocks` stays at its start until it ends.
@@ -110,7 +113,12 @@ pub fn Replay.binding_limit(self) -> Limit { @clocks_now().tightest().limit }
 pub fn Replay.allowances(self) -> List<Allowance> { @clocks_now().allowances() }
 pub fn Replay.violations(self) -> List<Violation> { @clocks_now().violations() }
 pub fn Replay.hours_back(self) -> List<HoursBack> { @clocks_now().week.hours_back(@now()) }
-pub fn Replay.pairs(self) -> List<Pair> { @clocks_now().day.chosen().pairs.oldest_first() }
+
+pub fn Replay.pairs(self) -> List<Pair> {
+  claim rulebook.is_pairing(@rules(), @past, result)
+
+  @clocks_now().day.chosen().pairs.oldest_first()
+}
 
 // Returns, in order, the lengths of further rest at which a limit can give time back. A new rule
 // has to add its own here, or the forecast will miss them.
@@ -251,6 +259,11 @@ fn Clocks.finish_rest(edit self, taken: Rest, past: ProofOnly<Timeline>) {
 }
 
 fn Clocks.allowances(self) -> List<Allowance> {
+  claim every each in result {
+    rulebook.allows_just(@rules, @past, @pairs(), each.limit, each.minutes)
+  }
+
+  proof all_run_out_by_the_rulebook(self)
   today = @day.chosen().left
   var all: List<Allowance> = [
     Allowance { limit: :week, minutes: @week.driving_left() },
@@ -273,6 +286,11 @@ fn Clocks.tightest(self) -> Allowance {
   }
 
   claim @is_used_up_by(result.limit, result.minutes)
+  claim every limit: Limit {
+    rulebook.allows(@rules, @past, @pairs(), limit, result.minutes)
+  }
+
+  claim rulebook.allows_just(@rules, @past, @pairs(), result.limit, result.minutes)
 
   @allowances().min_by(each => each.minutes) else panic("every policy limits driving")
 }

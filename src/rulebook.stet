@@ -3,6 +3,41 @@ import ./duty_log { minutes_per_day }
 import ./policy { BreakRule, Policy, WeekRule }
 import ./rest { Pair, Rest }
 import ./timeline { Activity, Timeline }
+import ./violation { Limit }
+
+// Whether driving the next minute would break the limit, when these rests are paired.
+pub spec fn is_used_up(rules: Policy, past: Timeline, pairs: [Pair], limit: Limit) -> Bool {
+  match limit {
+    :week => left_in_week(rules.week, past, end_of_day(rules, past.end())) <= 0
+    :workday => left_in_workday(rules, past, pairs.last()) <= 0
+    :driving => left_to_drive(rules, past, pairs.last()) <= 0
+    :break_due => rules.breaks is some(rule) and left_until_break(rule, past) <= 0
+  }
+}
+
+// Whether the limit allows this much more driving, without a stop.
+pub spec fn allows(
+  rules: Policy,
+  past: Timeline,
+  pairs: [Pair],
+  limit: Limit,
+  minutes: Size,
+) -> Bool {
+  every driven in 0..minutes {
+    not is_used_up(rules, past.then(:driving, driven), pairs, limit)
+  }
+}
+
+pub spec fn allows_just(
+  rules: Policy,
+  past: Timeline,
+  pairs: [Pair],
+  limit: Limit,
+  minutes: Size,
+) -> Bool {
+  allows(rules, past, pairs, limit, minutes)
+    and is_used_up(rules, past.then(:driving, minutes), pairs, limit)
+}
 
 pub spec fn left_until_break(rule: BreakRule, past: Timeline) -> Int {
   last_break = past.end_of_last(break_activity(rule), rule.minutes)

@@ -1,6 +1,6 @@
 // A driver's whole past, for claims to count from. It isn't built into the program, and shares
 // nothing with the replay's clocks, which are proved against it.
-import ./duty_log { Status }
+import ./duty_log { Entry, Status }
 import ./rest { Rest }
 
 pub spec type Timeline = begins(at: Int) | goes_on(before: Timeline, status: Status, minutes: Size)
@@ -31,6 +31,11 @@ pub spec fn up_to(end: Int, status: Status, minutes: Size) -> Timeline {
 
 pub spec fn Timeline.then(self, status: Status, minutes: Size) -> Timeline {
   :goes_on(self, status, minutes)
+}
+
+pub spec fn Timeline.then_all(self, entries: [Entry]) -> Timeline {
+  last = entries.last() else return self
+  @then_all(entries[..entries.size - 1]).then(last.status, last.end - last.start)
 }
 
 pub spec fn Timeline.start(self) -> Int {

@@ -4,6 +4,7 @@ proof fn one_more_entry(first: Replay, entries: [Entry], last: Entry, longer: [E
   require longer == entries + [last]
   require replayed(first, entries) returns _, replayed(first, longer) returns _
 
+  claim replayed(first, entries).after(last.status, last.minutes()) returns _
   claim identical(
     replayed(first, longer),
     replayed(first, entries).after(last.status, last.minutes()),
@@ -28,12 +29,80 @@ proof fn one_more_entry(first: Replay, entries: [Entry], last: Entry, longer: [E
   )
 }
 
-proof fn legal_for_a_replay(driver: Replay, minutes: Size) {
-  claim if driver.after(:driving, minutes) returns later
-      and driver.minutes_left() returns left
-      and driver.violations() returns before
-      and later.violations() returns after
-      and minutes <= left {
-    after == before
+spec fn Report.is_about(self, driver: Replay) -> Bool {
+  driver.minutes_left() returns _
+    and driver.binding_limit() returns _
+    and driver.violations() returns _
+    and driver.pairs() returns _
+    and forecast.rest_options(driver) returns _
+    and @now == driver.past.end()
+    and @minutes_left == driver.minutes_left()
+    and @binding_limit == driver.binding_limit()
+    and @violations == driver.violations()
+    and @pairs == driver.pairs()
+    and @rest_options == forecast.rest_options(driver)
+}
+
+// Whether these are the reports on the driver before and after the entry.
+spec fn is_step(before: Report, driver: Replay, entry: Entry, after: Report) -> Bool {
+  opaque
+  before.is_about(driver)
+    and driver.after(entry.status, entry.minutes()) returns _
+    and after.is_about(driver.after(entry.status, entry.minutes()))
+}
+
+proof fn next_report(rules: Policy, past: Past, log: DutyLog, entry: Entry, longer: DutyLog) {
+  require longer.entries == log.entries + [entry]
+  require report(rules, log, past) returns _, report(rules, longer, past) returns _
+
+  claim replay_log(rules, log, past) returns _
+  claim is_step(
+    report(rules, log, past),
+    replay_log(rules, log, past),
+    entry,
+    report(rules, longer, past),
+  )
+
+  prove longer.start() == log.start()
+
+  report_is_about_its_replay(rules, log, past)
+  report_is_about_its_replay(rules, longer, past)
+  one_more_entry(at_start(rules, log.start(), past), log.entries, entry, longer.entries)
+}
+
+proof fn report_is_about_its_replay(rules: Policy, log: DutyLog, past: Past) {
+  require report(rules, log, past) returns _
+
+  claim replay_log(rules, log, past) returns _
+  claim report(rules, log, past).is_about(replay_log(rules, log, past))
+}
+
+proof fn legal_step(before: Report, driver: Replay, drive: Entry, after: Report) {
+  about is_step(before, driver, drive, after)
+
+  require is_step(before, driver, drive, after)
+
+  claim if drive.status == :driving and drive.end - drive.start <= before.minutes_left {
+    after.violations == before.violations
   }
+
+  unfold is_step(before, driver, drive, after)
+}
+
+proof fn suggested_step(before: Report, driver: Replay, taken: Entry, after: Report) {
+  about is_step(before, driver, taken, after)
+
+  require is_step(before, driver, taken, after)
+
+  claim after.gives_what_was_promised(before, taken)
+
+  unfold is_step(before, driver, taken, after)
+}
+
+proof fn ends_with_the_log(before: Timeline, log: DutyLog, count: Int) {
+  require before.end() == log.start(), 1 <= count <= log.entries.size
+
+  claim before.then_all(log.entries[..count]).end() == log.entries[count - 1].end
+
+  if count > 1 { ends_with_the_log(before, log, count - 1) }
 }
