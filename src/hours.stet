@@ -6,7 +6,7 @@ import ./replay { Allowance, Replay }
 import ./rest { Pair }
 import ./rulebook
 import ./timeline { Timeline }
-import ./violation { Limit, Violation }
+import ./violation { Limit, Violation, blames }
 import ./week { HoursBack }
 
 part promises, proofs/hours

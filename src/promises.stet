@@ -20,6 +20,33 @@ pub proof fn minutes_left_are_legal(
   }
 }
 
+// One minute more is reported as a violation of the limit that was named.
+pub proof fn one_more_minute_is_a_violation(
+  rules: Policy,
+  past: Past,
+  log: DutyLog,
+  drive: Entry,
+  longer: DutyLog,
+) {
+  require drive.status == :driving and longer.entries == log.entries + [drive]
+
+  claim if report(rules, log, past) returns before
+      and report(rules, longer, past) returns after
+      and drive.end - drive.start == before.minutes_left + 1 {
+    blames(after.violations, before.binding_limit, drive.end - 1)
+      or after.has_tipped_from(before, rules)
+  } by {
+    next_report(rules, past, log, drive, longer)
+  }
+}
+
+// The one exception, which is question 9 in NOTES.md: that minute has changed the choice of pairs.
+spec fn Report.has_tipped_from(self, before: Report, rules: Policy) -> Bool {
+  rules.split?.prefer == :fewest_violations
+    and before.binding_limit is :workday | :driving
+    and @pairs != before.pairs
+}
+
 // Taking a rest that was suggested gives the minutes that it promised.
 pub proof fn suggested_rest_delivers(
   rules: Policy,

@@ -63,14 +63,14 @@ pub fn Replay.with_unknown_past(rules: Policy, start: Minute) -> Replay {
 // Adds the driver's next minutes.
 pub fn Replay.add(edit self, status: Status, minutes: Size) {
   spec allowed = (old self).minutes_left()
+  spec named = (old self).binding_limit()
 
   // Driving the minutes left, or fewer, adds no violation and changes none.
   claim if status == :driving and minutes <= allowed { @violations() == (old self).violations() }
 
   // One more is a violation of the limit that was named, unless it changes which rests are paired.
   claim if status == :driving and minutes == allowed + 1 and @violations() returns found {
-    blames(found, (old self).binding_limit(), @now() - 1)
-      or @clocks.has_tipped_from((old self).clocks_now())
+    blames(found, named, @now() - 1) or @clocks.has_tipped_from((old self).clocks_now(), named)
   }
 
   // A gap is never a break, a reset, a restart or half of a pair.
@@ -176,9 +176,10 @@ spec fn Clocks.is_after_gap(self, before: Clocks, minutes: Int) -> Bool {
 
 // Whether the minute that was just driven over a daily limit has made `fewest_violations` choose
 // another pairing, which allows it but was over for one more minute in the past.
-spec fn Clocks.has_tipped_from(self, before: Clocks) -> Bool {
+spec fn Clocks.has_tipped_from(self, before: Clocks, limit: Limit) -> Bool {
   @rules.split?.prefer == :fewest_violations
-    and before.day.chosen().left.least() < @now - before.now
+    and limit is :workday | :driving
+    and @pairs() != before.pairs()
     and @day.chosen().left.least() >= 0
     and @day.chosen().minutes_over == before.day.chosen().minutes_over + 1
 }
@@ -198,16 +199,18 @@ spec fn Clocks.is_used_up_by(self, limit: Limit, driving: Int) -> Bool {
 }
 
 fn Clocks.work(edit self, status: Status, minutes: Size) {
+  spec allowed = (old self).tightest()
+
   proved require not status.is_rest
 
   claim @rules == old @rules and @past == (old @past).then(status, minutes)
-  claim if 0 < minutes <= (old self).tightest().minutes and status == :driving {
+  claim if 0 < minutes <= allowed.minutes and status == :driving {
     identical(@other_violations, old @other_violations)
       and identical(@day.chosen().violations, (old @day).chosen().violations)
   }
 
-  claim if status == :driving and minutes == (old self).tightest().minutes + 1 {
-    @blames((old self).tightest().limit, @now - 1) or @has_tipped_from(old self)
+  claim if status == :driving and minutes == allowed.minutes + 1 {
+    @blames(allowed.limit, @now - 1) or @has_tipped_from(old self, allowed.limit)
   }
 
   claim if status == :unlogged { @is_after_gap(old self, minutes) }
@@ -235,6 +238,8 @@ fn Clocks.work(edit self, status: Status, minutes: Size) {
   if edit @breaks is some(clock) { clock.spend(minutes, is_driving) }
   @now += minutes
   @past = proof_only(@past.then(status, minutes))
+  proof chosen_follows(old self)
+  proof chosen_follows(self)
 }
 
 fn Clocks.finish_rest(edit self, taken: Rest, past: ProofOnly<Timeline>) {

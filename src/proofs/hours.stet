@@ -89,6 +89,19 @@ proof fn legal_step(before: Report, driver: Replay, drive: Entry, after: Report)
   unfold is_step(before, driver, drive, after)
 }
 
+proof fn illegal_step(before: Report, driver: Replay, drive: Entry, after: Report) {
+  about is_step(before, driver, drive, after)
+
+  require is_step(before, driver, drive, after)
+
+  claim if drive.status == :driving and drive.end - drive.start == before.minutes_left + 1 {
+    blames(after.violations, before.binding_limit, after.now - 1)
+      or after.has_tipped_from(before, driver.rules())
+  }
+
+  unfold is_step(before, driver, drive, after)
+}
+
 proof fn suggested_step(before: Report, driver: Replay, taken: Entry, after: Report) {
   about is_step(before, driver, taken, after)
 
