@@ -56,6 +56,9 @@ pub fn report(rules: Policy, log: DutyLog, past: Past = :unknown) -> Report {
     rulebook.allows_just(rules, whole, result.pairs, each.limit, each.minutes)
   }
 
+  // Every minute that was driven over a limit is reported, and no other is.
+  claim rulebook.finds_just(rules, whole, result.pairs, result.violations)
+
   // The pairs are rests from the log, which the policy allows to be paired.
   claim rulebook.is_pairing(rules, whole, result.pairs)
 

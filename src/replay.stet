@@ -5,11 +5,11 @@ import ./history { History }
 import ./pairings { Pairings }
 import ./policy { Policy }
 import ./rest { Pair, Rest }
-import ./rulebook
+import ./rulebook { Splits }
 import ./timeline { Timeline }
 import ./violation { Drive, Limit, Violation, blames }
 import ./week { HoursBack, Week }
-import ./workday
+import ./workday { Workday }
 
 part proofs/replay
 
@@ -35,6 +35,7 @@ type Clocks {
   claim @week.follows(@rules, @past)
   claim (@breaks is none) == (@rules.breaks is none)
   claim if @breaks is some(clock) and @rules.breaks is some(rule) { clock.follows(rule, @past) }
+  claim is_right_record(@other_violations.items(), @rules, @past)
 
 // Starts with a driver who has just had a full reset, and has no hours on the week.
 pub fn Replay.rested(rules: Policy, start: Minute) -> Replay {
@@ -225,21 +226,19 @@ fn Clocks.work(edit self, status: Status, minutes: Size) {
   // A gap may have been spent driving.
   is_driving = status is :driving | :unlogged
   spec judged = @day.ways
-  prove every way in judged { way.follows(@rules, @past) }
   @day.spend(minutes, is_driving)
-  prove every at in 0..@day.ways.size {
-    @day.ways[at].follows(@rules, @past.then(status, minutes))
-  } by {
-    workday.work_is_counted(@rules, judged[at], @day.ways[at], @past, status, minutes)
-  }
-
   @week.spend(minutes)
-  proof week.work_is_counted(@rules, old @week, @week, @past, status, minutes)
   if edit @breaks is some(clock) { clock.spend(minutes, is_driving) }
   @now += minutes
+
   @past = proof_only(@past.then(status, minutes))
-  proof chosen_follows(old self)
-  proof chosen_follows(self)
+  proof {
+    ways_follow_work(old self, status, minutes, judged, @day.ways)
+    week.work_is_counted(@rules, old @week, @week, old @past, status, minutes)
+    record_follows_work(old self, status, minutes, @other_violations.items())
+    chosen_follows(old self)
+    chosen_follows(self)
+  }
 }
 
 fn Clocks.finish_rest(edit self, taken: Rest, past: ProofOnly<Timeline>) {
@@ -248,19 +247,16 @@ fn Clocks.finish_rest(edit self, taken: Rest, past: ProofOnly<Timeline>) {
   claim @rules == old @rules and @past == past
 
   @day.finish_rest(@rules, taken)
-  prove every way in @day.ways {
-    every before in old @day.ways {
-      if way.is_after_rest(before, @rules, taken) { way.follows(@rules, past) }
-    }
-  } by {
-    workday.rest_is_counted(@rules, before, way, past, taken)
-  }
-
   @week.finish_rest(taken.minutes)
-  proof week.rest_is_counted(@rules, old @week, @week, past)
   if edit @breaks is some(clock) { clock.rest(taken.minutes) }
   @now += taken.minutes
+
   @past = past
+  proof {
+    ways_follow_rest(old self, past, taken, @day.ways)
+    week.rest_is_counted(@rules, old @week, @week, past)
+    record_follows_rest(old self, past)
+  }
 }
 
 fn Clocks.allowances(self) -> List<Allowance> {
@@ -303,6 +299,22 @@ fn Clocks.tightest(self) -> Allowance {
 fn Clocks.violations(self) -> List<Violation> {
   claim every limit: Limit {
     every minute: Int { blames(result, limit, minute) == @blames(limit, minute) }
+  }
+
+  claim rulebook.finds_just(@rules, @past, @pairs(), result)
+
+  prove every limit: Limit {
+    every minute: Int {
+      @blames(limit, minute) == rulebook.drove_over(
+        @rules,
+        @past,
+        rulebook.splits_at(minute, @pairs(), none),
+        limit,
+        minute,
+      )
+    }
+  } by {
+    blames_by_the_rulebook(self, limit, minute)
   }
 
   violation.joined(@day.chosen().violations.oldest_first() + @other_violations.oldest_first())

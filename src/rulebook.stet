@@ -3,16 +3,64 @@ import ./duty_log { minutes_per_day }
 import ./policy { BreakRule, Policy, WeekRule }
 import ./rest { Pair, Rest }
 import ./timeline { Activity, Timeline }
-import ./violation { Limit }
+import ./violation { Limit, Violation, blames }
 
-// Whether driving the next minute would break the limit, when these rests are paired.
-pub spec fn is_used_up(rules: Policy, past: Timeline, pairs: [Pair], limit: Limit) -> Bool {
+// How the split rests stand at some time: the last pair to have ended, and the first rest of the
+// next, if that has been taken.
+pub spec data Splits { last_pair: Pair?, first_half: Rest? = none }
+
+// `first_half` is a rest that's waiting for its partner after all of these pairs.
+pub spec fn splits_at(minute: Int, pairs: [Pair], first_half: Rest?) -> Splits {
+  if pairs.last() is some(pair) and minute < pair.second.start + pair.second.minutes {
+    return splits_at(minute, pairs[..pairs.size - 1], pair.first)
+  }
+
+  is_taken = first_half is some(half) and half.start + half.minutes <= minute
+  Splits { last_pair: pairs.last(), first_half: if is_taken { first_half } else { none } }
+}
+
+// Whether driving the next minute would break the limit.
+pub spec fn is_used_up(rules: Policy, past: Timeline, splits: Splits, limit: Limit) -> Bool {
   match limit {
     :week => left_in_week(rules.week, past, end_of_day(rules, past.end())) <= 0
-    :workday => left_in_workday(rules, past, pairs.last()) <= 0
-    :driving => left_to_drive(rules, past, pairs.last()) <= 0
+    :workday => left_in_workday(rules, past, splits) <= 0
+    :driving => left_to_drive(rules, past, splits) <= 0
     :break_due => rules.breaks is some(rule) and left_until_break(rule, past) <= 0
   }
+}
+
+// Whether these violations have every minute that was driven over a limit, and no other.
+pub spec fn finds_just(
+  rules: Policy,
+  past: Timeline,
+  pairs: [Pair],
+  violations: [Violation],
+) -> Bool {
+  every limit: Limit {
+    every minute: Int {
+      blames(violations, limit, minute)
+        == drove_over(rules, past, splits_at(minute, pairs, none), limit, minute)
+    }
+  }
+}
+
+// Whether this minute was logged as driving, and the limit was used up as it began.
+pub spec fn drove_over(
+  rules: Policy,
+  past: Timeline,
+  splits: Splits,
+  limit: Limit,
+  minute: Int,
+) -> Bool {
+  claim if result { minute < past.end() }
+
+  :goes_on(before, status, minutes) = past else return false
+  into = minute - before.end()
+  if into < 0 { return drove_over(rules, before, splits, limit, minute) }
+
+  status == :driving
+    and into < minutes
+    and is_used_up(rules, before.then(:driving, into), splits, limit)
 }
 
 // Whether the limit allows this much more driving, without a stop.
@@ -23,11 +71,13 @@ pub spec fn allows(
   limit: Limit,
   minutes: Size,
 ) -> Bool {
+  splits = Splits { last_pair: pairs.last() }
   every driven in 0..minutes {
-    not is_used_up(rules, past.then(:driving, driven), pairs, limit)
+    not is_used_up(rules, past.then(:driving, driven), splits, limit)
   }
 }
 
+// Whether it allows that much, and not a minute more.
 pub spec fn allows_just(
   rules: Policy,
   past: Timeline,
@@ -36,7 +86,7 @@ pub spec fn allows_just(
   minutes: Size,
 ) -> Bool {
   allows(rules, past, pairs, limit, minutes)
-    and is_used_up(rules, past.then(:driving, minutes), pairs, limit)
+    and is_used_up(rules, past.then(:driving, minutes), Splits { last_pair: pairs.last() }, limit)
 }
 
 pub spec fn left_until_break(rule: BreakRule, past: Timeline) -> Int {
@@ -65,20 +115,18 @@ pub spec fn end_of_day(rules: Policy, minute: Int) -> Int {
   day_zero + ((minute - day_zero).floor_div(minutes_per_day) + 1) * minutes_per_day
 }
 
-pub spec fn left_to_drive(rules: Policy, past: Timeline, last_pair: Pair?) -> Int {
-  rules.driving_minutes - past.total(:driving, workday_began(rules, past, last_pair))
+pub spec fn left_to_drive(rules: Policy, past: Timeline, splits: Splits) -> Int {
+  rules.driving_minutes - past.total(:driving, workday_began(rules, past, splits.last_pair))
 }
 
-// The workday runs through everything but the second rest of a pair.
-pub spec fn left_in_workday(rules: Policy, past: Timeline, last_pair: Pair?) -> Int {
-  began = workday_began(rules, past, last_pair)
-  left_out = if last_pair is some(pair) and pair.second.start >= began {
-    pair.second.minutes
-  } else {
-    0
-  }
-
-  rules.workday_minutes - (past.end() - began - left_out)
+// The workday runs through everything but paired rests.
+pub spec fn left_in_workday(rules: Policy, past: Timeline, splits: Splits) -> Int {
+  began = workday_began(rules, past, splits.last_pair)
+  second_half = splits.last_pair?.second
+  var used = past.end() - began
+  if second_half is some(taken) and taken.start >= began { used -= taken.minutes }
+  if splits.first_half is some(taken) and second_half != taken { used -= taken.minutes }
+  rules.workday_minutes - used
 }
 
 // A workday begins after a reset, or after the first rest of a pair.
@@ -101,5 +149,29 @@ pub spec fn is_pairing(rules: Policy, past: Timeline, pairs: [Pair]) -> Bool {
 pub spec fn has_no_reset(rules: Policy, past: Timeline, from: Int, until: Int) -> Bool {
   every taken: Rest {
     if past.has_rest(taken) and from <= taken.start < until { taken.minutes < rules.reset_minutes }
+  }
+}
+
+pub proof fn rest_is_no_violation(
+  rules: Policy,
+  past: Timeline,
+  splits: Splits,
+  limit: Limit,
+  minute: Int,
+) {
+  claim drove_over(rules, past, splits, limit, minute)
+    == drove_over(rules, past.before_rest(), splits, limit, minute)
+}
+
+pub proof fn pairs_affect_only_the_day(
+  rules: Policy,
+  past: Timeline,
+  splits: Splits,
+  limit: Limit,
+  minute: Int,
+) {
+  claim if limit is :week | :break_due {
+    drove_over(rules, past, splits, limit, minute)
+      == drove_over(rules, past, Splits { last_pair: none }, limit, minute)
   }
 }

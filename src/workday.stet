@@ -4,7 +4,7 @@ import ./duty_log { Status }
 import ./history { History }
 import ./policy { Balance, Policy }
 import ./rest { Pair, Rest }
-import ./rulebook
+import ./rulebook { Splits }
 import ./timeline { Activity, Timeline }
 import ./violation { Drive, Limit, Violation, blames }
 
@@ -123,7 +123,9 @@ pub spec fn Workday.is_after_rest(self, before: Workday, rules: Policy, taken: R
     and identical(@violations, before.violations)
     and @minutes_over == before.minutes_over
     and if @first_half is some(half) {
-      not is_reset and half == FirstHalf { taken, left: full }
+      not is_reset
+        and half == FirstHalf { taken, left: full }
+        and @left == (before.first_half?.left else before.left)
     } else if is_reset {
       @left == full
     } else {

@@ -3,16 +3,22 @@ part of replay
 proof fn chosen_follows(clocks: Clocks) {
   spec left = clocks.day.chosen().left
 
-  claim left.driving == rulebook.left_to_drive(clocks.rules, clocks.past, clocks.pairs().last())
-  claim left.workday == rulebook.left_in_workday(clocks.rules, clocks.past, clocks.pairs().last())
+  claim left.driving
+    == rulebook.left_to_drive(clocks.rules, clocks.past, clocks.day.chosen().splits())
+  claim left.workday
+    == rulebook.left_in_workday(clocks.rules, clocks.past, clocks.day.chosen().splits())
 
   prove clocks.day.chosen().follows(clocks.rules, clocks.past)
-  unfold clocks.day.chosen().follows(clocks.rules, clocks.past)
+  unfold clocks.day.chosen().has_right_time(clocks.rules, clocks.past)
 }
 
 proof fn runs_out_by_the_rulebook(clocks: Clocks, limit: Limit, minutes: Size) {
-  claim clocks.is_used_up_by(limit, minutes)
-    == rulebook.is_used_up(clocks.rules, clocks.past.then(:driving, minutes), clocks.pairs(), limit)
+  claim clocks.is_used_up_by(limit, minutes) == rulebook.is_used_up(
+    clocks.rules,
+    clocks.past.then(:driving, minutes),
+    clocks.day.chosen().splits(),
+    limit,
+  )
 
   week.fills_by_the_rulebook(clocks.rules, clocks.week, clocks.past, minutes)
   chosen_follows(clocks)
@@ -24,7 +30,7 @@ proof fn all_run_out_by_the_rulebook(clocks: Clocks) {
       clocks.is_used_up_by(limit, minutes) == rulebook.is_used_up(
         clocks.rules,
         clocks.past.then(:driving, minutes),
-        clocks.pairs(),
+        clocks.day.chosen().splits(),
         limit,
       )
     }
@@ -34,3 +40,125 @@ proof fn all_run_out_by_the_rulebook(clocks: Clocks) {
 }
 
 spec fn Clocks.pairs(self) -> [Pair] { @day.chosen().pairs.items() }
+
+// Whether these are just the minutes that the rulebook finds over the week or the break limit.
+spec fn is_right_record(others: [Violation], rules: Policy, past: Timeline) -> Bool {
+  opaque
+  every limit: Limit {
+    every minute: Int {
+      blames(others, limit, minute) == is_other_violation(rules, past, limit, minute)
+    }
+  }
+}
+
+spec fn is_other_violation(rules: Policy, past: Timeline, limit: Limit, minute: Int) -> Bool {
+  limit is :week | :break_due
+    and rulebook.drove_over(rules, past, Splits { last_pair: none }, limit, minute)
+}
+
+proof fn record_follows_work(before: Clocks, status: Status, minutes: Size, others: [Violation]) {
+  spec later = before.past.then(status, minutes)
+
+  require every limit: Limit {
+    every minute: Int {
+      into = minute - before.now
+      is_over =
+        limit is :week | :break_due and 0 <= into < minutes and before.is_used_up_by(limit, into)
+      blames(others, limit, minute)
+        == (blames(before.other_violations.items(), limit, minute)
+          or (status == :driving and is_over))
+    }
+  }
+
+  claim is_right_record(others, before.rules, later)
+
+  unfold is_right_record(before.other_violations.items(), before.rules, before.past)
+  prove every limit: Limit {
+    every minute: Int {
+      blames(others, limit, minute) == is_other_violation(before.rules, later, limit, minute)
+    }
+  } by {
+    if 0 <= minute - before.now < minutes {
+      runs_out_by_the_rulebook(before, limit, minute - before.now)
+    }
+  }
+}
+
+proof fn record_follows_rest(before: Clocks, past: Timeline) {
+  spec others = before.other_violations.items()
+
+  require past.before_rest() == before.past
+
+  claim is_right_record(others, before.rules, past)
+
+  unfold is_right_record(others, before.rules, before.past)
+  prove every limit: Limit {
+    every minute: Int {
+      blames(others, limit, minute) == is_other_violation(before.rules, past, limit, minute)
+    }
+  } by {
+    rulebook.rest_is_no_violation(before.rules, past, Splits { last_pair: none }, limit, minute)
+  }
+}
+
+proof fn ways_follow_work(
+  before: Clocks,
+  status: Status,
+  minutes: Size,
+  judged: [Workday],
+  ways: [Workday],
+) {
+  spec drive = Drive { start: before.now, minutes }
+  spec later = before.past.then(status, minutes)
+
+  require not status.is_rest, ways.size == judged.size
+  require every way in judged {
+    any earlier in before.day.ways { way.is_ready_for(earlier, status, drive) }
+  }
+
+  require every at, way in ways {
+    way.is_after_spending(judged[at], minutes, status != :on_duty)
+  }
+
+  claim every way in ways { way.follows(before.rules, later) }
+
+  prove every at in 0..ways.size {
+    every earlier in before.day.ways {
+      if judged[at].is_ready_for(earlier, status, drive) { ways[at].follows(before.rules, later) }
+    }
+  } by {
+    workday.work_is_counted(before.rules, before.past, status, drive, earlier, judged[at], ways[at])
+  }
+}
+
+proof fn ways_follow_rest(before: Clocks, past: Timeline, taken: Rest, ways: [Workday]) {
+  require past.before_rest() == before.past, past.ends_with(taken)
+  require every way in ways {
+    any earlier in before.day.ways { way.is_after_rest(earlier, before.rules, taken) }
+  }
+
+  claim every way in ways { way.follows(before.rules, past) }
+
+  prove every way in ways {
+    every earlier in before.day.ways {
+      if way.is_after_rest(earlier, before.rules, taken) { way.follows(before.rules, past) }
+    }
+  } by {
+    workday.rest_is_counted(before.rules, past, taken, earlier, way)
+  }
+}
+
+proof fn blames_by_the_rulebook(clocks: Clocks, limit: Limit, minute: Int) {
+  spec splits = rulebook.splits_at(minute, clocks.pairs(), none)
+
+  require Int.min_value() <= minute <= Int.max_value()
+
+  claim clocks.blames(limit, minute)
+    == rulebook.drove_over(clocks.rules, clocks.past, splits, limit, minute)
+
+  prove clocks.day.chosen().follows(clocks.rules, clocks.past)
+  unfold clocks.day.chosen().has_right_record(clocks.rules, clocks.past)
+  unfold is_right_record(clocks.other_violations.items(), clocks.rules, clocks.past)
+  prove clocks.day.chosen().is_right_about(clocks.rules, clocks.past, limit, minute)
+  rulebook.pairs_affect_only_the_day(clocks.rules, clocks.past, splits, limit, minute)
+}

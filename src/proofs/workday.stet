@@ -1,15 +1,19 @@
+// Proves that a way of pairing keeps to the rulebook, as work and rests are added to it.
 part of workday
 
-// Whether this way of pairing is allowed, and shows what the rulebook counts from this past.
 pub spec fn Workday.follows(self, rules: Policy, past: Timeline) -> Bool {
+  @has_right_time(rules, past) and @has_right_record(rules, past)
+}
+
+// Whether this way of pairing is allowed, and has the time left that the rulebook counts.
+pub spec fn Workday.has_right_time(self, rules: Policy, past: Timeline) -> Bool {
   opaque
   pairs = @pairs.items()
   rulebook.is_pairing(rules, past, pairs)
+    and @left.driving == rulebook.left_to_drive(rules, past, @splits())
+    and @left.workday == rulebook.left_in_workday(rules, past, @splits())
     and if @first_half is some(half) {
       half.follows(rules, past) and every pair in pairs { pair.second.start <= half.taken.start }
-    } else {
-      @left.driving == rulebook.left_to_drive(rules, past, pairs.last())
-        and @left.workday == rulebook.left_in_workday(rules, past, pairs.last())
     }
 }
 
@@ -22,40 +26,97 @@ spec fn FirstHalf.follows(self, rules: Policy, past: Timeline) -> Bool {
     and @left.workday == rules.workday_minutes - (past.end() - end)
 }
 
+// Whether this way has recorded just the minutes that the rulebook finds over a daily limit.
+pub spec fn Workday.has_right_record(self, rules: Policy, past: Timeline) -> Bool {
+  opaque
+  every limit: Limit {
+    every minute: Int { @is_right_about(rules, past, limit, minute) }
+  }
+}
+
+pub spec fn Workday.is_right_about(
+  self,
+  rules: Policy,
+  past: Timeline,
+  limit: Limit,
+  minute: Int,
+) -> Bool {
+  splits = rulebook.splits_at(minute, @pairs.items(), @first_half?.taken)
+  blames(@violations.items(), limit, minute)
+    == (limit is :workday | :driving and rulebook.drove_over(rules, past, splits, limit, minute))
+}
+
+pub spec fn Workday.splits(self) -> Splits {
+  Splits { last_pair: @pairs.items().last(), first_half: @first_half?.taken }
+}
+
+// Whether this is `before`, with its next minutes judged if they're to be driven.
+pub spec fn Workday.is_ready_for(self, before: Workday, status: Status, drive: Drive) -> Bool {
+  if status == :driving { @is_after_judging(before, drive) } else { identical(self, before) }
+}
+
 pub proof fn work_is_counted(
   rules: Policy,
-  before: Workday,
-  after: Workday,
   past: Timeline,
   status: Status,
-  minutes: Size,
+  drive: Drive,
+  before: Workday,
+  judged: Workday,
+  after: Workday,
 ) {
-  require before.follows(rules, past), Activity.work.includes(status)
-  require after.is_after_spending(before, minutes, Activity.driving.includes(status))
+  spec later = past.then(status, drive.minutes)
 
-  claim after.follows(rules, past.then(status, minutes))
+  require before.follows(rules, past), Activity.work.includes(status), drive.start == past.end()
+  require judged.is_ready_for(before, status, drive)
+  require after.is_after_spending(judged, drive.minutes, Activity.driving.includes(status))
 
-  unfold before.follows(rules, past)
-  unfold after.follows(rules, past.then(status, minutes))
-  prove every taken: Rest {
-    past.then(status, minutes).has_rest(taken) == past.has_rest(taken)
+  claim after.follows(rules, later)
+
+  unfold before.has_right_time(rules, past)
+  prove after.has_right_time(rules, later) by {
+    unfold after.has_right_time(rules, later)
+    prove every taken: Rest { later.has_rest(taken) == past.has_rest(taken) }
+  }
+
+  unfold before.has_right_record(rules, past)
+  prove every limit: Limit {
+    every minute: Int { after.is_right_about(rules, later, limit, minute) }
+  } by {
+    prove before.is_right_about(rules, past, limit, minute)
+    prove if minute >= past.end() {
+      rulebook.splits_at(minute, before.pairs.items(), before.first_half?.taken) == before.splits()
+    }
   }
 }
 
 pub proof fn rest_is_counted(
   rules: Policy,
-  before: Workday,
-  after: Workday,
   past: Timeline,
   taken: Rest,
+  before: Workday,
+  after: Workday,
 ) {
   require before.follows(rules, past.before_rest()), past.ends_with(taken)
   require after.is_after_rest(before, rules, taken)
 
   claim after.follows(rules, past)
 
-  unfold before.follows(rules, past.before_rest())
-  unfold after.follows(rules, past)
+  prove after.has_right_record(rules, past) by {
+    unfold before.has_right_record(rules, past.before_rest())
+    prove every limit: Limit {
+      every minute: Int { after.is_right_about(rules, past, limit, minute) }
+    } by {
+      prove before.is_right_about(rules, past.before_rest(), limit, minute)
+      splits = rulebook.splits_at(minute, after.pairs.items(), after.first_half?.taken)
+      rulebook.rest_is_no_violation(rules, past, splits, limit, minute)
+      prove if minute < taken.start {
+        splits == rulebook.splits_at(minute, before.pairs.items(), before.first_half?.taken)
+      }
+    }
+  }
+
+  unfold before.has_right_time(rules, past.before_rest())
+  unfold after.has_right_time(rules, past)
   timeline.short_rest_renews_nothing(past, :rest, rules.reset_minutes)
   timeline.rest_adds_no_work(
     past,
