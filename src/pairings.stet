@@ -24,6 +24,8 @@ pub fn Pairings.first_halves(self) -> List<Rest> { @ways.filter_map(way => way.f
 
 // Records what's over the limits in a drive that's about to be spent.
 pub fn Pairings.judge(edit self, drive: Drive) {
+  spec relied_on = min(drive.minutes, (old self).chosen().left.least())
+
   // A drive that fits the chosen way adds nothing to it, and doesn't change the choice.
   claim if drive.minutes <= (old self).chosen().left.least() {
     identical(@chosen(), (old self).chosen())
@@ -37,6 +39,11 @@ pub fn Pairings.judge(edit self, drive: Drive) {
 
   claim every way in @ways {
     any before in old @ways { way.is_after_judging(before, drive) }
+  }
+
+  // No way is kept that could later blame the driver for the minutes that the chosen one allowed.
+  claim if relied_on > 0 {
+    every way in @ways { way.left.least() >= relied_on }
   }
 
   @commit_to(@minutes_relied_on(drive))
@@ -85,12 +92,14 @@ fn Pairings.minutes_relied_on(self, drive: Drive) -> Int {
 
   claim if drive.minutes <= @chosen().left.least() { result == drive.minutes }
   claim if drive.minutes == allowed + 1 { result <= allowed }
+  claim result >= min(drive.minutes, allowed)
 
   if drive.minutes <= @chosen().left.least() { return drive.minutes }
 
   var longest = 0
-  for way in @ways {
-    invariant longest >= 0 and if drive.minutes == allowed + 1 { longest <= allowed }
+  for at, way in @ways {
+    invariant longest >= if at > @best { allowed } else { 0 }
+    invariant if drive.minutes == allowed + 1 { longest <= allowed }
 
     minutes = min(drive.minutes, way.left.least())
     if way.first_half is not none or minutes <= longest { continue }
@@ -109,6 +118,10 @@ fn Pairings.minutes_relied_on(self, drive: Drive) -> Int {
 fn Pairings.commit_to(edit self, minutes: Int) {
   claim if minutes == 0 or minutes <= (old self).chosen().left.least() {
     identical(@chosen(), (old self).chosen())
+  }
+
+  claim if minutes != 0 {
+    every way in @ways { way.left.least() >= minutes }
   }
 
   if minutes == 0 { return }

@@ -1,4 +1,4 @@
-// What a report promises about the next one. Each is proved for every policy and log.
+// What a report promises about later ones. Each is proved for every policy and log.
 part of hours
 
 // Driving the reported minutes, or fewer, leaves the violations as they were.
@@ -17,6 +17,30 @@ pub proof fn minutes_left_are_legal(
     after.violations == before.violations
   } by {
     next_report(rules, past, log, drive, longer)
+  }
+}
+
+// Those minutes never become a violation, even if the drive goes on, and whatever follows it.
+pub proof fn minutes_left_stay_legal(
+  rules: Policy,
+  past: Past,
+  log: DutyLog,
+  drive: Entry,
+  longer: DutyLog,
+  minute: Minute,
+) {
+  require drive.status == :driving and (log.entries + [drive]).is_prefix_of(longer.entries)
+  require drive.start <= minute < drive.end
+
+  claim if report(rules, log, past) returns before
+      and report(rules, longer, past) returns after
+      and minute < drive.start + before.minutes_left {
+    every limit: Limit { not blames(after.violations, limit, minute) }
+  } by {
+    report_is_about_its_replay(rules, log, past)
+    report_is_about_its_replay(rules, longer, past)
+    log_stays_cleared(rules, past, log, drive, longer, minute)
+    replay.cleared_is_not_blamed(replay_log(rules, longer, past), minute)
   }
 }
 

@@ -69,6 +69,16 @@ pub fn Replay.add(edit self, status: Status, minutes: Size) {
   // Driving the minutes left, or fewer, adds no violation and changes none.
   claim if status == :driving and minutes <= allowed { @violations() == (old self).violations() }
 
+  // Nor can those minutes become a violation, whatever follows.
+  claim every minute: Int {
+    is_allowed = status == :driving and 0 <= minute - (old @past).end() < min(minutes, allowed)
+    if is_allowed { @has_cleared(minute) }
+  }
+
+  claim every minute: Int {
+    if (old self).has_cleared(minute) { @has_cleared(minute) }
+  }
+
   // One more is a violation of the limit that was named, unless it changes which rests are paired.
   claim if status == :driving and minutes == allowed + 1 and @violations() returns found {
     blames(found, named, @now() - 1) or @clocks.has_tipped_from((old self).clocks_now(), named)
@@ -96,6 +106,9 @@ pub fn Replay.add(edit self, status: Status, minutes: Size) {
 
   @past = proof_only(@past.then(status, minutes))
 }
+
+// Whether the minute has passed, and is no violation under any pairing that could still be chosen.
+pub spec fn Replay.has_cleared(self, minute: Int) -> Bool { @clocks.has_cleared(minute) }
 
 // Returns the replay as it would be after these minutes.
 pub fn Replay.after(self, status: Status, minutes: Size) -> Replay {
@@ -148,6 +161,9 @@ fn Replay.rest_so_far(self) -> Rest { @resting else Rest { start: @clocks.now } 
 // Returns the clocks as they'd be if the driver went back to work now.
 fn Replay.clocks_now(self) -> Clocks {
   claim result.rules == @clocks.rules and result.past == @past
+  claim every minute: Int {
+    if @has_cleared(minute) { result.has_cleared(minute) }
+  }
 
   var clocks = @clocks
   if @resting is some(taken) { clocks.finish_rest(taken, @past) }
@@ -190,6 +206,14 @@ spec fn Clocks.blames(self, limit: Limit, minute: Int) -> Bool {
     or blames(@other_violations.items(), limit, minute)
 }
 
+spec fn Clocks.has_cleared(self, minute: Int) -> Bool {
+  opaque
+  minute < @now and every limit: Limit {
+    not blames(@other_violations.items(), limit, minute)
+      and every way in @day.ways { not blames(way.violations.items(), limit, minute) }
+  }
+}
+
 // Whether this much driving from now leaves nothing under the limit.
 spec fn Clocks.is_used_up_by(self, limit: Limit, driving: Int) -> Bool {
   match limit {
@@ -212,6 +236,15 @@ fn Clocks.work(edit self, status: Status, minutes: Size) {
 
   claim if status == :driving and minutes == allowed.minutes + 1 {
     @blames(allowed.limit, @now - 1) or @has_tipped_from(old self, allowed.limit)
+  }
+
+  claim every minute: Int {
+    is_allowed = status == :driving and 0 <= minute - old @now < min(minutes, allowed.minutes)
+    if is_allowed { @has_cleared(minute) }
+  }
+
+  claim every minute: Int {
+    if (old self).has_cleared(minute) { @has_cleared(minute) }
   }
 
   claim if status == :unlogged { @is_after_gap(old self, minutes) }
@@ -245,6 +278,9 @@ fn Clocks.finish_rest(edit self, taken: Rest, past: ProofOnly<Timeline>) {
   proved require past.before_rest() == @past and past.ends_with(taken)
 
   claim @rules == old @rules and @past == past
+  claim every minute: Int {
+    if (old self).has_cleared(minute) { @has_cleared(minute) }
+  }
 
   @day.finish_rest(@rules, taken)
   @week.finish_rest(taken.minutes)

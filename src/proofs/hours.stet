@@ -29,6 +29,67 @@ proof fn one_more_entry(first: Replay, entries: [Entry], last: Entry, longer: [E
   )
 }
 
+proof fn stays_cleared(
+  first: Replay,
+  entries: [Entry],
+  drive: Entry,
+  longer: [Entry],
+  minute: Minute,
+) {
+  spec driver = replayed(first, entries)
+
+  require drive.status == :driving, (entries + [drive]).is_prefix_of(longer)
+  require replayed(first, entries) returns _, replayed(first, longer) returns _
+  require driver.minutes_left() returns _
+  require 0 <= minute - driver.past.end() < min(drive.minutes(), driver.minutes_left())
+
+  claim replayed(first, longer).has_cleared(minute)
+
+  prove longer[entries.size] == drive
+  prove replayed.given(first, entries).passes() == entries.size
+  prove replayed.given(first, longer).passes() == longer.size
+  prove every i in 0..entries.size + 1 {
+    identical(
+      replayed.given(first, longer).after(i).driver,
+      replayed.given(first, entries).after(i).driver,
+    )
+  }
+
+  prove identical(driver, replayed.given(first, longer).after(entries.size).driver)
+  prove replayed.given(first, longer).after(entries.size + 1).driver.has_cleared(minute)
+  prove every i in entries.size + 1..longer.size + 1 {
+    replayed.given(first, longer).after(i).driver.has_cleared(minute)
+  }
+
+  prove identical(replayed(first, longer), replayed.given(first, longer).after(longer.size).driver)
+}
+
+proof fn log_stays_cleared(
+  rules: Policy,
+  past: Past,
+  log: DutyLog,
+  drive: Entry,
+  longer: DutyLog,
+  minute: Minute,
+) {
+  spec driver = replay_log(rules, log, past)
+
+  require drive.status == :driving, (log.entries + [drive]).is_prefix_of(longer.entries)
+  require replay_log(rules, log, past) returns _, replay_log(rules, longer, past) returns _
+  require driver.minutes_left() returns _
+  require drive.start <= minute < min(drive.end, drive.start + driver.minutes_left())
+
+  claim replay_log(rules, longer, past).has_cleared(minute)
+
+  prove longer.entries[log.entries.size] == drive
+  prove longer.entries[log.entries.size - 1] == log.entries[log.entries.size - 1]
+  prove longer.start() == log.start() and drive.start == log.end()
+  first = at_start(rules, log.start(), past)
+  prove identical(driver, replayed(first, log.entries))
+  prove identical(replay_log(rules, longer, past), replayed(first, longer.entries))
+  stays_cleared(first, log.entries, drive, longer.entries, minute)
+}
+
 spec fn Report.is_about(self, driver: Replay) -> Bool {
   driver.minutes_left() returns _
     and driver.binding_limit() returns _

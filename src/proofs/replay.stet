@@ -162,3 +162,11 @@ proof fn blames_by_the_rulebook(clocks: Clocks, limit: Limit, minute: Int) {
   prove clocks.day.chosen().is_right_about(clocks.rules, clocks.past, limit, minute)
   rulebook.pairs_affect_only_the_day(clocks.rules, clocks.past, splits, limit, minute)
 }
+
+pub proof fn cleared_is_not_blamed(driver: Replay, minute: Minute) {
+  require driver.has_cleared(minute), driver.violations() returns _
+
+  claim every limit: Limit { not blames(driver.violations(), limit, minute) }
+
+  unfold driver.clocks_now().has_cleared(minute)
+}
