@@ -1,5 +1,5 @@
 // The library's entry point: all that a dispatcher needs to know, from a policy and a log.
-import ./duty_log { DutyLog, Entry, Minute }
+import ./duty_log { DutyLog, Entry, Minute, Status }
 import ./forecast { RestOption }
 import ./policy { Policy }
 import ./replay { Allowance, Replay }
@@ -9,7 +9,7 @@ import ./timeline { Timeline }
 import ./violation { Limit, Violation, blames }
 import ./week { HoursBack }
 
-part promises, proofs/hours
+part promises, harms, proofs/hours
 
 // What came before the log.
 pub type Past =
@@ -33,12 +33,14 @@ pub data Report {
 
 // The log, after whatever came before it.
 spec fn whole_past(rules: Policy, log: DutyLog, past: Past) -> Timeline {
-  before = match past {
+  before_log(rules, log, past).then_all(log.entries)
+}
+
+spec fn before_log(rules: Policy, log: DutyLog, past: Past) -> Timeline {
+  match past {
     :unknown => timeline.up_to(log.start(), :unlogged, policy.max_minutes)
     :rested => timeline.up_to(log.start(), :off_duty, rules.reset_minutes)
   }
-
-  before.then_all(log.entries)
 }
 
 pub fn report(rules: Policy, log: DutyLog, past: Past = :unknown) -> Report {

@@ -180,3 +180,92 @@ proof fn ends_with_the_log(before: Timeline, log: DutyLog, count: Int) {
 
   if count > 1 { ends_with_the_log(before, log, count - 1) }
 }
+
+proof fn drove_in_an_entry(
+  rules: Policy,
+  past: Past,
+  log: DutyLog,
+  count: Int,
+  splits: rulebook.Splits,
+  limit: Limit,
+  minute: Int,
+) {
+  spec before = before_log(rules, log, past)
+
+  require 0 <= count <= log.entries.size
+
+  claim if rulebook.drove_over(
+    rules,
+    before.then_all(log.entries[..count]),
+    splits,
+    limit,
+    minute,
+  ) {
+    any entry in log.entries {
+      entry.status == :driving and entry.start <= minute < entry.end
+    }
+  }
+
+  if count > 0 {
+    ends_with_the_log(before, log, count)
+    drove_in_an_entry(rules, past, log, count - 1, splits, limit, minute)
+  }
+}
+
+proof fn last_drive_counts(
+  rules: Policy,
+  before: Timeline,
+  status: Status,
+  driven: Size,
+  whole: Timeline,
+  pairs: [Pair],
+  minutes_left: Size,
+) {
+  require status is :driving | :unlogged, whole.before_rest() == before.then(status, driven)
+  require rulebook.is_pairing(rules, whole, pairs), minutes_left > 0
+  require every limit: Limit { rulebook.allows(rules, whole, pairs, limit, minutes_left) }
+
+  claim may_drive(rules, driven + minutes_left, whole.current_run(:rest))
+
+  ahead = whole.then(:driving, minutes_left - 1)
+  splits = rulebook.Splits { last_pair: pairs.last() }
+  prove rulebook.allows(rules, whole, pairs, :week, minutes_left)
+  prove rulebook.allows(rules, whole, pairs, :workday, minutes_left)
+  prove rulebook.allows(rules, whole, pairs, :driving, minutes_left)
+  prove rulebook.allows(rules, whole, pairs, :break_due, minutes_left)
+  prove not rulebook.is_used_up(rules, ahead, splits, :week)
+  prove not rulebook.is_used_up(rules, ahead, splits, :workday)
+  prove not rulebook.is_used_up(rules, ahead, splits, :driving)
+  prove not rulebook.is_used_up(rules, ahead, splits, :break_due)
+
+  if pairs.last() is some(pair) {
+    timeline.rest_ends_no_other(whole, pair.first)
+    prove whole.has_rest(pair.first) and whole.has_rest(pair.second)
+    prove pair.first.start + pair.first.minutes <= before.end()
+  }
+
+  timeline.short_rest_renews_nothing(whole, :rest, rules.reset_minutes)
+  timeline.rest_adds_no_work(whole, :driving, rulebook.workday_began(rules, ahead, pairs.last()))
+  if pairs.last() is some(pair) {
+    timeline.rest_ends_no_other(whole, pair.second)
+    prove pair.second.start + pair.second.minutes <= before.end() or whole.ends_with(pair.second)
+  }
+
+  if rules.week.restart_minutes is some(restart) {
+    timeline.short_rest_renews_nothing(whole, :rest, restart)
+  }
+
+  timeline.rest_adds_no_work(
+    whole,
+    :work,
+    rulebook.week_began(rules.week, ahead, rulebook.end_of_day(rules, ahead.end())),
+  )
+  if rules.breaks is some(rule) {
+    timeline.short_rest_renews_nothing(whole, rulebook.break_activity(rule), rule.minutes)
+    timeline.rest_adds_no_work(
+      whole,
+      :driving,
+      ahead.end_of_last(rulebook.break_activity(rule), rule.minutes),
+    )
+  }
+}
