@@ -29,8 +29,17 @@ spec fn is_unbroken(entries: [Entry]) -> Bool {
   every i in 1..entries.size { entries[i - 1].end == entries[i].start }
 }
 
+spec fn never_overlap(entries: [Entry]) -> Bool {
+  every i, one in entries {
+    every j, other in entries { i == j or one.end <= other.start or other.end <= one.start }
+  }
+}
+
 // Puts the entries in order, and fills each gap between them with an `unlogged` one.
 pub fn DutyLog.of(given: [Entry]) -> DutyLog {
+  // A log is refused only if it's empty, or has a minute twice.
+  claim succeeds == (given.size > 0 and never_overlap(given))
+
   // No entry is lost or changed, and no status is made up for a gap.
   claim if succeeds {
     every entry in given { result.entries.has(entry) }
@@ -43,9 +52,11 @@ pub fn DutyLog.of(given: [Entry]) -> DutyLog {
   if given.is_empty() { fail LogError.empty }
 
   in_order = given.sorted_by(entry => entry.start)
+  prove never_overlap(in_order) == never_overlap(given)
   var entries = List<Entry>()
   for at, entry in in_order {
     invariant is_unbroken(entries) and entries.size >= at
+    invariant entries.last() == in_order[..at].last() and never_overlap(in_order[..at])
 
     if entries.last() is some(previous) {
       if entry.start < previous.end { fail LogError.overlap(previous, entry) }
