@@ -64,6 +64,9 @@ pub fn report(rules: Policy, log: DutyLog, past: Past = :unknown) -> Report {
   // The pairs are rests from the log, which the policy allows to be paired.
   claim rulebook.is_pairing(rules, whole, result.pairs)
 
+  // Hours come back just when a day's work drops out of the week.
+  claim rulebook.gives_back_just(rules, whole, result.hours_back)
+
   // Every rest that's suggested helps, and the best is one of them that gives the most.
   claim (result.best_rest is none) == result.rest_options.is_empty()
   claim if result.best_rest is some(best) {

@@ -126,7 +126,14 @@ pub fn Replay.minutes_left(self) -> Size { @clocks_now().tightest().minutes }
 pub fn Replay.binding_limit(self) -> Limit { @clocks_now().tightest().limit }
 pub fn Replay.allowances(self) -> List<Allowance> { @clocks_now().allowances() }
 pub fn Replay.violations(self) -> List<Violation> { @clocks_now().violations() }
-pub fn Replay.hours_back(self) -> List<HoursBack> { @clocks_now().week.hours_back(@now()) }
+
+pub fn Replay.hours_back(self) -> List<HoursBack> {
+  claim rulebook.gives_back_just(@rules(), @past, result) by {
+    week.hours_come_back_by_the_rulebook(@rules(), @clocks_now().week, @past, result)
+  }
+
+  @clocks_now().week.hours_back(@now())
+}
 
 pub fn Replay.pairs(self) -> List<Pair> {
   claim rulebook.is_pairing(@rules(), @past, result)

@@ -4,6 +4,7 @@ import ./policy { BreakRule, Policy, WeekRule }
 import ./rest { Pair, Rest }
 import ./timeline { Activity, Timeline }
 import ./violation { Limit, Violation, blames }
+import ./week { HoursBack }
 
 // How the split rests stand at some time: the last pair to have ended, and the first rest of the
 // next, if that has been taken.
@@ -107,6 +108,30 @@ pub spec fn week_began(rule: WeekRule, past: Timeline, end: Int) -> Int {
   first_day = end - rule.days * minutes_per_day
   restart = rule.restart_minutes else return first_day
   max(first_day, past.end_of_last(:rest, restart))
+}
+
+// Whether `all` has each end of a day at which the week gains room, and how much.
+pub spec fn gives_back_just(rules: Policy, past: Timeline, all: [HoursBack]) -> Bool {
+  (every each in all {
+    any day in 0..rules.week.days { comes_back(rules, past, day, each) }
+  })
+    and every day in 0..rules.week.days {
+      if left_on(rules, past, day + 1) > left_on(rules, past, day) {
+        any each in all { comes_back(rules, past, day, each) }
+      }
+    }
+}
+
+spec fn comes_back(rules: Policy, past: Timeline, day: Int, back: HoursBack) -> Bool {
+  (before, after) = (left_on(rules, past, day), left_on(rules, past, day + 1))
+  back.at == end_of_day(rules, past.end()) + day * minutes_per_day
+    and 0 < back.minutes == after - before
+    and back.room == max(after, 0)
+}
+
+// What's left of the week that ends on `day`, where today is day 0.
+pub spec fn left_on(rules: Policy, past: Timeline, day: Int) -> Int {
+  left_in_week(rules.week, past, end_of_day(rules, past.end()) + day * minutes_per_day)
 }
 
 // When the home terminal's day ends, for the day that includes this minute.

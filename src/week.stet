@@ -70,8 +70,12 @@ pub fn Week.driving_left(self) -> Size {
 }
 
 pub fn Week.hours_back(self, now: Int) -> List<HoursBack> {
+  claim @lists(now, @rule.days, result)
+
   var all = List<HoursBack>()
   for day, before in @room {
+    invariant @lists(now, day, all)
+
     after = if day + 1 < @room.size { @room[day + 1] } else { @rule.duty_minutes }
     if after > before {
       all.push(HoursBack {

@@ -58,6 +58,11 @@ test "each day's work comes back when the day drops out, and first pays off what
   ]
 }
 
+test "a single minute comes back, and a rest that's under way doesn't change when" {
+  expect replayed(us, [(:driving, 1m), (:off_duty, 30h)]).hours_back()
+    == [HoursBack { at: 8 * 1440, minutes: 1, room: 4200 }]
+}
+
 test "a day off brings nothing back, and nor does a day before a restart" {
   expect replayed(us, [(:driving, 5h)]).hours_back()
     == [HoursBack { at: 8 * 1440, minutes: 300, room: 4200 }]

@@ -64,3 +64,37 @@ pub proof fn fills_by_the_rulebook(rules: Policy, week: Week, past: Timeline, mi
       rulebook.end_of_day(rules, past.end() + minutes),
     ) <= 0)
 }
+
+// Whether this is what comes back at the end of `day`, where today is day 0.
+spec fn HoursBack.is_for(self, week: Week, now: Int, day: Int) -> Bool {
+  @at == now + week.until_tomorrow + day * minutes_per_day
+    and @minutes == week.room_on(day + 1, 0) - week.room_on(day, 0)
+    and @room == max(week.room_on(day + 1, 0), 0)
+}
+
+// Whether `all` has just the hours that come back in the first `days` days.
+pub spec fn Week.lists(self, now: Int, days: Int, all: [HoursBack]) -> Bool {
+  (every each in all {
+    each.minutes > 0 and any day in 0..days { each.is_for(self, now, day) }
+  })
+    and every day in 0..days {
+      if @room_on(day + 1, 0) > @room_on(day, 0) {
+        any each in all { each.is_for(self, now, day) }
+      }
+    }
+}
+
+pub proof fn hours_come_back_by_the_rulebook(
+  rules: Policy,
+  week: Week,
+  past: Timeline,
+  all: [HoursBack],
+) {
+  require week.follows(rules, past), week.lists(past.end(), rules.week.days, all)
+
+  claim rulebook.gives_back_just(rules, past, all)
+
+  prove every day in 0..=rules.week.days {
+    week.room_on(day, 0) == rulebook.left_on(rules, past, day)
+  }
+}
