@@ -160,10 +160,20 @@ spec fn is_best(prefer: Preference, ways: [Workday], best: Int) -> Bool {
   0 <= best < ways.size and ways[best].first_half is none and every at, way in ways {
     way.first_half is not none
       or if at < best {
-        is_preferred(prefer, ways[best], way)
+        score(prefer, ways[best]) > score(prefer, way)
       } else {
-        not is_preferred(prefer, way, ways[best])
+        score(prefer, ways[best]) >= score(prefer, way)
       }
+  }
+}
+
+// The preferences as README.md gives them. `is_preferred` is proved against this.
+spec fn score(prefer: Preference, way: Workday) -> (Int, Int) {
+  time_left = min(way.left.driving, way.left.workday)
+  match prefer {
+    :fewest_violations => (-way.minutes_over, time_left)
+    :most_time_left => (time_left, -way.minutes_over)
+    :earliest => (0, 0)
   }
 }
 

@@ -87,6 +87,28 @@ test "the preference decides between a clean record and more time" {
   expect left(longest) == (9h, :driving) and longest.violations() == [over(:workday, 16h, 18h)]
 }
 
+test "when the time left is the same, `most_time_left` takes the cleaner record" {
+  driver = replayed(preferring(:most_time_left), [
+    (:on_duty, 2h),
+    (:sleeper, 7h),
+    (:on_duty, 2h),
+    (:sleeper, 3h),
+    (:on_duty, 2h),
+    (:off_duty, 8h),
+    (:driving, 1h),
+    (:sleeper, 5h),
+    (:on_duty, 1h),
+    (:sleeper, 2h),
+    (:driving, 3h),
+    (:sleeper, 8h),
+  ])
+
+  // Pairing (2, 11) and (31, 36) is earlier and also leaves 8 hours, but the last drive is then
+  // over.
+  expect paired_hours(driver) == [(2, 16), (25, 36)]
+  expect left(driver) == (8h, :workday) and driver.violations() == []
+}
+
 test "one minute too many can tip `fewest_violations` to a pairing that was over earlier" {
   var driver = replayed(preferring(:fewest_violations), [
     (:on_duty, 6h),

@@ -32,6 +32,40 @@ pub fn scene(seed: Int) -> Scene {
   Scene { tick, rules, starts_rested: rng.below(5) > 0, steps }
 }
 
+// A log of short rests that can mostly be paired with each other, under only the daily limits. Few
+// of `scene`'s logs have rival pairings that are close enough to test the choice among them.
+pub fn contested_scene(seed: Int) -> Scene {
+  var rng = random.new(u64(seed))
+  rules = Policy {
+    driving_minutes: between(edit rng, 3, 8),
+    workday_minutes: between(edit rng, 5, 12),
+    reset_minutes: 20,
+    utc_offset_minutes: 0,
+    week: WeekRule { duty_minutes: 1000, days: 1 },
+    split: SplitRule {
+      sleeper_minutes: 2,
+      other_minutes: 1,
+      total_minutes: 3,
+      prefer: Preference.all[rng.below(3)],
+    },
+  }
+
+  var steps = List<(Status, Int)>()
+  for _ in 0..between(edit rng, 3, 5) {
+    for _ in 0..between(edit rng, 1, 2) {
+      steps.push(([Status.driving, :on_duty][rng.below(2)], between(edit rng, 1, 3)))
+    }
+
+    steps.push(([Status.off_duty, :sleeper][rng.below(2)], between(edit rng, 1, 3)))
+  }
+
+  if rng.below(2) == 0 {
+    steps.push(([Status.driving, :on_duty][rng.below(2)], between(edit rng, 1, 8)))
+  }
+
+  Scene { tick: 1, rules, starts_rested: true, steps }
+}
+
 pub fn Scene.replay(self) -> Replay {
   var driver = if @starts_rested {
     Replay.rested(@rules, 0)

@@ -1,7 +1,7 @@
 // Compares the replay with a slow model, which shares none of its logic. The model holds a status
 // for every tick, recounts the past at each one, and tries every way to pair the rests.
 import ./policy { BreakRule }
-import ./random_logs { Scene, scene }
+import ./random_logs { Scene, contested_scene, scene }
 
 // `origin` is the minute at which the first tick starts.
 data Model { rules: Policy, tick: Int, origin: Int, ticks: List<Status> }
@@ -194,8 +194,7 @@ fn Model.allowance(self, pairing: Pairing, limit: Limit) -> Allowance? {
   Allowance { limit, minutes: (ahead.ticks.size - @ticks.size) * @tick }
 }
 
-test "the pairs, the violations and the minutes left all match the model" {
-  given = scene(each(0..10_000))
+fn expect_to_match_the_model(given: Scene) {
   (driver, model) = (given.replay(), Model.of(given))
   pairing = model.chosen()
 
@@ -204,6 +203,35 @@ test "the pairs, the violations and the minutes left all match the model" {
     == pairing.map(((first, second)) => (model.minute(first.from), model.minute(second.to)))
   expect driver.violations() == model.violations(pairing)
   expect driver.allowances() == Limit.all.filter_map(limit => model.allowance(pairing, limit))
+}
+
+test "the pairs, the violations and the minutes left all match the model" {
+  expect_to_match_the_model(scene(each(0..10_000)))
+}
+
+test "the choice among many rival pairings matches the model" {
+  expect_to_match_the_model(contested_scene(each(0..5000)))
+}
+
+fn minutes_in_violation(driver: Replay) -> Int {
+  var minutes = Set<Int>()
+  for found in driver.violations() {
+    for minute in found.start..found.end { minutes.add(minute) }
+  }
+
+  minutes.size
+}
+
+test "one minute too many adds one minute in violation, even where it changes the pairs" {
+  var tipped = 0
+  for seed in 0..5000 {
+    driver = contested_scene(seed).replay()
+    later = driver.after(:driving, driver.minutes_left() + 1)
+    expect minutes_in_violation(later) == minutes_in_violation(driver) + 1
+    if later.pairs() != driver.pairs() { tipped += 1 }
+  }
+
+  expect tipped > 0
 }
 
 test "driving the minutes left is no violation, and one more breaks the binding limit" {
