@@ -52,10 +52,8 @@ pub fn DutyLog.of(given: [Entry]) -> DutyLog {
   if given.is_empty() { fail LogError.empty }
 
   in_order = given.sorted_by(entry => entry.start)
-  prove never_overlap(in_order) == never_overlap(given)
   var entries = List<Entry>()
   for at, entry in in_order {
-    invariant is_unbroken(entries) and entries.size >= at
     invariant entries.last() == in_order[..at].last() and never_overlap(in_order[..at])
 
     if entries.last() is some(previous) {

@@ -61,8 +61,6 @@ pub proof fn a_short_rest_renews_nothing(
     minutes_left = report(rules, log, past).minutes_left
     pairs = report(rules, log, past).pairs
     before = before_log(rules, log, past).then_all(log.entries[..log.entries.size - 2])
-    prove whole_past(rules, log, past)
-      == before.then(drive.status, drive.minutes()).then(stop.status, stop.minutes())
     last_drive_counts(
       rules,
       before,

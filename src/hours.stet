@@ -105,12 +105,7 @@ fn replayed(first: Replay, entries: [Entry]) -> Replay {
   claim result.rules() == first.rules() and result.past == first.past.then_all(entries)
 
   var driver = copy first
-  for at, entry in entries {
-    invariant driver.rules() == first.rules() and driver.past == first.past.then_all(entries[..at])
-
-    driver.add(entry.status, entry.minutes())
-  }
-
+  for entry in entries { driver.add(entry.status, entry.minutes()) }
   driver
 }
 

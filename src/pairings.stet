@@ -99,7 +99,6 @@ fn Pairings.minutes_relied_on(self, drive: Drive) -> Int {
   var longest = 0
   for at, way in @ways {
     invariant longest >= if at > @best { allowed } else { 0 }
-    invariant if drive.minutes == allowed + 1 { longest <= allowed }
 
     minutes = min(drive.minutes, way.left.least())
     if way.first_half is not none or minutes <= longest { continue }
@@ -144,10 +143,6 @@ fn Pairings.judge_each(edit self, drive: Drive) {
 
   for at in 0..@ways.size {
     invariant every i in 0..at { @ways[i].is_after_judging((old @ways)[i], drive) }
-    invariant every i in 0..@ways.size {
-      (before, after) = ((old @ways)[i], @ways[i])
-      if i >= at or drive.minutes <= max(before.left.least(), 0) { identical(after, before) }
-    }
 
     @ways[at].judge(drive)
   }

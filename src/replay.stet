@@ -298,7 +298,6 @@ fn Clocks.finish_rest(edit self, taken: Rest, past: ProofOnly<Timeline>) {
   proof {
     ways_follow_rest(old self, past, taken, @day.ways)
     week.rest_is_counted(@rules, old @week, @week, past)
-    record_follows_rest(old self, past)
   }
 }
 

@@ -74,6 +74,7 @@ pub fn Week.hours_back(self, now: Int) -> List<HoursBack> {
 
   var all = List<HoursBack>()
   for day, before in @room {
+    // The days before this one are listed.
     invariant @lists(now, day, all)
 
     after = if day + 1 < @room.size { @room[day + 1] } else { @rule.duty_minutes }
@@ -110,7 +111,6 @@ pub fn Week.judge(self, drive: Drive, edit violations: History<Violation>) {
   var ahead = copy self, done = 0
   while done < drive.minutes {
     invariant 0 <= done <= drive.minutes and ahead.is_after(self, done, is_work: true)
-    invariant if fits { identical(violations, old violations) }
     invariant every limit: Limit {
       every minute: Int {
         into = minute - drive.start

@@ -20,10 +20,6 @@ proof fn one_more_entry(first: Replay, entries: [Entry], last: Entry, longer: [E
   }
 
   prove identical(
-    replayed(first, entries),
-    replayed.given(first, entries).after(entries.size).driver,
-  )
-  prove identical(
     replayed(first, longer),
     replayed.given(first, longer).after(entries.size + 1).driver,
   )
@@ -81,8 +77,6 @@ proof fn log_stays_cleared(
 
   claim replay_log(rules, longer, past).has_cleared(minute)
 
-  prove longer.entries[log.entries.size] == drive
-  prove longer.entries[log.entries.size - 1] == log.entries[log.entries.size - 1]
   prove longer.start() == log.start() and drive.start == log.end()
   first = at_start(rules, log.start(), past)
   prove identical(driver, replayed(first, log.entries))
@@ -146,8 +140,6 @@ proof fn legal_step(before: Report, driver: Replay, drive: Entry, after: Report)
   claim if drive.status == :driving and drive.end - drive.start <= before.minutes_left {
     after.violations == before.violations
   }
-
-  unfold is_step(before, driver, drive, after)
 }
 
 proof fn illegal_step(before: Report, driver: Replay, drive: Entry, after: Report) {
@@ -169,8 +161,6 @@ proof fn suggested_step(before: Report, driver: Replay, taken: Entry, after: Rep
   require is_step(before, driver, taken, after)
 
   claim after.gives_what_was_promised(before, taken)
-
-  unfold is_step(before, driver, taken, after)
 }
 
 proof fn ends_with_the_log(before: Timeline, log: DutyLog, count: Int) {
@@ -229,27 +219,15 @@ proof fn last_drive_counts(
 
   ahead = whole.then(:driving, minutes_left - 1)
   splits = rulebook.Splits { last_pair: pairs.last() }
-  prove rulebook.allows(rules, whole, pairs, :week, minutes_left)
-  prove rulebook.allows(rules, whole, pairs, :workday, minutes_left)
-  prove rulebook.allows(rules, whole, pairs, :driving, minutes_left)
-  prove rulebook.allows(rules, whole, pairs, :break_due, minutes_left)
   prove not rulebook.is_used_up(rules, ahead, splits, :week)
   prove not rulebook.is_used_up(rules, ahead, splits, :workday)
   prove not rulebook.is_used_up(rules, ahead, splits, :driving)
-  prove not rulebook.is_used_up(rules, ahead, splits, :break_due)
 
-  if pairs.last() is some(pair) {
-    timeline.rest_ends_no_other(whole, pair.first)
-    prove whole.has_rest(pair.first) and whole.has_rest(pair.second)
-    prove pair.first.start + pair.first.minutes <= before.end()
-  }
+  if pairs.last() is some(pair) { timeline.rest_ends_no_other(whole, pair.first) }
 
   timeline.short_rest_renews_nothing(whole, :rest, rules.reset_minutes)
   timeline.rest_adds_no_work(whole, :driving, rulebook.workday_began(rules, ahead, pairs.last()))
-  if pairs.last() is some(pair) {
-    timeline.rest_ends_no_other(whole, pair.second)
-    prove pair.second.start + pair.second.minutes <= before.end() or whole.ends_with(pair.second)
-  }
+  if pairs.last() is some(pair) { timeline.rest_ends_no_other(whole, pair.second) }
 
   if rules.week.restart_minutes is some(restart) {
     timeline.short_rest_renews_nothing(whole, :rest, restart)

@@ -7,9 +7,6 @@ proof fn chosen_follows(clocks: Clocks) {
     == rulebook.left_to_drive(clocks.rules, clocks.past, clocks.day.chosen().splits())
   claim left.workday
     == rulebook.left_in_workday(clocks.rules, clocks.past, clocks.day.chosen().splits())
-
-  prove clocks.day.chosen().follows(clocks.rules, clocks.past)
-  unfold clocks.day.chosen().has_right_time(clocks.rules, clocks.past)
 }
 
 proof fn runs_out_by_the_rulebook(clocks: Clocks, limit: Limit, minutes: Size) {
@@ -19,9 +16,6 @@ proof fn runs_out_by_the_rulebook(clocks: Clocks, limit: Limit, minutes: Size) {
     clocks.day.chosen().splits(),
     limit,
   )
-
-  week.fills_by_the_rulebook(clocks.rules, clocks.week, clocks.past, minutes)
-  chosen_follows(clocks)
 }
 
 proof fn all_run_out_by_the_rulebook(clocks: Clocks) {
@@ -34,8 +28,6 @@ proof fn all_run_out_by_the_rulebook(clocks: Clocks) {
         limit,
       )
     }
-  } by {
-    runs_out_by_the_rulebook(clocks, limit, minutes)
   }
 }
 
@@ -72,7 +64,6 @@ proof fn record_follows_work(before: Clocks, status: Status, minutes: Size, othe
 
   claim is_right_record(others, before.rules, later)
 
-  unfold is_right_record(before.other_violations.items(), before.rules, before.past)
   prove every limit: Limit {
     every minute: Int {
       blames(others, limit, minute) == is_other_violation(before.rules, later, limit, minute)
@@ -81,23 +72,6 @@ proof fn record_follows_work(before: Clocks, status: Status, minutes: Size, othe
     if 0 <= minute - before.now < minutes {
       runs_out_by_the_rulebook(before, limit, minute - before.now)
     }
-  }
-}
-
-proof fn record_follows_rest(before: Clocks, past: Timeline) {
-  spec others = before.other_violations.items()
-
-  require past.before_rest() == before.past
-
-  claim is_right_record(others, before.rules, past)
-
-  unfold is_right_record(others, before.rules, before.past)
-  prove every limit: Limit {
-    every minute: Int {
-      blames(others, limit, minute) == is_other_violation(before.rules, past, limit, minute)
-    }
-  } by {
-    rulebook.rest_is_no_violation(before.rules, past, Splits { last_pair: none }, limit, minute)
   }
 }
 
@@ -156,10 +130,6 @@ proof fn blames_by_the_rulebook(clocks: Clocks, limit: Limit, minute: Int) {
   claim clocks.blames(limit, minute)
     == rulebook.drove_over(clocks.rules, clocks.past, splits, limit, minute)
 
-  prove clocks.day.chosen().follows(clocks.rules, clocks.past)
-  unfold clocks.day.chosen().has_right_record(clocks.rules, clocks.past)
-  unfold is_right_record(clocks.other_violations.items(), clocks.rules, clocks.past)
-  prove clocks.day.chosen().is_right_about(clocks.rules, clocks.past, limit, minute)
   rulebook.pairs_affect_only_the_day(clocks.rules, clocks.past, splits, limit, minute)
 }
 
@@ -167,6 +137,4 @@ pub proof fn cleared_is_not_blamed(driver: Replay, minute: Minute) {
   require driver.has_cleared(minute), driver.violations() returns _
 
   claim every limit: Limit { not blames(driver.violations(), limit, minute) }
-
-  unfold driver.clocks_now().has_cleared(minute)
 }

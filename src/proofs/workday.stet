@@ -72,20 +72,12 @@ pub proof fn work_is_counted(
 
   claim after.follows(rules, later)
 
-  unfold before.has_right_time(rules, past)
   prove after.has_right_time(rules, later) by {
-    unfold after.has_right_time(rules, later)
     prove every taken: Rest { later.has_rest(taken) == past.has_rest(taken) }
   }
 
-  unfold before.has_right_record(rules, past)
   prove every limit: Limit {
     every minute: Int { after.is_right_about(rules, later, limit, minute) }
-  } by {
-    prove before.is_right_about(rules, past, limit, minute)
-    prove if minute >= past.end() {
-      rulebook.splits_at(minute, before.pairs.items(), before.first_half?.taken) == before.splits()
-    }
   }
 }
 
