@@ -74,7 +74,7 @@ pub proof fn a_short_rest_renews_nothing(
 }
 
 // Whether this much driving, with one stop in it, fits each limit that the stop is too short to
-// renew.
+// renew. The week's is left out if it's so high that a day's hours could come back on the way.
 spec fn may_drive(rules: Policy, minutes: Int, stop: Int) -> Bool {
   is_restart = rules.week.restart_minutes is some(restart) and stop >= restart
   can_outlast_the_week = rules.week.duty_minutes + stop > (rules.week.days - 1) * 1440

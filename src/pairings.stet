@@ -31,8 +31,7 @@ pub fn Pairings.judge(edit self, drive: Drive) {
     identical(@chosen(), (old self).chosen())
   }
 
-  // One minute more adds a minute of violation. It changes the choice only for a way that allows
-  // it.
+  // One minute more adds a minute of violation. Only a way that allows it can take over.
   claim if drive.minutes == max((old self).chosen().left.least(), 0) + 1 {
     @is_one_minute_over((old self).chosen(), drive)
   }

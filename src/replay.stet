@@ -14,7 +14,7 @@ import ./workday { Workday }
 part proofs/replay
 
 // What a rest is worth depends on its whole length, so one that's under way is kept apart, and
-// `clocks` stays at its start until it ends.
+// `clocks` stays at its start until it ends. `past` is all that has been added, for claims to read.
 pub type Replay { clocks: Clocks, resting: Rest?, pub readonly past: ProofOnly<Timeline> }
   claim @clocks.past == @past.before_rest()
   claim if @resting is some(taken) { @past.ends_with(taken) } else { @clocks.past == @past }
@@ -89,8 +89,9 @@ pub fn Replay.add(edit self, status: Status, minutes: Size) {
     @resting is none and @clocks.is_after_gap((old self).clocks_now(), minutes)
   }
 
+  // This ties `past`, which the other claims count from, to what was really added.
   claim @rules() == (old self).rules()
-  claim if minutes > 0 { @past == (old @past).then(status, minutes) }
+  claim @past == if minutes > 0 { (old @past).then(status, minutes) } else { old @past }
 
   if minutes == 0 { return }
 
@@ -345,19 +346,6 @@ fn Clocks.violations(self) -> List<Violation> {
 
   claim rulebook.finds_just(@rules, @past, @pairs(), result)
 
-  prove every limit: Limit {
-    every minute: Int {
-      @blames(limit, minute) == rulebook.drove_over(
-        @rules,
-        @past,
-        rulebook.splits_at(minute, @pairs(), none),
-        limit,
-        minute,
-      )
-    }
-  } by {
-    blames_by_the_rulebook(self, limit, minute)
-  }
-
+  proof blames_by_the_rulebook(self)
   violation.joined(@day.chosen().violations.oldest_first() + @other_violations.oldest_first())
 }

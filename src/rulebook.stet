@@ -6,6 +6,8 @@ import ./timeline { Activity, Timeline }
 import ./violation { Limit, Violation, blames }
 import ./week { HoursBack }
 
+part proofs/rulebook
+
 // How the split rests stand at some time: the last pair to have ended, and the first rest of the
 // next, if that has been taken.
 pub spec data Splits { last_pair: Pair?, first_half: Rest? = none }
@@ -174,29 +176,5 @@ pub spec fn is_pairing(rules: Policy, past: Timeline, pairs: [Pair]) -> Bool {
 pub spec fn has_no_reset(rules: Policy, past: Timeline, from: Int, until: Int) -> Bool {
   every taken: Rest {
     if past.has_rest(taken) and from <= taken.start < until { taken.minutes < rules.reset_minutes }
-  }
-}
-
-pub proof fn rest_is_no_violation(
-  rules: Policy,
-  past: Timeline,
-  splits: Splits,
-  limit: Limit,
-  minute: Int,
-) {
-  claim drove_over(rules, past, splits, limit, minute)
-    == drove_over(rules, past.before_rest(), splits, limit, minute)
-}
-
-pub proof fn pairs_affect_only_the_day(
-  rules: Policy,
-  past: Timeline,
-  splits: Splits,
-  limit: Limit,
-  minute: Int,
-) {
-  claim if limit is :week | :break_due {
-    drove_over(rules, past, splits, limit, minute)
-      == drove_over(rules, past, Splits { last_pair: none }, limit, minute)
   }
 }

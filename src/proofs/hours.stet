@@ -1,3 +1,4 @@
+// The steps behind the claims in hours.stet, promises.stet and harms.stet.
 part of hours
 
 proof fn one_more_entry(first: Replay, entries: [Entry], last: Entry, longer: [Entry]) {
@@ -132,6 +133,7 @@ proof fn report_is_about_its_replay(rules: Policy, log: DutyLog, past: Past) {
   claim report(rules, log, past).is_about(replay_log(rules, log, past))
 }
 
+// Nothing cites the next three by name. Their `about` applies them wherever `next_report` is cited.
 proof fn legal_step(before: Report, driver: Replay, drive: Entry, after: Report) {
   about is_step(before, driver, drive, after)
 
@@ -153,6 +155,7 @@ proof fn illegal_step(before: Report, driver: Replay, drive: Entry, after: Repor
   }
 
   unfold is_step(before, driver, drive, after)
+  if drive.status == :driving { replay.one_more_minute_is_blamed(driver, drive.minutes()) }
 }
 
 proof fn suggested_step(before: Report, driver: Replay, taken: Entry, after: Report) {

@@ -1,3 +1,4 @@
+// Proves that the clocks keep to the rulebook, as work and rests are added to them.
 part of replay
 
 proof fn chosen_follows(clocks: Clocks) {
@@ -122,19 +123,43 @@ proof fn ways_follow_rest(before: Clocks, past: Timeline, taken: Rest, ways: [Wo
   }
 }
 
-proof fn blames_by_the_rulebook(clocks: Clocks, limit: Limit, minute: Int) {
-  spec splits = rulebook.splits_at(minute, clocks.pairs(), none)
-
-  require Int.min_value() <= minute <= Int.max_value()
-
-  claim clocks.blames(limit, minute)
-    == rulebook.drove_over(clocks.rules, clocks.past, splits, limit, minute)
-
-  rulebook.pairs_affect_only_the_day(clocks.rules, clocks.past, splits, limit, minute)
+proof fn blames_by_the_rulebook(clocks: Clocks) {
+  claim every limit: Limit {
+    every minute: Int {
+      splits = rulebook.splits_at(minute, clocks.pairs(), none)
+      clocks.blames(limit, minute)
+        == rulebook.drove_over(clocks.rules, clocks.past, splits, limit, minute)
+    }
+  } by {
+    splits = rulebook.splits_at(minute, clocks.pairs(), none)
+    rulebook.pairs_affect_only_the_day(clocks.rules, clocks.past, splits, limit, minute)
+  }
 }
 
 pub proof fn cleared_is_not_blamed(driver: Replay, minute: Minute) {
   require driver.has_cleared(minute), driver.violations() returns _
 
   claim every limit: Limit { not blames(driver.violations(), limit, minute) }
+}
+
+pub proof fn one_more_minute_is_blamed(driver: Replay, minutes: Size) {
+  spec later = driver.after(:driving, minutes)
+  spec named = driver.binding_limit()
+
+  require driver.after(:driving, minutes) returns _, later.violations() returns _
+  require driver.pairs() returns _, later.pairs() returns _, driver.binding_limit() returns _
+  require driver.minutes_left() returns _
+
+  claim if minutes == driver.minutes_left() + 1
+      and not blames(later.violations(), named, later.past.end() - 1) {
+    driver.rules().split?.prefer == :fewest_violations
+      and named is :workday | :driving
+      and later.pairs() != driver.pairs()
+  }
+
+  prove driver.pairs() == driver.clocks_now().pairs()
+  prove if minutes > 0 { later.resting is none }
+  prove if minutes > 0 {
+    later.pairs() == later.clocks.pairs() and later.now() == later.past.end()
+  }
 }

@@ -1,3 +1,4 @@
+// Proves that the week keeps to the rulebook, as work and rests are added to it.
 part of week
 
 // Whether each day's room is what the rulebook counts from this past.
