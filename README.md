@@ -63,16 +63,32 @@ To try out a plan a step at a time, use `Replay` in src/replay.stet.
 
 ## What's proved, and what's tested
 
-Proved, for every policy and log:
-- After driving the reported minutes, or fewer, the list of violations is just what it was.
-- In an accepted log, every minute has exactly one status. No entry is lost, and anything filled in is `unlogged`.
-- A gap comes off the driving, workday and break limits in full, and makes no pair.
-- Two rests are paired only if the policy has a split rule, one has the time in the berth, neither is too short, and their lengths reach the total.
+[src/rulebook.stet](src/rulebook.stet) says what each limit means by counting from the driver's whole past, with none of the replay's logic. In it, a gap counts as driving against all four limits. Only an unbroken stop of the policy's full length is a break, a reset or a restart. It's our reading of the rules, and hasn't been compared with any regulation.
+
+**Proved of `hours.report`,** for every policy and log ([src/hours.stet](src/hours.stet)):
+- Each pair is two whole rests from the log that the policy allows to be paired. Only the longest unbroken stretch in the berth counts as sleep. The second rest starts within a workday of the first's end, and neither the first nor any between them is a reset. Pairs don't cross or nest.
+- With those pairs, the minutes left are exactly what the rulebook allows, and the limit that's named runs out then. The minutes listed under each limit are exact too.
+- With those pairs, every minute that was driven over a limit is reported under that limit, and no other minute is.
+- Hours come back just when a day's work drops out of the week, and by that much.
 - Every suggested rest promises more minutes than the driver has now, and the best one promises the most of those listed.
 
-Only tested:
-- That the minutes left, the violations and the choice of pairs are the right ones, and that a gap counts against the week. They're compared, on 10,000 random policies and logs, with a slow model that tries every pairing.
-- That one more minute breaks the limit that was named, and that no later rest turns reported minutes into a violation.
-- That a suggested rest gives what it promised, that no better one is missed, and when the week's hours come back.
-- That a log with no overlap is accepted, and that nothing panics.
-- Reading the files, passing the log to the replay, and wording the report.
+**Proved of later reports** ([src/promises.stet](src/promises.stet)):
+- If the next entry drives the reported minutes, or fewer, the list of violations is just what it was. Those minutes never become a violation, whatever is logged after them.
+- If it drives one minute more, that minute is a violation of the limit that was named. There's one exception: under `fewest_violations`, a minute over the driving or workday limit may change which rests are paired instead (question 9 in [NOTES.md](NOTES.md)).
+- If the next entry is a suggested rest, it gives the minutes that it promised.
+
+**Proved in terms of the log alone,** as a check on the rulebook ([src/harms.stet](src/harms.stet)):
+- Only a minute that was logged as driving can be a violation.
+- A gap at the end of the log renews no limit, however long it is. A rest there, after a drive, renews no limit that needs a longer one. These two leave out a weekly limit so high that hours could come back on the way.
+
+**Also proved:**
+- A log is accepted unless it's empty or has a minute twice. Every minute then has exactly one status, no entry is lost, and anything filled in is `unlogged`.
+- `Pair.of` accepts two rests exactly when the policy's rule for a pair does.
+
+**Only tested:**
+- That the pairs are the ones that the preference picks from all possible pairings. The proof shows only that they're the best of those that the replay has kept, so it wouldn't notice a pair that was missed. They're compared with a slow model that tries every pairing, on 15,000 random policies and logs.
+- That when one minute too many changes the pairs, the report still shows one more minute in violation.
+- That no better rest than those suggested is missed.
+- Which limit is named in a tie, the order of each list, that every limit and gap is listed, and that violations which touch are joined.
+- That nothing panics. The proofs are about the reports that are returned.
+- Reading the files and options, and wording the report.
