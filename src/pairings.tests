@@ -5,8 +5,8 @@ import ./samples { left, over, replayed, us, us_split }
 
 const no_breaks = Policy { ..us, breaks: none }
 
-fn preferring(prefer: Preference) -> Policy {
-  Policy { ..no_breaks, split: SplitRule { ..us_split, prefer } }
+fn preferring(prefer: Preference, rules: Policy = no_breaks) -> Policy {
+  Policy { ..rules, split: SplitRule { ..us_split, prefer } }
 }
 
 // Returns the hours at which the rests of each pair began.
@@ -142,6 +142,43 @@ test "a later rest can't take away a pair that the driver has relied on" {
   // This could pair with the very first rest, which would be earlier, but undo the pair between.
   driver.add(:sleeper, 480)
   expect paired_hours(driver) == [(12, 20), (20, 25)] and driver.violations() == []
+}
+
+test "driving past a break that's due doesn't hold the driver to a pair" {
+  var driver = replayed(preferring(:most_time_left, us), [
+    (:driving, 2h),
+    (:sleeper, 7h),
+    (:driving, 1h),
+    (:off_duty, 3h),
+  ])
+  expect paired_hours(driver) == [(2, 10)] and left(driver) == (8h, :break_due)
+
+  // The new pair puts the ninth hour past the workday, but nobody had said that it was legal.
+  driver.add(:driving, 540)
+  driver.add(:off_duty, 300)
+  expect paired_hours(driver) == [(2, 22)] and left(driver) == (1h, :driving)
+  expect driver.violations() == [over(:workday, 21h, 22h), over(:break_due, 21h, 22h)]
+}
+
+test "driving past the week's limit doesn't hold the driver to a pair" {
+  driver = replayed(us, [
+    (:on_duty, 62h),
+    (:off_duty, 10h),
+    (:driving, 7h),
+    (:off_duty, 2h),
+    (:on_duty, 10h),
+    (:sleeper, 8h),
+    (:driving, 3h),
+    (:off_duty, 2h),
+    (:driving, 1h),
+    (:sleeper, 7h),
+    (:driving, 6h),
+    (:off_duty, 2h),
+  ])
+
+  // Pairing (91, 102) allows the drive at hour 104, but is then 3 hours over.
+  expect paired_hours(driver) == [(79, 91), (91, 105)]
+  expect driver.violations().filter(each => each.limit != :week) == [over(:workday, 104h, 105h)]
 }
 
 test "a way that becomes the choice partway through a drive is relied on too" {
