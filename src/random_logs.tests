@@ -36,16 +36,38 @@ pub fn scene(seed: Int) -> Scene {
 // of `scene`'s logs have rival pairings that are close enough to test the choice among them.
 pub fn contested_scene(seed: Int) -> Scene {
   var rng = random.new(u64(seed))
+  random_contest(edit rng, 1)
+}
+
+// The same kind of log, in which the week or a break often runs out before the daily limits do.
+// A day is four ticks, so hours come back to the week in the middle of many drives.
+pub fn overworked_scene(seed: Int) -> Scene {
+  var rng = random.new(u64(seed))
+  tick = 360
+  var given = random_contest(edit rng, tick)
+  days = between(edit rng, 1, 3)
+  given.rules.week = WeekRule { duty_minutes: tick * between(edit rng, days, days * 4 - 1), days }
+  if rng.below(2) == 0 {
+    given.rules.breaks = BreakRule {
+      after_driving_minutes: tick * between(edit rng, 1, 4),
+      minutes: tick * between(edit rng, 1, 2),
+    }
+  }
+
+  given
+}
+
+fn random_contest(edit rng: random.Rng, tick: Int) -> Scene {
   rules = Policy {
-    driving_minutes: between(edit rng, 3, 8),
-    workday_minutes: between(edit rng, 5, 12),
-    reset_minutes: 20,
+    driving_minutes: tick * between(edit rng, 3, 8),
+    workday_minutes: tick * between(edit rng, 5, 12),
+    reset_minutes: tick * 20,
     utc_offset_minutes: 0,
     week: WeekRule { duty_minutes: 1000, days: 1 },
     split: SplitRule {
-      sleeper_minutes: 2,
-      other_minutes: 1,
-      total_minutes: 3,
+      sleeper_minutes: tick * 2,
+      other_minutes: tick,
+      total_minutes: tick * 3,
       prefer: Preference.all[rng.below(3)],
     },
   }
@@ -53,17 +75,17 @@ pub fn contested_scene(seed: Int) -> Scene {
   var steps = List<(Status, Int)>()
   for _ in 0..between(edit rng, 3, 5) {
     for _ in 0..between(edit rng, 1, 2) {
-      steps.push(([Status.driving, :on_duty][rng.below(2)], between(edit rng, 1, 3)))
+      steps.push(([Status.driving, :on_duty][rng.below(2)], tick * between(edit rng, 1, 3)))
     }
 
-    steps.push(([Status.off_duty, :sleeper][rng.below(2)], between(edit rng, 1, 3)))
+    steps.push(([Status.off_duty, :sleeper][rng.below(2)], tick * between(edit rng, 1, 3)))
   }
 
   if rng.below(2) == 0 {
-    steps.push(([Status.driving, :on_duty][rng.below(2)], between(edit rng, 1, 8)))
+    steps.push(([Status.driving, :on_duty][rng.below(2)], tick * between(edit rng, 1, 8)))
   }
 
-  Scene { tick: 1, rules, starts_rested: true, steps }
+  Scene { tick, rules, starts_rested: true, steps }
 }
 
 pub fn Scene.replay(self) -> Replay {

@@ -1,7 +1,7 @@
 // Compares the replay with a slow model, which shares none of its logic. The model holds a status
 // for every tick, recounts the past at each one, and tries every way to pair the rests.
 import ./policy { BreakRule }
-import ./random_logs { Scene, contested_scene, scene }
+import ./random_logs { Scene, contested_scene, overworked_scene, scene }
 
 // `origin` is the minute at which the first tick starts.
 data Model { rules: Policy, tick: Int, origin: Int, ticks: List<Status> }
@@ -160,13 +160,14 @@ fn Model.preferred(self, allowed: [Int]) -> Pairing {
   fair.min_by(pairing => @score(pairing)) else panic("the last choice is still fair")
 }
 
-// A tick of driving is allowed if it was legal under the pairing that was chosen as it began.
+// A tick of driving is allowed if it broke no limit, under the pairing that was chosen as it began.
 fn Model.chosen(self) -> Pairing {
   var allowed = List<Int>()
   for at, status in @ticks {
     if status != :driving { continue }
     so_far = Model { ..self, ticks: @ticks[..at] }
-    if not @breaks_daily_limit(so_far.preferred(allowed), at) { allowed.push(at) }
+    pairing = so_far.preferred(allowed)
+    if not Limit.all.any(limit => @violates(pairing, limit, at)) { allowed.push(at) }
   }
 
   @preferred(allowed)
@@ -211,6 +212,10 @@ test "the pairs, the violations and the minutes left all match the model" {
 
 test "the choice among many rival pairings matches the model" {
   expect_to_match_the_model(contested_scene(each(0..5000)))
+}
+
+test "the choice matches the model when the week or a break stops the driver first" {
+  expect_to_match_the_model(overworked_scene(each(0..5000)))
 }
 
 fn minutes_in_violation(driver: Replay) -> Int {
