@@ -22,9 +22,26 @@ pub fn Pairings.chosen(self) -> read Workday { @ways[@best] }
 // Returns the rests that the next one might be paired with, some of them more than once.
 pub fn Pairings.first_halves(self) -> List<Rest> { @ways.filter_map(way => way.first_half?.taken) }
 
-// Records what's over the limits in a drive that's about to be spent.
-pub fn Pairings.judge(edit self, drive: Drive) {
-  spec relied_on = min(drive.minutes, (old self).chosen().left.least())
+// Whether the way that would be chosen after this drive allows one more minute. The
+// choice can change partway, as violations pile up.
+pub fn Pairings.allows_more_after(self, drive: Drive) -> Bool {
+  claim if drive.minutes <= max(@chosen().left.least(), 0) {
+    result == (drive.minutes < @chosen().left.least())
+  }
+
+  if drive.minutes < @chosen().left.least() { return true }
+
+  var ahead = copy self
+  ahead.judge_each(drive)
+  ahead.chosen().left.least() > drive.minutes
+}
+
+// Records what's over the limits in a drive that's about to be spent. `relied_on` is how far into
+// it the last minute ends that the driver could have been told was legal.
+pub fn Pairings.judge(edit self, drive: Drive, relied_on: Size) {
+  spec allowed = max((old self).chosen().left.least(), 0)
+
+  proved require relied_on <= drive.minutes
 
   // A drive that fits the chosen way adds nothing to it, and doesn't change the choice.
   claim if drive.minutes <= (old self).chosen().left.least() {
@@ -32,7 +49,7 @@ pub fn Pairings.judge(edit self, drive: Drive) {
   }
 
   // One minute more adds a minute of violation. Only a way that allows it can take over.
-  claim if drive.minutes == max((old self).chosen().left.least(), 0) + 1 {
+  claim if drive.minutes == allowed + 1 and relied_on <= allowed {
     @is_one_minute_over((old self).chosen(), drive)
   }
 
@@ -40,12 +57,12 @@ pub fn Pairings.judge(edit self, drive: Drive) {
     any before in old @ways { way.is_after_judging(before, drive) }
   }
 
-  // No way is kept that could later blame the driver for the minutes that the chosen one allowed.
+  // No way is kept that could later blame the driver for the minutes that they relied on.
   claim if relied_on > 0 {
     every way in @ways { way.left.least() >= relied_on }
   }
 
-  @commit_to(@minutes_relied_on(drive))
+  @commit_to(relied_on)
   @judge_each(drive)
 }
 
@@ -82,33 +99,6 @@ pub fn Pairings.finish_rest(edit self, rules: Policy, taken: Rest) {
 
   @ways = contenders(@prefer, @ways.flat_map(way => way.after_rest(rules, taken)))
   @best = find_best(@prefer, @ways)
-}
-
-// Returns how far into the drive the last minute ends that the way chosen just before it allowed.
-// The choice can change partway, as violations pile up, and a report could be made at any minute.
-fn Pairings.minutes_relied_on(self, drive: Drive) -> Int {
-  spec allowed = max(@chosen().left.least(), 0)
-
-  claim if drive.minutes <= @chosen().left.least() { result == drive.minutes }
-  claim if drive.minutes == allowed + 1 { result <= allowed }
-  claim result >= min(drive.minutes, allowed)
-
-  if drive.minutes <= @chosen().left.least() { return drive.minutes }
-
-  var longest = 0
-  for at, way in @ways {
-    invariant longest >= if at > @best { allowed } else { 0 }
-
-    minutes = min(drive.minutes, way.left.least())
-    if way.first_half is not none or minutes <= longest { continue }
-
-    var ahead = copy self
-    ahead.judge_each(Drive { ..drive, minutes: minutes - 1 })
-    ahead.spend(minutes - 1, is_driving: true)
-    if ahead.chosen().left.least() > 0 { longest = minutes }
-  }
-
-  longest
 }
 
 // Drops each way in which these next minutes of driving would be a violation. Otherwise a later

@@ -2,6 +2,7 @@ import ./duty_log { Status }
 import ./policy { SplitRule }
 import ./replay { Replay }
 import ./samples { left, over, replayed, us, us_split }
+import ./violation { Limit }
 
 const no_breaks = Policy { ..us, breaks: none }
 
@@ -153,11 +154,12 @@ test "driving past a break that's due doesn't hold the driver to a pair" {
   ])
   expect paired_hours(driver) == [(2, 10)] and left(driver) == (8h, :break_due)
 
-  // The new pair puts the ninth hour past the workday, but nobody had said that it was legal.
+  // The new pair puts the ninth hour over both daily limits, but nobody had said that it was legal.
   driver.add(:driving, 540)
   driver.add(:off_duty, 300)
-  expect paired_hours(driver) == [(2, 22)] and left(driver) == (1h, :driving)
-  expect driver.violations() == [over(:workday, 21h, 22h), over(:break_due, 21h, 22h)]
+  expect paired_hours(driver) == [(2, 22)] and left(driver) == (1h, :workday)
+  expect driver.violations()
+    == [Limit.workday, :driving, :break_due].map(limit => over(limit, 21h, 22h))
 }
 
 test "driving past the week's limit doesn't hold the driver to a pair" {
@@ -179,24 +181,4 @@ test "driving past the week's limit doesn't hold the driver to a pair" {
   // Pairing (91, 102) allows the drive at hour 104, but is then 3 hours over.
   expect paired_hours(driver) == [(79, 91), (91, 105)]
   expect driver.violations().filter(each => each.limit != :week) == [over(:workday, 104h, 105h)]
-}
-
-test "a way that becomes the choice partway through a drive is relied on too" {
-  // This leaves one way with 6 hours and a clean record, and one with 9 hours that's 2 hours over.
-  var day = Pairings.new(no_breaks)
-  day.spend(360, is_driving: false)
-  for (taken, minutes) in [
-    (Rest { start: 360, minutes: 300 }, 180),
-    (Rest { start: 840, minutes: 120 }, 120),
-  ] {
-    day.finish_rest(no_breaks, taken)
-    day.judge(Drive { start: taken.end(), minutes })
-    day.spend(minutes, is_driving: true)
-  }
-
-  day.finish_rest(no_breaks, Rest { start: 1080, minutes: 480, longest_sleep: 480 })
-
-  // After 8 hours both are 2 hours over, so a report would offer the second way's last hour.
-  (driven, relied_on) = each((300, 300), (480, 360), (481, 481), (720, 540))
-  expect day.minutes_relied_on(Drive { start: 1560, minutes: driven }) == relied_on
 }

@@ -259,7 +259,7 @@ fn Clocks.work(edit self, status: Status, minutes: Size) {
 
   if status == :driving {
     drive = Drive { start: @now, minutes }
-    @day.judge(drive)
+    @day.judge(drive, @minutes_relied_on(minutes))
     @week.judge(drive, edit @other_violations)
     if @breaks is some(clock) { clock.judge(drive, edit @other_violations) }
   }
@@ -280,6 +280,40 @@ fn Clocks.work(edit self, status: Status, minutes: Size) {
     chosen_follows(old self)
     chosen_follows(self)
   }
+}
+
+// Returns how far into this much driving the last minute ends that a report, made just before that
+// minute, would have allowed.
+fn Clocks.minutes_relied_on(self, minutes: Size) -> Size {
+  spec today = max(@day.chosen().left.least(), 0)
+
+  claim min(minutes, @tightest().minutes) <= result <= minutes
+  claim if minutes == today + 1 { result <= today }
+
+  // A minute that was over the week or the break limit is no reason to give up a pairing.
+  claim if result > 0 {
+    not @is_used_up_by(:week, result - 1) and not @is_used_up_by(:break_due, result - 1)
+  }
+
+  until_break = min(minutes, @breaks?.driving_left else minutes)
+  var longest = 0
+
+  // Once a way is chosen it stays so until it runs out, so each has only one minute to be tried.
+  for at, way in @day.ways {
+    invariant if @day.ways[..at].any(seen => identical(seen, @day.chosen())) {
+      longest >= min(minutes, @tightest().minutes)
+    }
+
+    fits = min(until_break, way.left.least())
+    if way.first_half is not none or fits <= longest { continue }
+
+    end = @week.end_of_last_allowed(fits)
+    if end > longest and @day.allows_more_after(Drive { start: @now, minutes: end - 1 }) {
+      longest = end
+    }
+  }
+
+  longest
 }
 
 fn Clocks.finish_rest(edit self, taken: Rest, past: ProofOnly<Timeline>) {

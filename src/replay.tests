@@ -2,6 +2,7 @@
 // for every tick, recounts the past at each one, and tries every way to pair the rests.
 import ./policy { BreakRule }
 import ./random_logs { Scene, contested_scene, overworked_scene, scene }
+import ./samples { replayed, us }
 
 // `origin` is the minute at which the first tick starts.
 data Model { rules: Policy, tick: Int, origin: Int, ticks: List<Status> }
@@ -262,6 +263,22 @@ test "minutes that were reported as left never become a violation, whatever foll
       expect allowed.all(((start, end)) => end <= found.start or found.end <= start)
     }
   }
+}
+
+test "a way that becomes the choice partway through a drive is relied on too" {
+  // This leaves one way with 6 hours and a clean record, and one with 9 hours that's 2 hours over.
+  driver = replayed(Policy { ..us, breaks: none }, [
+    (:on_duty, 6h),
+    (:off_duty, 5h),
+    (:driving, 3h),
+    (:off_duty, 2h),
+    (:driving, 2h),
+    (:sleeper, 8h),
+  ])
+
+  // After 8 hours both are 2 hours over, so a report would offer the second way's last hour.
+  (driven, relied_on) = each((300, 300), (480, 360), (481, 481), (720, 540))
+  expect driver.clocks_now().minutes_relied_on(driven) == relied_on
 }
 
 test "it makes no difference how a status is cut into entries" {

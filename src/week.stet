@@ -69,6 +69,27 @@ pub fn Week.driving_left(self) -> Size {
   @until_tomorrow + @rule.duty_minutes
 }
 
+// Returns how far into this much driving the last minute ends that the week allows, or else 0.
+// Hours may come back on the way, so minutes before that one can still be over the limit.
+pub fn Week.end_of_last_allowed(self, minutes: Size) -> Size {
+  claim result <= minutes and (result == 0 or not @is_full_after(result - 1))
+  claim every later in result..minutes { @is_full_after(later) }
+
+  var ahead = copy self, done = 0, end = 0
+  while done < minutes {
+    invariant 0 <= end <= done <= minutes and ahead.is_after(self, done, is_work: true)
+    invariant end == 0 or not @is_full_after(end - 1)
+    invariant every later in end..done { @is_full_after(later) }
+
+    today = min(minutes - done, ahead.until_tomorrow)
+    if ahead.room[0] > 0 { end = done + min(today, ahead.room[0]) }
+    ahead.pass_within_day(today, is_work: true)
+    done += today
+  }
+
+  end
+}
+
 pub fn Week.hours_back(self, now: Int) -> List<HoursBack> {
   claim @lists(now, @rule.days, result)
 
