@@ -37,12 +37,10 @@ The report is as of the end of the log, or of a later time such as `--now 2027-0
 
 ## The library
 
-It uses no files and no clock. A time is a count of minutes since the start of 1970 in UTC.
+Add it to your project with `stet add PATH acme/hours`, where PATH is this folder and `acme` is any scope you like. [hours.stet](hours.stet) has all that you can import. It uses no files and no clock. A time is a count of minutes since the start of 1970 in UTC.
 
 ```stet
-import /src/duty_log { DutyLog, Entry }
-import /src/hours
-import /src/policy { Policy, WeekRule }
+import acme/hours { DutyLog, Entry, Policy, WeekRule }
 
 fn main() {
   rules = Policy {
@@ -59,25 +57,25 @@ fn main() {
 }
 ```
 
-To try out a plan a step at a time, use `Replay` in src/replay.stet.
+To try out a plan a step at a time, use `hours.Replay` ([src/replay.stet](src/replay.stet)).
 
 ## What's proved, and what's tested
 
 [src/rulebook.stet](src/rulebook.stet) says what each limit means by counting from the driver's whole past, with none of the replay's logic. In it, a gap counts as driving against all four limits. Only an unbroken stop of the policy's full length is a break, a reset or a restart. It's our reading of the rules, and hasn't been compared with any regulation.
 
-**Proved of `hours.report`,** for every policy and log ([src/hours.stet](src/hours.stet)):
+**Proved of `hours.report`,** for every policy and log ([hours.stet](hours.stet)):
 - Each pair is two whole rests from the log that the policy allows to be paired. Only the longest unbroken stretch in the berth counts as sleep. The second rest starts within a workday of the first's end, and neither the first nor any between them is a reset. Pairs don't cross or nest.
 - With those pairs, the minutes left are exactly what the rulebook allows, and the limit that's named runs out then. The minutes listed under each limit are exact too.
 - With those pairs, every minute that was driven over a limit is reported under that limit, and no other minute is.
 - Hours come back just when a day's work drops out of the week, and by that much.
 - Every suggested rest promises more minutes than the driver has now, and the best one promises the most of those listed.
 
-**Proved of later reports** ([src/promises.stet](src/promises.stet)):
+**Proved of later reports** ([promises.stet](promises.stet)):
 - If the next entry drives the reported minutes, or fewer, the list of violations is just what it was. Those minutes never become a violation, whatever is logged after them.
 - If it drives one minute more, that minute is a violation of the limit that was named. There's one exception: under `fewest_violations`, a minute over the driving or workday limit may change which rests are paired instead (question 9 in [NOTES.md](NOTES.md)).
 - If the next entry is a suggested rest, it gives the minutes that it promised.
 
-**Proved in terms of the log alone,** as a check on the rulebook ([src/harms.stet](src/harms.stet)):
+**Proved in terms of the log alone,** as a check on the rulebook ([harms.stet](harms.stet)):
 - Only a minute that was logged as driving can be a violation.
 - A gap at the end of the log renews no limit, however long it is. A rest there, after a drive, renews no limit that needs a longer one. These two leave out a weekly limit so high that hours could come back on the way.
 

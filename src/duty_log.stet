@@ -36,7 +36,7 @@ spec fn never_overlap(entries: [Entry]) -> Bool {
 }
 
 // Puts the entries in order, and fills each gap between them with an `unlogged` one.
-pub fn DutyLog.of(given: [Entry]) -> DutyLog {
+pub fn DutyLog.of(given: [Entry]) -> DutyLog fails LogError {
   // A log is refused only if it's empty, or has a minute twice.
   claim succeeds == (given.size > 0 and never_overlap(given))
 
@@ -78,7 +78,7 @@ pub fn DutyLog.end(self) -> Minute { @entries[@entries.size - 1].end }
 pub fn DutyLog.gaps(self) -> List<Entry> { @entries.filter(entry => entry.status == :unlogged) }
 
 // Brings the log up to `now`. The time since its last entry is a gap like any other.
-pub fn DutyLog.extend_to(edit self, now: Minute) {
+pub fn DutyLog.extend_to(edit self, now: Minute) fails LogError {
   spec end = (old self).end()
 
   claim fails == (now < end)

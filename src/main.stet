@@ -2,8 +2,8 @@
 import cli
 import io
 import system
+import /hours
 import ./duty_log { DutyLog, LogError }
-import ./hours
 import ./log_csv
 import ./policy { Policy }
 import ./report_text { WallClock }

@@ -56,7 +56,9 @@ pub type Preference =
   | earliest           // The first rest that can be paired takes its first partner, and so on.
 
 // An unknown name is refused, since a misspelled rule would otherwise go unenforced.
-pub fn Policy.from_json(source: [u8]) -> Policy { json.decode_strict<Policy>(source) }
+pub fn Policy.from_json(source: [u8]) -> Policy fails json.Error {
+  json.decode_strict<Policy>(source)
+}
 
 // A fully rested driver may drive at least this long without stopping.
 pub fn Policy.smallest_limit(self) -> Length {

@@ -1,8 +1,8 @@
 // Words a report for a dispatcher, with times on the home terminal's clock.
 import time
 import zone
+import /hours { Report }
 import ./forecast { RestOption }
-import ./hours { Report }
 import ./violation { Limit }
 
 table label(limit: Limit) -> Str {

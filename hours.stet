@@ -1,15 +1,48 @@
 // The library's entry point: all that a dispatcher needs to know, from a policy and a log.
-import ./duty_log { DutyLog, Entry, Minute, Status }
-import ./forecast { RestOption }
-import ./policy { Policy }
-import ./replay { Allowance, Replay }
-import ./rest { Pair }
-import ./rulebook
-import ./timeline { Timeline }
-import ./violation { Limit, Violation, blames }
-import ./week { HoursBack }
+pub module
+
+import ./src/duty_log
+import ./src/forecast
+import ./src/policy
+import ./src/replay
+import ./src/rest
+import ./src/rulebook
+import ./src/timeline
+import ./src/violation { blames }
+import ./src/week
 
 part promises, harms, proofs/hours
+
+// The company's limits.
+pub type Policy = policy.Policy
+pub type WeekRule = policy.WeekRule
+pub type BreakRule = policy.BreakRule
+pub type SplitRule = policy.SplitRule
+pub type Preference = policy.Preference
+pub type Length = policy.Length
+pub type Days = policy.Days
+pub type MinuteOfDay = policy.MinuteOfDay
+
+// The driver's log.
+pub type DutyLog = duty_log.DutyLog
+pub type Entry = duty_log.Entry
+pub type Status = duty_log.Status
+pub type Minute = duty_log.Minute
+pub type LogError = duty_log.LogError
+
+// The parts of a report.
+pub type Limit = violation.Limit
+pub type Allowance = replay.Allowance
+pub type Violation = violation.Violation
+pub type Pair = rest.Pair
+pub type Rest = rest.Rest
+pub type RestOption = forecast.RestOption
+pub type HoursBack = week.HoursBack
+
+// For trying out a plan a step at a time. The other two are what its claims count from.
+pub type Replay = replay.Replay
+pub type Timeline = timeline.Timeline
+pub type Activity = timeline.Activity
 
 // What came before the log.
 pub type Past =

@@ -1,5 +1,5 @@
-import ./random_logs { Scene, scene }
-import ./samples { us }
+import ./src/random_logs { Scene, scene }
+import ./src/samples { us }
 
 test "a night that's missing from the log is no reset" {
   (first, second) = (
