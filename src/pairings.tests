@@ -1,5 +1,5 @@
 import ./duty_log { Status }
-import ./policy { SplitRule }
+import ./policy { SplitRule, WeekRule }
 import ./replay { Replay }
 import ./samples { left, over, replayed, us, us_split }
 import ./violation { Limit }
@@ -181,4 +181,21 @@ test "driving past the week's limit doesn't hold the driver to a pair" {
   // Pairing (91, 102) allows the drive at hour 104, but is then 3 hours over.
   expect paired_hours(driver) == [(79, 91), (91, 105)]
   expect driver.violations().filter(each => each.limit != :week) == [over(:workday, 104h, 105h)]
+}
+
+test "a minute stays legal if the week's hours came back for it in the middle of a drive" {
+  ten_hours_a_day = Policy { ..no_breaks, week: WeekRule { duty_minutes: 600, days: 1 } }
+  driver = replayed(preferring(:most_time_left, ten_hours_a_day), [
+    (:off_duty, 3h),
+    (:driving, 2h),
+    (:sleeper, 7h),
+    (:driving, 1h),
+    (:off_duty, 3h),
+    (:driving, 9h),
+    (:off_duty, 5h),
+  ])
+
+  // Pairing (5, 25) would leave an hour, but would blame the hour after midnight.
+  expect paired_hours(driver) == [(5, 13)] and left(driver) == (0h, :workday)
+  expect driver.violations() == [over(:week, 23h, 24h)]
 }
