@@ -4,10 +4,10 @@
 SPEC.md is a short brief. Where it's silent, the program follows the shape of the US hours-of-service rules, with every number taken from the company's policy.
 
 1. **What does a gap count as?** SPEC.md only says that it isn't rest. It counts as driving against every limit, since it may have been. A gap isn't reported as a violation itself, but the driving after it can be.
-2. **What came before the log?** It's a gap too, unless the caller says that the driver started rested. So by default every limit starts used up, until the log shows the rest that renews it.
-3. **What is "the stated preference"?** SPEC.md states none, so the policy has to: `fewest_violations`, `most_time_left` or `earliest`. Followed blindly, any of them could re-pair old rests and turn minutes that had been reported as legal into a violation. SPEC.md forbids that, so the preference chooses only among the pairings that don't.
+2. **What came before the log?** It's a gap too, unless the caller says that the driver started rested. So by default every limit starts used up, until the log shows the rest that renews it, and driving before then is reported as a violation.
+3. **What is "the stated preference"?** SPEC.md states none, so the policy has to: `fewest_violations`, `most_time_left` or `earliest`. Followed blindly, any of them could re-pair old rests and turn minutes that had been reported as legal into a violation. SPEC.md forbids that, so the preference chooses only among the pairings that don't. A minute was legal if a report just before it would have allowed it under all four limits.
 4. **Does half of a split count before the other half is taken?** No, since the driver may never take it. Finishing the pair can therefore clear a violation that an earlier report showed.
-5. **May a full reset be half of a pair?** It may be the second half, but not the first. That's the reading that gives less driving time.
+5. **May a full reset be half of a pair?** It may be the second half, but not the first. That's the reading that gives less driving time, but it means that a shorter sleep can give more. With the US limits, take 4 hours of driving, a sleep, 5 hours on duty, 3 driving and 3 off. A sleep of 10 hours leaves 180 minutes. If its last minute is work or a gap, it's no reset and can be paired, which leaves 359.
 6. **Does a violation between two rests spoil their pair?** No. The violation is reported, and the pair stands.
 7. **Which rest "helps most"?** The one that leaves the most minutes of driving, and not the most for each minute of rest. The shorter rests that help are listed beside it.
 8. **Does the week roll by the day or by the minute?** By the day. Days are 24 hours long, at a fixed offset from UTC, so they don't follow daylight saving time.
@@ -15,7 +15,7 @@ SPEC.md is a short brief. Where it's silent, the program follows the shape of th
 
 ## Rules that must always hold
 1. If I drive the minutes that I was told I have, they're no violation, then or later.
-2. I'm never told that I have fewer minutes than I do: one more would break the limit that was named. The next report shows that, unless this minute tips `fewest_violations` to another pairing, which then has one more minute in violation instead (question 9).
+2. I'm never told that I have fewer minutes than I do: one more would break the limit that was named. The next report shows that, unless this minute tips `fewest_violations` to another pairing, which then has one more minute over the driving or workday limit instead (question 9).
 3. Every minute of my log has exactly one duty status.
 4. Time that nobody logged never counts as rest.
 5. Only rests that the policy allows are paired, and where there's a choice, it follows the policy's preference.

@@ -84,8 +84,8 @@ To try out a plan a step at a time, use `hours.Replay` ([src/replay.stet](src/re
 - `Pair.of` accepts two rests exactly when the policy's rule for a pair does.
 
 **Only tested:**
-- That the pairs are the ones that the preference picks from all possible pairings. The proof shows only that they're the best of those that the replay has kept, so it wouldn't notice a pair that was missed. They're compared with a slow model that tries every pairing, on 15,000 random policies and logs.
-- That when one minute too many changes the pairs, the report still shows one more minute in violation.
+- That the pairs are the ones that the preference picks, from all the pairings that keep legal minutes legal (question 3 in [NOTES.md](NOTES.md)). The proof shows only that they're the best of those that the replay has kept, so it wouldn't notice a pair that was missed. They're compared with a slow model that tries every pairing, on 20,000 random policies and logs.
+- That when one minute too many changes the pairs, the report still shows one more minute over the driving or workday limit.
 - That no better rest than those suggested is missed.
 - Which limit is named in a tie, the order of each list, that every limit and gap is listed, and that violations which touch are joined.
 - That nothing panics. The proofs are about the reports that are returned.
