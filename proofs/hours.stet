@@ -154,7 +154,6 @@ proof fn illegal_step(before: Report, driver: Replay, drive: Entry, after: Repor
       or after.has_tipped_from(before, driver.rules())
   }
 
-  unfold is_step(before, driver, drive, after)
   if drive.status == :driving { replay.one_more_minute_is_blamed(driver, drive.minutes()) }
 }
 

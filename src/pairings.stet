@@ -130,11 +130,7 @@ fn Pairings.judge_each(edit self, drive: Drive) {
   claim @ways.size == old @ways.size
     and every at, way in @ways { way.is_after_judging((old @ways)[at], drive) }
 
-  for at in 0..@ways.size {
-    invariant every i in 0..at { @ways[i].is_after_judging((old @ways)[i], drive) }
-
-    @ways[at].judge(drive)
-  }
+  for at in 0..@ways.size { @ways[at].judge(drive) }
 
   @best = find_best(@prefer, @ways)
 }

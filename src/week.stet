@@ -78,6 +78,8 @@ pub fn Week.end_of_last_allowed(self, minutes: Size) -> Size {
   var ahead = copy self, done = 0, end = 0
   while done < minutes {
     invariant 0 <= end <= done <= minutes and ahead.is_after(self, done, is_work: true)
+
+    // So far, the minute before `end` is allowed, and none after it is.
     invariant end == 0 or not @is_full_after(end - 1)
     invariant every later in end..done { @is_full_after(later) }
 

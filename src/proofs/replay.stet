@@ -10,15 +10,6 @@ proof fn chosen_follows(clocks: Clocks) {
     == rulebook.left_in_workday(clocks.rules, clocks.past, clocks.day.chosen().splits())
 }
 
-proof fn runs_out_by_the_rulebook(clocks: Clocks, limit: Limit, minutes: Size) {
-  claim clocks.is_used_up_by(limit, minutes) == rulebook.is_used_up(
-    clocks.rules,
-    clocks.past.then(:driving, minutes),
-    clocks.day.chosen().splits(),
-    limit,
-  )
-}
-
 proof fn all_run_out_by_the_rulebook(clocks: Clocks) {
   claim every limit: Limit {
     every minutes: Size {
@@ -68,10 +59,6 @@ proof fn record_follows_work(before: Clocks, status: Status, minutes: Size, othe
   prove every limit: Limit {
     every minute: Int {
       blames(others, limit, minute) == is_other_violation(before.rules, later, limit, minute)
-    }
-  } by {
-    if 0 <= minute - before.now < minutes {
-      runs_out_by_the_rulebook(before, limit, minute - before.now)
     }
   }
 }
@@ -157,6 +144,7 @@ pub proof fn one_more_minute_is_blamed(driver: Replay, minutes: Size) {
       and later.pairs() != driver.pairs()
   }
 
+  // Driving ends any rest, so the pairs before and after it are the clocks' own.
   prove driver.pairs() == driver.clocks_now().pairs()
   prove if minutes > 0 { later.resting is none }
   prove if minutes > 0 {
