@@ -1,33 +1,40 @@
 # Notes
 
 ## Open questions
-SPEC.md is a short brief. Where it's silent, the program follows the shape of the US hours-of-service rules, with every number taken from the company's policy.
+None.
 
-1. **What does a gap count as?** SPEC.md only says that it isn't rest. It counts as driving against every limit, since it may have been. A gap isn't reported as a violation itself, but the driving after it can be.
-2. **What came before the log?** It's a gap too, unless the caller says that the driver started rested. So by default every limit starts used up, until the log shows the rest that renews it, and driving before then is reported as a violation.
+## Settled questions
+The owner has settled all nine. SPEC.md is a short brief. Where it's silent, the program follows the shape of the US hours-of-service rules, with every number taken from the company's policy.
+
+1. **What does a gap count as?** SPEC.md only says that it isn't rest. It counts as driving against every limit, since it may have been. A gap isn't reported as a violation itself, but the driving after it can be. A minute that's over a limit is listed as a violation if it would be over that same limit even had all unlogged time been spent in the berth, and otherwise as a possible violation.
+2. **What came before the log?** It's a gap too, unless the caller says that the driver started rested. So by default every limit starts used up, until the log shows the rest that renews it, and driving before then is over that limit. It's listed by the same rule as for any other gap.
 3. **What is "the stated preference"?** SPEC.md states none, so the policy has to: `fewest_violations`, `most_time_left` or `earliest`. Followed blindly, any of them could re-pair old rests and turn minutes that had been reported as legal into a violation. SPEC.md forbids that, so the preference chooses only among the pairings that don't. A minute was legal if a report just before it would have allowed it under all four limits.
 4. **Does half of a split count before the other half is taken?** No, since the driver may never take it. Finishing the pair can therefore clear a violation that an earlier report showed.
-5. **May a full reset be half of a pair?** It may be the second half, but not the first. That's the reading that gives less driving time, but it means that a shorter sleep can give more. With the US limits, take 4 hours of driving, a sleep, 5 hours on duty, 3 driving and 3 off. A sleep of 10 hours leaves 180 minutes. If its last minute is work or a gap, it's no reset and can be paired, which leaves 359.
+5. **May a full reset be half of a pair?** Yes. It may be the second half, and it may be the first as the half in the berth: its longest unbroken stretch there must reach `sleeper_minutes`, the later rest `other_minutes`, and those two together `total_minutes`. It's still a reset, and may end one pair and begin the next. Two resets are never a pair.
 6. **Does a violation between two rests spoil their pair?** No. The violation is reported, and the pair stands.
 7. **Which rest "helps most"?** The one that leaves the most minutes of driving, and not the most for each minute of rest. The shorter rests that help are listed beside it.
 8. **Does the week roll by the day or by the minute?** By the day. Days are 24 hours long, at a fixed offset from UTC, so they don't follow daylight saving time.
-9. **May driving alone change which rests are paired?** Yes, under `fewest_violations`. A driver who goes past a limit can reach a minute at which another pairing has no more violations, and more time. The report then shows that pairing's earlier violation, and not this minute. So "one more minute breaks the limit that was named" can't always hold together with "the choice follows the stated preference". SPEC.md states only the second, so it wins.
+9. **May driving alone change which rests are paired?** Yes, under `fewest_violations`. A driver who goes past a limit can reach a minute at which another pairing has no more violations, and more time. The stated preference still decides which minute is blamed, so the report then shows that pairing's earlier violation, and not this minute. But the minute is never free (rule 2).
 
 ## Rules that must always hold
-1. If I drive the minutes that I was told I have, they're no violation, then or later.
-2. I'm never told that I have fewer minutes than I do: one more would break the limit that was named. The next report shows that, unless this minute tips `fewest_violations` to another pairing, which then has one more minute over the driving or workday limit instead (question 9).
+1. If I drive the minutes that I was told I have, they're in neither list of violations, then or later.
+2. One minute more is never free: under every preference, the next report shows a minute over a limit that wasn't shown over it before, in one list or the other. It's that very minute, over the limit that was named, unless it tips `fewest_violations` to another pairing (question 9).
 3. Every minute of my log has exactly one duty status.
-4. Time that nobody logged never counts as rest.
+4. Time that nobody logged never counts as rest toward the minutes that I may drive.
 5. Only rests that the policy allows are paired, and where there's a choice, it follows the policy's preference.
-6. Every minute that I drove over a limit is reported, and no other minute is.
+6. Every minute that I drove over a limit is in just one of the two lists, under that limit, and no other minute is in either.
 7. If I take a rest that was suggested, I get the minutes that it promised.
 
 ## Other rules
 - A rest is an unbroken run of `off_duty` and `sleeper`, in any mix. The whole of a paired rest is left out of the workday, though only its longest unbroken stretch in the berth counts as sleep.
 - The second rest of a pair has to start within `workday_minutes` of the end of the first, with no reset between them.
 - One rest may end a pair and begin the next, but pairs don't cross or nest.
+- The rest that `--starts-rested` stands for has no time in the berth. A rest at the top of such a log is a reset however short it is, and may begin a pair by its logged time in the berth. It's then listed by its logged start and length.
 - A preference looks only at the driving and workday limits, since pairing affects no others. When every pairing is out of time, the least overdrawn has the most left.
 - Only driving is a violation. Other work past a limit is allowed, and still counts.
+- Unlogged time is every gap, including one up to `--now`, and all time before the log unless the driver started rested.
+- To tell the two kinds of violation apart, the log is replayed by all the same rules with its unlogged time in the berth. That replay chooses its own pairs, and changes nothing else in the report.
+- A stretch that's partly a violation and partly a possible one is divided between the lists. Touching minutes over one limit are joined within each list.
 - When limits run out together, the one named is the first of week, workday, driving and break.
 - Hours that come back to the week during a drive count only if the driver can legally drive until then.
 - A suggested rest is counted from now, on top of any that's under way, and its minutes are for a rest of just that length.
