@@ -1,5 +1,5 @@
 import ./policy { Policy, WeekRule }
-import ./random_logs { scene }
+import ./random_logs { Scene, overnight_scene, scene }
 import ./samples { replayed, us }
 
 fn advice(driver: Replay) -> List<(Status, Duration, Duration)> {
@@ -24,8 +24,20 @@ test "a full week takes a restart, or else a wait for its first day to drop out"
   expect advice(replayed(no_restart, [(:on_duty, 70h)])) == [(:off_duty, 24h * 8 - 70h, 8h)]
 }
 
+test "after a night in the berth, a short rest is suggested as its partner" {
+  driver = replayed(us, [(:driving, 4h), (:sleeper, 10h), (:on_duty, 8h), (:driving, 3h)])
+  expect advice(driver.after(:off_duty, 60)) == [(:off_duty, 1h, 3h), (:off_duty, 9h, 8h)]
+}
+
 test "the options are those found by resting one tick at a time" {
-  given = scene(each(0..2000))
+  expect_the_options_found_by_resting(scene(each(0..2000)))
+}
+
+test "so are the options where a reset may begin a pair" {
+  expect_the_options_found_by_resting(overnight_scene(each(0..2000)))
+}
+
+fn expect_the_options_found_by_resting(given: Scene) {
   (driver, rules) = (given.replay(), given.rules)
   var limits: List<Int> = [rules.driving_minutes, rules.workday_minutes, rules.week.duty_minutes]
   if rules.breaks is some(rule) { limits.push(rule.after_driving_minutes) }

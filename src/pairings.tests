@@ -56,6 +56,34 @@ test "one rest can end a pair and begin the next" {
   expect driver.violations() == [] and left(driver) == (5h, :driving)
 }
 
+test "a night in the berth begins a pair, and leaves no less than one that's a minute short" {
+  rules = preferring(each(Preference.all), us)
+  shift: List<(Status, Duration)> = [(:on_duty, 5h), (:driving, 3h), (:off_duty, 3h)]
+  whole = replayed(rules, [(:driving, 4h), (:sleeper, 10h)] + shift)
+  expect paired_hours(whole) == [(4, 22)] and left(whole) == (360m, :workday)
+  short = replayed(rules, [(:driving, 4h), (:sleeper, 599m), (:unlogged, 1m)] + shift)
+  expect left(short) == (359m, :workday)
+}
+
+test "a reset that begins a pair is still a reset, before and after its partner" {
+  var driver = replayed(no_breaks, [(:driving, 11h), (:sleeper, 10h)])
+  expect driver.pairs() == [] and left(driver) == (11h, :driving)
+  driver.add(:driving, 660)
+  driver.add(:off_duty, 120)
+  expect paired_hours(driver) == [(11, 32)] and driver.violations() == []
+  expect driver.allowances().map(each => each.minutes / 60) == [48, 3, 0]
+
+  // The partner becomes a reset itself.
+  driver.add(:off_duty, 480)
+  expect driver.pairs() == [] and left(driver) == (11h, :driving)
+}
+
+test "a reset with too little of the berth begins no pair, though a shorter rest would" {
+  shift: List<(Status, Duration)> = [(:on_duty, 2h), (:driving, 5h), (:sleeper, 7h)]
+  expect left(replayed(us, [(:driving, 4h), (:off_duty, 600m)] + shift)) == (0h, :workday)
+  expect left(replayed(us, [(:driving, 4h), (:off_duty, 599m)] + shift)) == (6h, :driving)
+}
+
 test "of two partners for a sleep, the later leaves more time" {
   steps: List<(Status, Duration)> = [
     (:driving, 2h),

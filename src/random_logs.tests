@@ -57,6 +57,15 @@ pub fn overworked_scene(seed: Int) -> Scene {
   given
 }
 
+// The same kind of log, in which the longest rests are resets, and the first may open the log.
+pub fn overnight_scene(seed: Int) -> Scene {
+  var rng = random.new(u64(seed))
+  var given = random_contest(edit rng, 1)
+  given.rules.reset_minutes = between(edit rng, 3, 4)
+  if rng.below(2) == 0 { given.steps.insert(0, (:sleeper, between(edit rng, 1, 3))) }
+  given
+}
+
 fn random_contest(edit rng: random.Rng, tick: Int) -> Scene {
   rules = Policy {
     driving_minutes: tick * between(edit rng, 3, 8),

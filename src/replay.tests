@@ -1,7 +1,7 @@
 // Compares the replay with a slow model, which shares none of its logic. The model holds a status
 // for every tick, recounts the past at each one, and tries every way to pair the rests.
 import ./policy { BreakRule }
-import ./random_logs { Scene, contested_scene, overworked_scene, scene }
+import ./random_logs { Scene, contested_scene, overnight_scene, overworked_scene, scene }
 import ./samples { replayed, us }
 
 // `origin` is the minute at which the first tick starts.
@@ -26,6 +26,7 @@ fn Model.of(given: Scene) -> Model {
 
 fn Model.minute(self, at: Int) -> Int { @origin + at * @tick }
 fn Model.length(self, run: Run) -> Int { (run.to - run.from) * @tick }
+fn Model.is_reset(self, run: Run) -> Bool { @length(run) >= @rules.reset_minutes }
 
 fn Model.runs(self, from: Int, to: Int, statuses: [Status]) -> List<Run> {
   var runs = List<Run>()
@@ -52,7 +53,12 @@ fn Model.may_pair(self, first: Run, second: Run) -> Bool {
   split = @rules.split else return false
   if (second.from - first.to) * @tick > @rules.workday_minutes { return false }
 
-  [(first, second), (second, first)].any(((long, short)) => {
+  // A reset comes first only as the half in the berth, and never with another reset.
+  if @is_reset(first) and @is_reset(second) { return false }
+  var parts: List<(Run, Run)> = [(first, second)]
+  if not @is_reset(first) { parts.push((second, first)) }
+
+  parts.any(((long, short)) => {
     @runs(long.from, long.to, [:sleeper]).any(sleep => {
       @length(sleep) >= split.sleeper_minutes
         and @length(short) >= split.other_minutes
@@ -61,13 +67,12 @@ fn Model.may_pair(self, first: Run, second: Run) -> Bool {
   })
 }
 
-// Lists every pairing of these rests, earliest first. A pair may end with a reset, but can't
-// begin with one or reach across one.
+// Lists every pairing of these rests, earliest first. A pair can't reach across a reset.
 fn Model.pairings(self, rests: [Run]) -> List<Pairing> {
   var all = List<Pairing>()
   for i in 0..rests.size {
     for j in i + 1..rests.size {
-      if rests[i..j].any(run => @length(run) >= @rules.reset_minutes) { continue }
+      if rests[i + 1..j].any(run => @is_reset(run)) { continue }
       if not @may_pair(rests[i], rests[j]) { continue }
       for later in @pairings(rests[j..]) { all.push([(rests[i], rests[j])] + later) }
     }
@@ -217,6 +222,10 @@ test "the choice among many rival pairings matches the model" {
 
 test "the choice matches the model when the week or a break stops the driver first" {
   expect_to_match_the_model(overworked_scene(each(0..5000)))
+}
+
+test "the choice matches the model when resets are among the rivals" {
+  expect_to_match_the_model(overnight_scene(each(0..5000)))
 }
 
 fn minutes_in_violation(driver: Replay) -> Int {

@@ -9,6 +9,7 @@ pub data Rest {
 } where latest_sleep <= longest_sleep <= minutes
 
 pub fn Rest.end(self) -> Int { @start + @minutes }
+pub fn Rest.is_reset(self, rules: Policy) -> Bool { @minutes >= rules.reset_minutes }
 
 pub fn Rest.extend(edit self, minutes: Size, is_in_berth: Bool) {
   @minutes += minutes
@@ -16,7 +17,7 @@ pub fn Rest.extend(edit self, minutes: Size, is_in_berth: Bool) {
   @longest_sleep = max(@longest_sleep, @latest_sleep)
 }
 
-// Two rests that together stand in for a reset.
+// Two rests that are both left out of the workday.
 pub type Pair { pub readonly first: Rest, pub readonly second: Rest }
 
 // The policy's rule for a pair. It's kept apart from the code below, which is proved against it.
@@ -24,9 +25,12 @@ pub spec fn may_pair(rules: Policy, first: Rest, second: Rest) -> Bool {
   split = rules.split else return false
   between = second.start - (first.start + first.minutes)
   0 <= between <= rules.workday_minutes
-    and first.minutes < rules.reset_minutes
-    and (is_enough(split, first.longest_sleep, second.minutes)
-      or is_enough(split, second.longest_sleep, first.minutes))
+    and if first.minutes >= rules.reset_minutes {
+      second.minutes < rules.reset_minutes and is_enough(split, first.longest_sleep, second.minutes)
+    } else {
+      is_enough(split, first.longest_sleep, second.minutes)
+        or is_enough(split, second.longest_sleep, first.minutes)
+    }
 }
 
 spec fn is_enough(split: SplitRule, unbroken_sleep: Int, other_rest: Int) -> Bool {
@@ -51,14 +55,28 @@ pub fn Pair.of(rules: Policy, first: Rest, second: Rest) -> Pair? {
       and first.minutes + second.minutes >= split.total_minutes
   }
 
+  // Two resets are never a pair.
+  claim if result is not none { min(first.minutes, second.minutes) < rules.reset_minutes }
+
   rule = try rules.split
   is_near = 0 <= second.start - first.end() <= rules.workday_minutes
-  adds_up = completes(rule, first, second) or completes(rule, second, first)
-  if can_begin_pair(rules, first) and is_near and adds_up { Pair { first, second } } else { none }
+  adds_up = if first.is_reset(rules) {
+    completes(rule, first, second) and not second.is_reset(rules)
+  } else {
+    completes(rule, first, second) or completes(rule, second, first)
+  }
+
+  if is_near and adds_up { Pair { first, second } } else { none }
 }
 
+// A reset can begin a pair only as the half in the berth.
 pub fn can_begin_pair(rules: Policy, first: Rest) -> Bool {
-  rules.split is some(rule) and rule.other_minutes <= first.minutes < rules.reset_minutes
+  rule = rules.split else return false
+  if first.is_reset(rules) {
+    first.longest_sleep >= rule.sleeper_minutes
+  } else {
+    first.minutes >= rule.other_minutes
+  }
 }
 
 // Returns how much longer `second` has to go on to pair with `first`: once as the rest in the

@@ -36,9 +36,23 @@ test "a rest can't be paired with itself, or with one that began before it ended
   expect not pairs(sleep, each(sleep, resting(479, 120), resting(-200, 120)))
 }
 
-test "a reset can end a pair, but not begin one" {
+test "a reset can end a pair as either half" {
   expect pairs(resting(0, 120), resting(900, 600, 600))
-  expect not pairs(resting(0, 600, 600), resting(900, 120))
+  expect pairs(resting(0, 420, 420), resting(900, 600))
+}
+
+test "a reset can begin a pair, but only as the half in the berth" {
+  expect pairs(resting(0, 600, 600), resting(900, 120))
+  expect pairs(resting(0, 600, 420), resting(900, 180))
+  expect not pairs(resting(0, 600, 600), resting(900, 119))
+  expect not pairs(resting(0, 600, 420), resting(900, 179))
+  expect not pairs(resting(0, 600, 419), resting(900, 480, 480))
+  expect pairs(resting(0, 599, 419), resting(900, 480, 480))
+}
+
+test "two resets are never a pair" {
+  expect pairs(resting(0, 600, 600), resting(900, 599, 599))
+  expect not pairs(resting(0, 600, 600), resting(900, 600, each(0, 600)))
 }
 
 expect Pair.of(Policy { ..us, split: none }, resting(0, 480, 480), resting(900, 120)) is none

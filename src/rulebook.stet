@@ -152,7 +152,10 @@ pub spec fn left_in_workday(rules: Policy, past: Timeline, splits: Splits) -> In
   second_half = splits.last_pair?.second
   var used = past.end() - began
   if second_half is some(taken) and taken.start >= began { used -= taken.minutes }
-  if splits.first_half is some(taken) and second_half != taken { used -= taken.minutes }
+  if splits.first_half is some(taken) and taken.start >= began and second_half != taken {
+    used -= taken.minutes
+  }
+
   rules.workday_minutes - used
 }
 
@@ -169,7 +172,7 @@ pub spec fn is_pairing(rules: Policy, past: Timeline, pairs: [Pair]) -> Bool {
     past.has_rest(pair.first)
       and past.has_rest(pair.second)
       and rest.may_pair(rules, pair.first, pair.second)
-      and has_no_reset(rules, past, pair.first.start, pair.second.start)
+      and has_no_reset(rules, past, pair.first.start + pair.first.minutes, pair.second.start)
   }) and every at in 1..pairs.size { pairs[at - 1].second.start <= pairs[at].first.start }
 }
 

@@ -122,12 +122,11 @@ pub spec fn Workday.is_after_rest(self, before: Workday, rules: Policy, taken: R
   has_right_pairs
     and identical(@violations, before.violations)
     and @minutes_over == before.minutes_over
-    and if @first_half is some(half) {
-      not is_reset
-        and half == FirstHalf { taken, left: full }
-        and @left == (before.first_half?.left else before.left)
-    } else if is_reset {
+    and (if @first_half is some(half) { half == FirstHalf { taken, left: full } })
+    and if is_reset {
       @left == full
+    } else if @first_half is not none {
+      @left == (before.first_half?.left else before.left)
     } else {
       @left == before.first_half?.left
     }
@@ -139,20 +138,24 @@ pub fn Workday.after_rest(self, rules: Policy, taken: Rest) -> List<Workday> {
   claim every way in result { way.is_after_rest(self, rules, taken) }
 
   // Pairs can't cross, so a rest has to end the pair that's under way before it begins another.
-  settled = if @first_half is some(half) { @ending_pair(rules, half, taken) } else { some(self) }
-  var ways = List<Workday>()
-  if taken.minutes >= rules.reset_minutes {
-    if settled is some(day) { ways.push(Workday { ..day, left: TimeLeft.full(rules) }) }
-    return ways
+  var settled = if @first_half is some(half) {
+    @ending_pair(rules, half, taken)
+  } else {
+    some(self)
   }
 
-  if settled is some(day) {
+  is_reset = taken.is_reset(rules)
+  var ways = List<Workday>()
+  if edit settled is some(day) {
+    if is_reset { day.left = TimeLeft.full(rules) }
     if rest.can_begin_pair(rules, taken) {
       ways.push(Workday { ..day, first_half: FirstHalf { taken, left: TimeLeft.full(rules) } })
     }
 
-    if @first_half is not none { ways.push(day) }
+    if is_reset or @first_half is not none { ways.push(day) }
   }
+
+  if is_reset { return ways }
 
   // The workday keeps running through a rest that's in no pair.
   var unpaired = copy self

@@ -20,7 +20,7 @@ pub spec fn Workday.has_right_time(self, rules: Policy, past: Timeline) -> Bool 
 spec fn FirstHalf.follows(self, rules: Policy, past: Timeline) -> Bool {
   end = @taken.start + @taken.minutes
   past.has_rest(@taken)
-    and rulebook.has_no_reset(rules, past, @taken.start, past.end())
+    and rulebook.has_no_reset(rules, past, end, past.end())
     and past.end_of_last(:rest, rules.reset_minutes) <= end
     and @left.driving == rules.driving_minutes - past.total(:driving, end)
     and @left.workday == rules.workday_minutes - (past.end() - end)
