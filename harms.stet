@@ -15,7 +15,7 @@ pub proof fn only_driving_is_blamed(
       entry.status == :driving and entry.start <= minute < entry.end
     }
   } by {
-    splits = rulebook.splits_at(minute, report(rules, log, past).pairs, none)
+    splits = rulebook.splits_at(minute, replay_log(rules, log, past).whole_pairs(), none)
     drove_in_an_entry(rules, past, log, log.entries.size, splits, limit, minute)
   }
 }
@@ -28,7 +28,7 @@ pub proof fn a_gap_is_never_rest(rules: Policy, past: Past, log: DutyLog, gap: E
     may_drive(rules, gap.end - gap.start + found.minutes_left, stop: 0)
   } by {
     minutes_left = report(rules, log, past).minutes_left
-    pairs = report(rules, log, past).pairs
+    pairs = replay_log(rules, log, past).whole_pairs()
     before = before_log(rules, log, past).then_all(log.entries[..log.entries.size - 1])
     last_drive_counts(
       rules,
@@ -59,7 +59,7 @@ pub proof fn a_short_rest_renews_nothing(
     may_drive(rules, drive.end - drive.start + found.minutes_left, stop.end - stop.start)
   } by {
     minutes_left = report(rules, log, past).minutes_left
-    pairs = report(rules, log, past).pairs
+    pairs = replay_log(rules, log, past).whole_pairs()
     before = before_log(rules, log, past).then_all(log.entries[..log.entries.size - 2])
     last_drive_counts(
       rules,

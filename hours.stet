@@ -78,24 +78,27 @@ spec fn before_log(rules: Policy, log: DutyLog, past: Past) -> Timeline {
 
 pub fn report(rules: Policy, log: DutyLog, past: Past = :unknown) -> Report {
   spec whole = whole_past(rules, log, past)
+  spec pairs = replay_log(rules, log, past).whole_pairs()
 
   claim result.now == log.end() == whole.end()
 
   // Every limit allows the minutes left, and the one that's named allows no more.
   claim every limit: Limit {
-    rulebook.allows(rules, whole, result.pairs, limit, result.minutes_left)
+    rulebook.allows(rules, whole, pairs, limit, result.minutes_left)
   }
 
-  claim rulebook.allows_just(rules, whole, result.pairs, result.binding_limit, result.minutes_left)
+  claim rulebook.allows_just(rules, whole, pairs, result.binding_limit, result.minutes_left)
   claim every each in result.allowances {
-    rulebook.allows_just(rules, whole, result.pairs, each.limit, each.minutes)
+    rulebook.allows_just(rules, whole, pairs, each.limit, each.minutes)
   }
 
   // Every minute that was driven over a limit is reported, and no other is.
-  claim rulebook.finds_just(rules, whole, result.pairs, result.violations)
+  claim rulebook.finds_just(rules, whole, pairs, result.violations)
 
-  // The pairs are rests from the log, which the policy allows to be paired.
-  claim rulebook.is_pairing(rules, whole, result.pairs)
+  // The pairs are rests from the log, which the policy allows to be paired. They're listed without
+  // any rest from before the log.
+  claim rulebook.is_pairing(rules, whole, pairs)
+  claim rest.are_listed(pairs, result.pairs, log.start())
 
   // Hours come back just when a day's work drops out of the week.
   claim rulebook.gives_back_just(rules, whole, result.hours_back)
@@ -127,7 +130,7 @@ pub fn report(rules: Policy, log: DutyLog, past: Past = :unknown) -> Report {
 
 fn replay_log(rules: Policy, log: DutyLog, past: Past) -> Replay {
   claim result.rules() == rules and result.past == whole_past(rules, log, past)
-  claim result.past.end() == log.end()
+  claim result.start == log.start() and result.past.end() == log.end()
 
   first = at_start(rules, log.start(), past)
   proof ends_with_the_log(first.past, log, log.entries.size)
@@ -136,6 +139,7 @@ fn replay_log(rules: Policy, log: DutyLog, past: Past) -> Replay {
 
 fn replayed(first: Replay, entries: [Entry]) -> Replay {
   claim result.rules() == first.rules() and result.past == first.past.then_all(entries)
+  claim result.start == first.start
 
   var driver = copy first
   for entry in entries { driver.add(entry.status, entry.minutes()) }

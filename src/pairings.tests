@@ -84,6 +84,19 @@ test "a reset with too little of the berth begins no pair, though a shorter rest
   expect left(replayed(us, [(:driving, 4h), (:off_duty, 599m)] + shift)) == (6h, :driving)
 }
 
+test "a rest at the top of the log pairs by its logged time in the berth, and is listed as logged" {
+  driver = replayed(us, [(:off_duty, 1h), (:sleeper, 7h), (:on_duty, 8h), (:off_duty, 3h)])
+  expect driver.pairs().map(pair => pair.first)
+    == [Rest { start: 0, minutes: 480, longest_sleep: 420, latest_sleep: 420 }]
+  expect left(driver) == (6h, :workday)
+}
+
+test "a rest at the top of the log is a reset however short, and no berth comes before it" {
+  expect replayed(us, [(:on_duty, 8h), (:off_duty, 3h)]).pairs() == []
+  expect replayed(us, [(:sleeper, 419m), (:on_duty, 8h), (:sleeper, 8h)]).pairs() == []
+  expect replayed(us, [(:sleeper, 8h), (:on_duty, 8h), (:off_duty, 10h)]).pairs() == []
+}
+
 test "of two partners for a sleep, the later leaves more time" {
   steps: List<(Status, Duration)> = [
     (:driving, 2h),

@@ -15,7 +15,12 @@ part proofs/replay
 
 // What a rest is worth depends on its whole length, so one that's under way is kept apart, and
 // `clocks` stays at its start until it ends. `past` is all that has been added, for claims to read.
-pub type Replay { clocks: Clocks, resting: Rest?, pub readonly past: ProofOnly<Timeline> }
+pub type Replay {
+  pub readonly start: Minute,  // When the log begins.
+  clocks: Clocks,
+  resting: Rest?,
+  pub readonly past: ProofOnly<Timeline>,
+}
   claim @clocks.past == @past.before_rest()
   claim if @resting is some(taken) { @past.ends_with(taken) } else { @clocks.past == @past }
 
@@ -45,6 +50,7 @@ pub fn Replay.rested(rules: Policy, start: Minute) -> Replay {
   // The reset is still under way, so that more rest at the top of the log doesn't start a workday.
   reset = Rest { start: start - rules.reset_minutes, minutes: rules.reset_minutes }
   Replay {
+    start,
     clocks: Clocks.new(rules, reset.start),
     resting: reset,
     past: proof_only(timeline.up_to(start, :off_duty, reset.minutes)),
@@ -58,7 +64,7 @@ pub fn Replay.with_unknown_past(rules: Policy, start: Minute) -> Replay {
 
   var clocks = Clocks.new(rules, start - policy.max_minutes)
   clocks.work(:unlogged, policy.max_minutes)
-  Replay { past: proof_only(clocks.past), clocks, resting: none }
+  Replay { start, past: proof_only(clocks.past), clocks, resting: none }
 }
 
 // Adds the driver's next minutes.
@@ -90,7 +96,7 @@ pub fn Replay.add(edit self, status: Status, minutes: Size) {
   }
 
   // This ties `past`, which the other claims count from, to what was really added.
-  claim @rules() == (old self).rules()
+  claim @rules() == (old self).rules() and @start == old @start
   claim @past == if minutes > 0 { (old @past).then(status, minutes) } else { old @past }
 
   if minutes == 0 { return }
@@ -136,7 +142,15 @@ pub fn Replay.hours_back(self) -> List<HoursBack> {
   @clocks_now().week.hours_back(@now())
 }
 
+// A rest at the top of the log is listed by its logged start and length.
 pub fn Replay.pairs(self) -> List<Pair> {
+  claim rest.are_listed(@whole_pairs(), result, @start)
+
+  @whole_pairs().map(pair => pair.as_logged(@start))
+}
+
+// Here a rest at the top of the log includes the reset that the driver started rested from.
+pub fn Replay.whole_pairs(self) -> List<Pair> {
   claim rulebook.is_pairing(@rules(), @past, result)
 
   @clocks_now().day.chosen().pairs.oldest_first()

@@ -207,7 +207,7 @@ fn expect_to_match_the_model(given: Scene) {
 
   expect driver.now() == model.minute(model.ticks.size)
   expect driver.pairs().map(pair => (pair.first.start, pair.second.end()))
-    == pairing.map(((first, second)) => (model.minute(first.from), model.minute(second.to)))
+    == pairing.map(((first, second)) => (max(model.minute(first.from), 0), model.minute(second.to)))
   expect driver.violations() == model.violations(pairing)
   expect driver.allowances() == Limit.all.filter_map(limit => model.allowance(pairing, limit))
 }

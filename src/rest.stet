@@ -17,8 +17,35 @@ pub fn Rest.extend(edit self, minutes: Size, is_in_berth: Bool) {
   @longest_sleep = max(@longest_sleep, @latest_sleep)
 }
 
+// Returns the part of the rest from `start` on. All of its time in the berth has to be in that
+// part.
+fn Rest.since(self, start: Int) -> Rest {
+  if @start >= start { self } else { Rest { ..self, start, minutes: @end() - start } }
+}
+
 // Two rests that are both left out of the workday.
 pub type Pair { pub readonly first: Rest, pub readonly second: Rest }
+
+// Returns the pair as a log that begins at `start` shows it, without any rest from before then.
+pub fn Pair.as_logged(self, start: Int) -> Pair {
+  claim result.is_logged_part_of(self, start)
+
+  Pair { first: @first.since(start), second: @second }
+}
+
+pub spec fn Pair.is_logged_part_of(self, whole: Pair, start: Int) -> Bool {
+  @first.start == max(whole.first.start, start)
+    and @first.start + @first.minutes == whole.first.start + whole.first.minutes
+    and @first.longest_sleep == whole.first.longest_sleep
+    and @first.latest_sleep == whole.first.latest_sleep
+    and @second == whole.second
+}
+
+// Whether `listed` is these pairs, as a log that begins at `start` shows them.
+pub spec fn are_listed(pairs: [Pair], listed: [Pair], start: Int) -> Bool {
+  listed.size == pairs.size
+    and every at, pair in pairs { listed[at].is_logged_part_of(pair, start) }
+}
 
 // The policy's rule for a pair. It's kept apart from the code below, which is proved against it.
 pub spec fn may_pair(rules: Policy, first: Rest, second: Rest) -> Bool {
