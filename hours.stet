@@ -34,6 +34,7 @@ pub type LogError = duty_log.LogError
 pub type Limit = violation.Limit
 pub type Allowance = replay.Allowance
 pub type Violation = violation.Violation
+pub type Divided = violation.Divided
 pub type Pair = rest.Pair
 pub type Rest = rest.Rest
 pub type RestOption = forecast.RestOption

@@ -66,6 +66,21 @@ pub fn overnight_scene(seed: Int) -> Scene {
   given
 }
 
+// The same kind of log with holes in it, which would make other rests and pairs if they were sleep.
+pub fn patchy_scene(seed: Int) -> Scene {
+  var rng = random.new(u64(seed))
+  tick = 60
+  var given = random_contest(edit rng, tick)
+  given.rules.reset_minutes = tick * between(edit rng, 3, 8)
+  given.rules.week.duty_minutes = tick * 20
+  given.starts_rested = rng.below(3) > 0
+  for _ in 0..between(edit rng, 1, 2) {
+    given.steps.insert(rng.below(given.steps.size + 1), (:unlogged, tick * between(edit rng, 1, 2)))
+  }
+
+  given
+}
+
 fn random_contest(edit rng: random.Rng, tick: Int) -> Scene {
   rules = Policy {
     driving_minutes: tick * between(edit rng, 3, 8),

@@ -7,7 +7,7 @@ import ./policy { Policy }
 import ./rest { Pair, Rest }
 import ./rulebook { Splits }
 import ./timeline { Timeline }
-import ./violation { Drive, Limit, Violation, blames }
+import ./violation { Divided, Drive, Limit, Violation, blames }
 import ./week { HoursBack, Week }
 import ./workday { Workday }
 
@@ -17,12 +17,17 @@ part proofs/replay
 // `clocks` stays at its start until it ends. `past` is all that has been added, for claims to read.
 pub type Replay {
   pub readonly start: Minute,  // When the log begins.
+  origin: Int,                 // When `steps` begin, since the first is what came before the log.
+  steps: History<Step>,
   clocks: Clocks,
   resting: Rest?,
   pub readonly past: ProofOnly<Timeline>,
 }
+  claim @past == past_of(@origin, @steps.items())
   claim @clocks.past == @past.before_rest()
   claim if @resting is some(taken) { @past.ends_with(taken) } else { @clocks.past == @past }
+
+data Step { status: Status, minutes: Size }
 
 type Clocks {
   rules: Policy,
@@ -48,13 +53,7 @@ pub fn Replay.rested(rules: Policy, start: Minute) -> Replay {
   claim result.past == timeline.up_to(start, :off_duty, rules.reset_minutes)
 
   // The reset is still under way, so that more rest at the top of the log doesn't start a workday.
-  reset = Rest { start: start - rules.reset_minutes, minutes: rules.reset_minutes }
-  Replay {
-    start,
-    clocks: Clocks.new(rules, reset.start),
-    resting: reset,
-    past: proof_only(timeline.up_to(start, :off_duty, reset.minutes)),
-  }
+  Replay.new(rules, start - rules.reset_minutes, start).after(:off_duty, rules.reset_minutes)
 }
 
 // Starts after a gap that reaches as far back as any rule can look.
@@ -62,9 +61,18 @@ pub fn Replay.with_unknown_past(rules: Policy, start: Minute) -> Replay {
   claim result.rules() == rules
   claim result.past == timeline.up_to(start, :unlogged, policy.max_minutes)
 
-  var clocks = Clocks.new(rules, start - policy.max_minutes)
-  clocks.work(:unlogged, policy.max_minutes)
-  Replay { start, past: proof_only(clocks.past), clocks, resting: none }
+  Replay.new(rules, start - policy.max_minutes, start).after(:unlogged, policy.max_minutes)
+}
+
+fn Replay.new(rules: Policy, origin: Int, start: Minute) -> Replay {
+  Replay {
+    start,
+    origin,
+    steps: History.new(),
+    clocks: Clocks.new(rules, origin),
+    resting: none,
+    past: proof_only(:begins(origin)),
+  }
 }
 
 // Adds the driver's next minutes.
@@ -111,6 +119,7 @@ pub fn Replay.add(edit self, status: Status, minutes: Size) {
     @clocks.work(status, minutes)
   }
 
+  @steps.add(Step { status, minutes })
   @past = proof_only(@past.then(status, minutes))
 }
 
@@ -132,7 +141,39 @@ pub fn Replay.minutes_left(self) -> Size { @clocks_now().tightest().minutes }
 
 pub fn Replay.binding_limit(self) -> Limit { @clocks_now().tightest().limit }
 pub fn Replay.allowances(self) -> List<Allowance> { @clocks_now().allowances() }
+
+// Returns every minute that was driven over a limit, whether or not that depends on unlogged time.
 pub fn Replay.violations(self) -> List<Violation> { @clocks_now().violations() }
+
+// Tells the two kinds of violation apart, which may take a second replay of all that's been added.
+pub fn Replay.divided_violations(self) -> Divided {
+  claim rulebook.lists_once(@rules(), @past, @whole_pairs(), result.firm, result.possible)
+  claim if @past.has_gap() {
+    rulebook.tells_apart(@rules(), @past, @in_berth().whole_pairs(), result.firm, result.possible)
+  } else {
+    result.firm == @violations() and result.possible.is_empty()
+  }
+
+  all = @violations()
+  if all.is_empty() or not @steps.oldest_first().any(step => step.status == :unlogged) {
+    return Divided { firm: all, possible: [] }
+  }
+
+  violation.divide(all, @in_berth().violations())
+}
+
+// Returns the replay as it would be had all unlogged time been spent in the berth. Its minutes left
+// are no driver's, so it's only for telling violations apart.
+fn Replay.in_berth(self) -> Replay {
+  claim result.rules() == @rules() and result.past == @past.in_berth()
+
+  var driver = Replay.new(@rules(), @origin, @start)
+  for step in @steps.oldest_first() {
+    driver.add(if step.status == :unlogged { :sleeper } else { step.status }, step.minutes)
+  }
+
+  driver
+}
 
 pub fn Replay.hours_back(self) -> List<HoursBack> {
   claim rulebook.gives_back_just(@rules(), @past, result) by {

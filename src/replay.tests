@@ -1,7 +1,9 @@
 // Compares the replay with a slow model, which shares none of its logic. The model holds a status
 // for every tick, recounts the past at each one, and tries every way to pair the rests.
 import ./policy { BreakRule }
-import ./random_logs { Scene, contested_scene, overnight_scene, overworked_scene, scene }
+import ./random_logs {
+  Scene, contested_scene, overnight_scene, overworked_scene, patchy_scene, scene,
+}
 import ./samples { replayed, us }
 
 // `origin` is the minute at which the first tick starts.
@@ -180,12 +182,34 @@ fn Model.chosen(self) -> Pairing {
 }
 
 fn Model.violations(self, pairing: Pairing) -> List<Violation> {
+  @stretches((limit, at) => @violates(pairing, limit, at))
+}
+
+// A tick is firm if it's over the same limit in the log that has the berth for every unlogged tick.
+fn Model.divided_violations(self, pairing: Pairing) -> Divided {
+  asleep = Model {
+    ..self,
+    ticks: @ticks.map(status => if status == :unlogged { Status.sleeper } else { status }),
+  }
+
+  its_pairing = asleep.chosen()
+  Divided {
+    firm: @stretches((limit, at) => {
+      @violates(pairing, limit, at) and asleep.violates(its_pairing, limit, at)
+    }),
+    possible: @stretches((limit, at) => {
+      @violates(pairing, limit, at) and not asleep.violates(its_pairing, limit, at)
+    }),
+  }
+}
+
+fn Model.stretches(self, is_listed: fn(Limit, Int) -> Bool) -> List<Violation> {
   var found = List<Violation>()
   for at in 0..@ticks.size {
     for limit in Limit.all {
-      if not @violates(pairing, limit, at) or @violates(pairing, limit, at - 1) { continue }
+      if not is_listed(limit, at) or is_listed(limit, at - 1) { continue }
       var to = at
-      while @violates(pairing, limit, to) { to += 1 }
+      while is_listed(limit, to) { to += 1 }
       found.push(Violation { limit, start: @minute(at), end: @minute(to) })
     }
   }
@@ -226,6 +250,13 @@ test "the choice matches the model when the week or a break stops the driver fir
 
 test "the choice matches the model when resets are among the rivals" {
   expect_to_match_the_model(overnight_scene(each(0..5000)))
+}
+
+test "the two kinds of violation match the model" {
+  seed = each(0..2000)
+  given = if each(true, false) { scene(seed) } else { patchy_scene(seed) }
+  model = Model.of(given)
+  expect given.replay().divided_violations() == model.divided_violations(model.chosen())
 }
 
 fn minutes_in_violation(driver: Replay) -> Int {

@@ -47,6 +47,45 @@ pub spec fn finds_just(
   }
 }
 
+// Whether each minute that was driven over a limit is in just one of the two lists, under that
+// limit, and no other is in either.
+pub spec fn lists_once(
+  rules: Policy,
+  past: Timeline,
+  pairs: [Pair],
+  firm: [Violation],
+  possible: [Violation],
+) -> Bool {
+  every limit: Limit {
+    every minute: Int {
+      (is_firm, is_possible) = (blames(firm, limit, minute), blames(possible, limit, minute))
+      not (is_firm and is_possible)
+        and (is_firm or is_possible)
+          == drove_over(rules, past, splits_at(minute, pairs, none), limit, minute)
+    }
+  }
+}
+
+// Whether every firm minute, and no possible one, would be over the same limit had all unlogged
+// time been spent in the berth, and the rests then been paired like this.
+pub spec fn tells_apart(
+  rules: Policy,
+  past: Timeline,
+  pairs: [Pair],
+  firm: [Violation],
+  possible: [Violation],
+) -> Bool {
+  is_pairing(rules, past.in_berth(), pairs) and every limit: Limit {
+    every minute: Int {
+      if drove_over(rules, past.in_berth(), splits_at(minute, pairs, none), limit, minute) {
+        not blames(possible, limit, minute)
+      } else {
+        not blames(firm, limit, minute)
+      }
+    }
+  }
+}
+
 // Whether this minute was logged as driving, and the limit was used up as it began.
 pub spec fn drove_over(
   rules: Policy,

@@ -38,6 +38,18 @@ pub spec fn Timeline.then_all(self, entries: [Entry]) -> Timeline {
   @then_all(entries[..entries.size - 1]).then(last.status, last.end - last.start)
 }
 
+// Whether any of it is unlogged.
+pub spec fn Timeline.has_gap(self) -> Bool {
+  :goes_on(before, status, _) = self else return false
+  status == :unlogged or before.has_gap()
+}
+
+// The same past, had all of its unlogged time been spent in the berth.
+pub spec fn Timeline.in_berth(self) -> Timeline {
+  :goes_on(before, status, minutes) = self else return self
+  before.in_berth().then(if status == :unlogged { :sleeper } else { status }, minutes)
+}
+
 pub spec fn Timeline.start(self) -> Int {
   claim result <= @end()
 

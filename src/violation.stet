@@ -67,3 +67,64 @@ pub fn joined(pieces: [Violation]) -> List<Violation> {
 
   whole.sorted_by(each => each.start)
 }
+
+// The minutes that were over a limit, in two lists. The firm ones would be over that same limit
+// even had all unlogged time been spent in the berth, and the others are only possible violations.
+pub data Divided { firm: List<Violation>, possible: List<Violation> }
+
+// `in_berth` is what would be over each limit had all unlogged time been spent in the berth.
+pub fn divide(all: [Violation], in_berth: [Violation]) -> Divided {
+  claim every limit: Limit {
+    every minute: Int {
+      (is_over, stays_over) = (blames(all, limit, minute), blames(in_berth, limit, minute))
+      blames(result.firm, limit, minute) == (is_over and stays_over)
+        and blames(result.possible, limit, minute) == (is_over and not stays_over)
+    }
+  }
+
+  possible = without(all, in_berth)
+  Divided { firm: without(all, possible), possible }
+}
+
+// Returns the minutes of `given` that `cuts` doesn't have under the same limit.
+fn without(given: [Violation], cuts: [Violation]) -> List<Violation> {
+  claim every limit: Limit {
+    every minute: Int {
+      blames(result, limit, minute)
+        == (blames(given, limit, minute) and not blames(cuts, limit, minute))
+    }
+  }
+
+  var pieces = List<Violation>()
+  for limit in Limit.all {
+    pieces.append(uncut(limit, only(limit, given), only(limit, cuts)))
+  }
+
+  joined(pieces)
+}
+
+// Returns the violations of one limit, in order.
+fn only(limit: Limit, violations: [Violation]) -> List<Violation> {
+  violations.filter(each => each.limit == limit).sorted_by(each => each.start)
+}
+
+// Goes through both lists side by side, since a long log can have very many in each.
+fn uncut(limit: Limit, given: [Violation], cuts: [Violation]) -> List<Violation> {
+  var pieces = List<Violation>(), next = 0, done = Int.min_value()
+  for each in given {
+    done = max(done, each.start)
+    while cuts.get(next) is some(cut) and cut.start < each.end {
+      if done < cut.start {
+        pieces.push(Violation { limit, start: done, end: cut.start })
+      }
+
+      done = max(done, cut.end)
+      next += 1
+    }
+
+    if done < each.end { pieces.push(Violation { limit, start: done, end: each.end }) }
+    done = max(done, each.end)
+  }
+
+  pieces
+}

@@ -1,6 +1,13 @@
 // Proves that the clocks keep to the rulebook, as work and rests are added to them.
 part of replay
 
+spec fn past_of(origin: Int, steps: [Step]) -> Timeline {
+  claim result.has_gap() == any step in steps { step.status == :unlogged }
+
+  last = steps.last() else return :begins(origin)
+  past_of(origin, steps[..steps.size - 1]).then(last.status, last.minutes)
+}
+
 proof fn chosen_follows(clocks: Clocks) {
   spec left = clocks.day.chosen().left
 
