@@ -10,7 +10,7 @@ pub proof fn only_driving_is_blamed(
   limit: Limit,
   minute: Minute,
 ) {
-  claim if report(rules, log, past) returns found and blames(found.violations, limit, minute) {
+  claim if report(rules, log, past) returns found and found.shows(limit, minute) {
     any entry in log.entries {
       entry.status == :driving and entry.start <= minute < entry.end
     }

@@ -52,17 +52,23 @@ pub type Past =
 
 // Times are in minutes since the start of 1970 in UTC.
 pub data Report {
-  now: Int,                     // The end of the log.
-  minutes_left: Size,           // How long the driver may drive from now without stopping.
-  binding_limit: Limit,         // The limit that stops them then.
-  allowances: List<Allowance>,  // What each limit would allow by itself.
-  violations: List<Violation>,
+  now: Int,                              // The end of the log.
+  minutes_left: Size,                    // How long the driver may drive from now without stopping.
+  binding_limit: Limit,                  // The limit that stops them then.
+  allowances: List<Allowance>,           // What each limit would allow by itself.
+  violations: List<Violation>,           // They'd stand with all unlogged time in the berth.
+  possible_violations: List<Violation>,  // They depend on unlogged time.
   pairs: List<Pair>,
   past: Past,
   gaps: List<Entry>,
   rest_options: List<RestOption>,
   best_rest: RestOption?,
   hours_back: List<HoursBack>,
+}
+
+// Whether either list has this minute over this limit.
+spec fn Report.shows(self, limit: Limit, minute: Int) -> Bool {
+  blames(@violations, limit, minute) or blames(@possible_violations, limit, minute)
 }
 
 // The log, after whatever came before it.
@@ -93,8 +99,17 @@ pub fn report(rules: Policy, log: DutyLog, past: Past = :unknown) -> Report {
     rulebook.allows_just(rules, whole, pairs, each.limit, each.minutes)
   }
 
-  // Every minute that was driven over a limit is reported, and no other is.
-  claim rulebook.finds_just(rules, whole, pairs, result.violations)
+  // Every minute that was driven over a limit is in just one of the lists, and no other is in
+  // either.
+  claim rulebook.lists_once(rules, whole, pairs, result.violations, result.possible_violations)
+
+  // It's only a possible violation if it wouldn't be over that limit with the gaps in the berth.
+  claim if whole.has_gap() {
+    its_pairs = replay_log(rules, log, past).pairs_in_berth()
+    rulebook.tells_apart(rules, whole, its_pairs, result.violations, result.possible_violations)
+  } else {
+    result.possible_violations.is_empty()
+  }
 
   // The pairs are rests from the log, which the policy allows to be paired. They're listed without
   // any rest from before the log.
@@ -114,12 +129,14 @@ pub fn report(rules: Policy, log: DutyLog, past: Past = :unknown) -> Report {
 
   driver = replay_log(rules, log, past)
   rest_options = forecast.rest_options(driver)
+  violations = driver.divided_violations()
   Report {
     now: driver.now(),
     minutes_left: driver.minutes_left(),
     binding_limit: driver.binding_limit(),
     allowances: driver.allowances(),
-    violations: driver.violations(),
+    violations: violations.firm,
+    possible_violations: violations.possible,
     pairs: driver.pairs(),
     past,
     gaps: log.gaps(),

@@ -1,5 +1,5 @@
 import ./src/random_logs { Scene, scene }
-import ./src/samples { us }
+import ./src/samples { over, us }
 
 test "a night that's missing from the log is no reset" {
   (first, second) = (
@@ -18,6 +18,75 @@ test "the past isn't taken for rest unless the caller says so" {
   log = DutyLog.of([Entry { start: 0, end: 30, status: :on_duty }])
   expect report(us, log).minutes_left == 0 and report(us, log).best_rest?.minutes == 2040
   expect report(us, log, :rested).minutes_left == 480
+}
+
+test "a gap up to now may have been the rest that would clear a violation" {
+  var log = DutyLog.of([
+    Entry { start: 0, end: 300, status: :on_duty },
+    Entry { start: 300, end: 720, status: :sleeper },
+    Entry { start: 720, end: 900, status: :driving },
+  ])
+  log.extend_to(900 + 179)
+  expect lists(report(us, log, :rested)) == ([over(:workday, 14h, 15h)], [])
+  log.extend_to(900 + 180)
+  later = report(us, log, :rested)
+  expect lists(later) == ([], [over(:workday, 14h, 15h)])
+  expect later.minutes_left == 0 and later.pairs == []
+}
+
+test "legal driving can move an earlier minute to the other list" {
+  rules = Policy {
+    ..us,
+    driving_minutes: 240,
+    workday_minutes: 360,
+    reset_minutes: 300,
+    split: SplitRule {
+      sleeper_minutes: 120,
+      other_minutes: 60,
+      total_minutes: 180,
+      prefer: :fewest_violations,
+    },
+  }
+
+  entries: List<Entry> = [
+    Entry { start: 0, end: 180, status: :on_duty },
+    Entry { start: 240, end: 360, status: :off_duty },
+    Entry { start: 420, end: 540, status: :driving },
+    Entry { start: 540, end: 660, status: :off_duty },
+    Entry { start: 660, end: 780, status: :driving },
+    Entry { start: 780, end: 900, status: :sleeper },
+  ]
+  (first, second) = (over(:workday, 7h, 9h), over(:workday, 11h, 13h))
+  before = report(rules, DutyLog.of(entries), :rested)
+  expect before.minutes_left == 120
+  expect lists(before) == ([second], [first, over(:driving, 11h, 13h)])
+
+  // With the gaps in the berth, other rests are paired. This drive is over a limit then, and tips
+  // the choice.
+  drive = Entry { start: 900, end: 1020, status: :driving }
+  after = report(rules, DutyLog.of(entries + [drive]), :rested)
+  expect lists(after) == ([first, second], [over(:driving, 11h, 13h)])
+}
+
+fn lists(found: Report) -> (List<Violation>, List<Violation>) {
+  (found.violations, found.possible_violations)
+}
+
+fn all_shown(found: Report) -> List<Violation> {
+  violation.joined(found.violations + found.possible_violations)
+}
+
+// Reports on the log with the berth written in for all of its unlogged time.
+fn in_berth(rules: Policy, log: DutyLog, past: Past) -> Report {
+  var entries = log.entries.map(entry => {
+    if entry.status == :unlogged { Entry { ..entry, status: :sleeper } } else { entry }
+  })
+
+  if past == :unknown {
+    entries.push(Entry { start: log.start() - 30 * 1440, end: log.start(), status: :sleeper })
+  }
+
+  report(rules, DutyLog.of(entries), :rested)
 }
 
 fn entries_of(given: Scene) -> List<Entry> {
@@ -41,7 +110,14 @@ test "logging the reported minutes as driving leaves the violations as they were
   if before.minutes_left == 0 { return }
 
   drive = Entry { start: before.now, end: before.now + before.minutes_left, status: :driving }
-  after = report(given.rules, DutyLog.of([drive] + entries), past)
-  expect after.violations == before.violations and after.pairs == before.pairs
+  (log, longer) = (DutyLog.of(entries), DutyLog.of([drive] + entries))
+  after = report(given.rules, longer, past)
+  expect all_shown(after) == all_shown(before) and after.pairs == before.pairs
+
+  // A minute changes lists only if the drive changes the pairs that the berth would have made.
+  if in_berth(given.rules, longer, past).pairs == in_berth(given.rules, log, past).pairs {
+    expect lists(after) == lists(before)
+  }
+
   expect after.minutes_left == 0 and after.binding_limit == before.binding_limit
 }

@@ -1,7 +1,8 @@
 // What a report promises about later ones. Each is proved for every policy and log.
 part of hours
 
-// Driving the reported minutes, or fewer, leaves the violations as they were.
+// Driving the reported minutes, or fewer, leaves the same minutes over the same limits. Only in a
+// log with unlogged time can one of them move to the other list.
 pub proof fn minutes_left_are_legal(
   rules: Policy,
   past: Past,
@@ -14,13 +15,20 @@ pub proof fn minutes_left_are_legal(
   claim if report(rules, log, past) returns before
       and report(rules, longer, past) returns after
       and drive.end - drive.start <= before.minutes_left {
-    after.violations == before.violations
+    after.shows_the_same_as(before)
+      and (whole_past(rules, log, past).has_gap() or after.violations == before.violations)
   } by {
     next_report(rules, past, log, drive, longer)
   }
 }
 
-// Those minutes never become a violation, even if the drive goes on, and whatever follows it.
+spec fn Report.shows_the_same_as(self, before: Report) -> Bool {
+  every limit: Limit {
+    every minute: Int { @shows(limit, minute) == before.shows(limit, minute) }
+  }
+}
+
+// Those minutes are never in either list, even if the drive goes on, and whatever follows it.
 pub proof fn minutes_left_stay_legal(
   rules: Policy,
   past: Past,
@@ -35,7 +43,7 @@ pub proof fn minutes_left_stay_legal(
   claim if report(rules, log, past) returns before
       and report(rules, longer, past) returns after
       and minute < drive.start + before.minutes_left {
-    every limit: Limit { not blames(after.violations, limit, minute) }
+    every limit: Limit { not after.shows(limit, minute) }
   } by {
     report_is_about_its_replay(rules, log, past)
     report_is_about_its_replay(rules, longer, past)
@@ -44,7 +52,7 @@ pub proof fn minutes_left_stay_legal(
   }
 }
 
-// One minute more is reported as a violation of the limit that was named.
+// One minute more is shown over the limit that was named, in one list or the other.
 pub proof fn one_more_minute_is_a_violation(
   rules: Policy,
   past: Past,
@@ -57,8 +65,7 @@ pub proof fn one_more_minute_is_a_violation(
   claim if report(rules, log, past) returns before
       and report(rules, longer, past) returns after
       and drive.end - drive.start == before.minutes_left + 1 {
-    blames(after.violations, before.binding_limit, drive.end - 1)
-      or after.has_tipped_from(before, rules)
+    after.shows(before.binding_limit, drive.end - 1) or after.has_tipped_from(before, rules)
   } by {
     next_report(rules, past, log, drive, longer)
   }

@@ -21,6 +21,8 @@ Hours that come back to the week:
 Violations:
   2027-01-07 15:00 to 2027-01-07 15:15 (0h15m): over the break limit
 
+Possible violations, which depend on unlogged time: none
+
 Paired rests:
   3h00m from 2027-01-07 15:15, with 7h00m from 2027-01-07 20:45
 

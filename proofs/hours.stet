@@ -94,7 +94,12 @@ spec fn Report.is_about(self, driver: Replay) -> Bool {
     and @now == driver.past.end()
     and @minutes_left == driver.minutes_left()
     and @binding_limit == driver.binding_limit()
-    and @violations == driver.violations()
+    and (driver.past.has_gap() or @violations == driver.violations())
+    and (every limit: Limit {
+      every minute: Int {
+        @shows(limit, minute) == blames(driver.violations(), limit, minute)
+      }
+    })
     and @pairs == driver.pairs()
     and @rest_options == forecast.rest_options(driver)
 }
@@ -140,7 +145,8 @@ proof fn legal_step(before: Report, driver: Replay, drive: Entry, after: Report)
   require is_step(before, driver, drive, after)
 
   claim if drive.status == :driving and drive.end - drive.start <= before.minutes_left {
-    after.violations == before.violations
+    after.shows_the_same_as(before)
+      and (driver.past.has_gap() or after.violations == before.violations)
   }
 }
 
@@ -150,7 +156,7 @@ proof fn illegal_step(before: Report, driver: Replay, drive: Entry, after: Repor
   require is_step(before, driver, drive, after)
 
   claim if drive.status == :driving and drive.end - drive.start == before.minutes_left + 1 {
-    blames(after.violations, before.binding_limit, after.now - 1)
+    after.shows(before.binding_limit, after.now - 1)
       or after.has_tipped_from(before, driver.rules())
   }
 

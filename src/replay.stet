@@ -149,7 +149,7 @@ pub fn Replay.violations(self) -> List<Violation> { @clocks_now().violations() }
 pub fn Replay.divided_violations(self) -> Divided {
   claim rulebook.lists_once(@rules(), @past, @whole_pairs(), result.firm, result.possible)
   claim if @past.has_gap() {
-    rulebook.tells_apart(@rules(), @past, @in_berth().whole_pairs(), result.firm, result.possible)
+    rulebook.tells_apart(@rules(), @past, @pairs_in_berth(), result.firm, result.possible)
   } else {
     result.firm == @violations() and result.possible.is_empty()
   }
@@ -161,6 +161,9 @@ pub fn Replay.divided_violations(self) -> Divided {
 
   violation.divide(all, @in_berth().violations())
 }
+
+// The pairs that would be chosen had all unlogged time been spent in the berth.
+pub spec fn Replay.pairs_in_berth(self) -> [Pair] { @in_berth().whole_pairs() }
 
 // Returns the replay as it would be had all unlogged time been spent in the berth. Its minutes left
 // are no driver's, so it's only for telling violations apart.

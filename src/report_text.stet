@@ -3,7 +3,7 @@ import time
 import zone
 import /hours { Report }
 import ./forecast { RestOption }
-import ./violation { Limit }
+import ./violation { Limit, Violation }
 
 table label(limit: Limit) -> Str {
   :week      => "week"
@@ -40,9 +40,8 @@ pub fn render(report: Report, clock: WallClock) -> Text {
     "{clock.at(each.at)}: {length(each.minutes)}, making {length(each.room)}"
   })
 
-  violations = report.violations.map(each => {
-    "{clock.span(each.start, each.end)}: over the {label(each.limit)} limit"
-  })
+  violations = report.violations.map(each => describe_violation(each, clock))
+  possible = report.possible_violations.map(each => describe_violation(each, clock))
 
   pairs = report.pairs.map(pair => {
     [pair.first, pair.second]
@@ -59,6 +58,7 @@ pub fn render(report: Report, clock: WallClock) -> Text {
     section("Rests that would help, counted from now", report.rest_options.map(describe_rest)),
     section("Hours that come back to the week", hours_back),
     section("Violations", violations),
+    section("Possible violations, which depend on unlogged time", possible),
     section("Paired rests", pairs),
     section("Gaps, counted as driving", gaps),
   ].join("\n")
@@ -66,6 +66,10 @@ pub fn render(report: Report, clock: WallClock) -> Text {
 
 fn section(title: Str, lines: [Text]) -> Text {
   if lines.is_empty() { "{title}: none\n" } else { "{title}:\n  {lines.join("\n  ")}\n" }
+}
+
+fn describe_violation(found: Violation, clock: WallClock) -> Text {
+  "{clock.span(found.start, found.end)}: over the {label(found.limit)} limit"
 }
 
 fn describe_rest(option: RestOption) -> Text {
