@@ -81,3 +81,349 @@ test "a report that nobody reads ends with 3" with scenarios {
     expect process.wait_for_exit(1m) == 3
   })
 }
+
+// Runs the tool on the log with the example policy, and compares all that it prints.
+fn expect_report(arguments: Str, log: Str, report: Str) {
+  with_tool(() => {
+    expect run_command(arguments, input: log) == CommandResult { stdout: "{report}\n" }
+  })
+}
+
+test "a night in the berth begins a pair with a rest at the dock" with scenarios {
+  log = """
+    start,end,status
+    2027-01-04T16:00-06:00,2027-01-04T20:00-06:00,driving
+    2027-01-04T20:00-06:00,2027-01-05T06:00-06:00,sleeper
+    2027-01-05T06:00-06:00,2027-01-05T11:00-06:00,on_duty
+    2027-01-05T11:00-06:00,2027-01-05T14:00-06:00,driving
+    2027-01-05T14:00-06:00,2027-01-05T17:00-06:00,off_duty
+    """
+  report = """
+    As of 2027-01-05 17:00 (all times are UTC-06:00)
+    May drive: 360 minutes (6h00m)
+    Binds first: workday
+    Best rest: 7h00m off duty, for 8h00m of driving (break limit)
+
+    Left under each limit:
+      week: 58h00m
+      workday: 6h00m
+      driving: 8h00m
+      break: 8h00m
+
+    Rests that would help, counted from now:
+      7h00m off duty, for 8h00m of driving (break limit)
+
+    Hours that come back to the week:
+      2027-01-12 00:00: 4h00m, making 62h00m
+      2027-01-13 00:00: 8h00m, making 70h00m
+
+    Violations: none
+
+    Possible violations, which depend on unlogged time: none
+
+    Paired rests:
+      10h00m from 2027-01-04 20:00, with 3h00m from 2027-01-05 14:00
+
+    Gaps, counted as driving: none
+    """
+  expect_report("policy - --starts-rested", log, report)
+}
+
+test "a reset with seven hours in the berth needs a partner of three" with scenarios {
+  log = """
+    start,end,status
+    2027-01-04T16:00-06:00,2027-01-04T20:00-06:00,driving
+    2027-01-04T20:00-06:00,2027-01-05T03:00-06:00,sleeper
+    2027-01-05T03:00-06:00,2027-01-05T06:00-06:00,off_duty
+    2027-01-05T06:00-06:00,2027-01-05T11:00-06:00,on_duty
+    2027-01-05T11:00-06:00,2027-01-05T14:00-06:00,driving
+    2027-01-05T14:00-06:00,2027-01-05T16:00-06:00,off_duty
+    """
+  report = """
+    As of 2027-01-05 16:00 (all times are UTC-06:00)
+    May drive: 240 minutes (4h00m)
+    Binds first: workday
+    Best rest: 8h00m off duty, for 8h00m of driving (break limit)
+
+    Left under each limit:
+      week: 58h00m
+      workday: 4h00m
+      driving: 8h00m
+      break: 8h00m
+
+    Rests that would help, counted from now:
+      1h00m off duty, for 6h00m of driving (workday limit)
+      8h00m off duty, for 8h00m of driving (break limit)
+
+    Hours that come back to the week:
+      2027-01-12 00:00: 4h00m, making 62h00m
+      2027-01-13 00:00: 8h00m, making 70h00m
+
+    Violations: none
+
+    Possible violations, which depend on unlogged time: none
+
+    Paired rests: none
+
+    Gaps, counted as driving: none
+    """
+  expect_report("policy - --starts-rested", log, report)
+}
+
+test "a reset off duty begins no pair with a later sleep" with scenarios {
+  log = """
+    start,end,status
+    2027-01-04T16:00-06:00,2027-01-04T20:00-06:00,driving
+    2027-01-04T20:00-06:00,2027-01-05T06:00-06:00,off_duty
+    2027-01-05T06:00-06:00,2027-01-05T08:00-06:00,on_duty
+    2027-01-05T08:00-06:00,2027-01-05T13:00-06:00,driving
+    2027-01-05T13:00-06:00,2027-01-05T20:00-06:00,sleeper
+    """
+  report = """
+    As of 2027-01-05 20:00 (all times are UTC-06:00)
+    May drive: 0 minutes (0h00m)
+    Binds first: workday
+    Best rest: 3h00m off duty, for 8h00m of driving (break limit)
+
+    Left under each limit:
+      week: 59h00m
+      workday: 0h00m
+      driving: 6h00m
+      break: 8h00m
+
+    Rests that would help, counted from now:
+      3h00m off duty, for 8h00m of driving (break limit)
+
+    Hours that come back to the week:
+      2027-01-12 00:00: 4h00m, making 63h00m
+      2027-01-13 00:00: 7h00m, making 70h00m
+
+    Violations: none
+
+    Possible violations, which depend on unlogged time: none
+
+    Paired rests: none
+
+    Gaps, counted as driving: none
+    """
+  expect_report("policy - --starts-rested", log, report)
+}
+
+test "a reset may open the log, or end one pair and begin the next" with scenarios {
+  log = """
+    start,end,status
+    2027-01-04T00:00-06:00,2027-01-04T10:00-06:00,sleeper
+    2027-01-04T10:00-06:00,2027-01-04T13:00-06:00,on_duty
+    2027-01-04T13:00-06:00,2027-01-04T17:00-06:00,driving
+    2027-01-04T17:00-06:00,2027-01-04T19:00-06:00,off_duty
+    2027-01-04T19:00-06:00,2027-01-05T01:00-06:00,driving
+    2027-01-05T01:00-06:00,2027-01-05T11:00-06:00,sleeper
+    2027-01-05T11:00-06:00,2027-01-05T15:00-06:00,on_duty
+    2027-01-05T15:00-06:00,2027-01-05T19:00-06:00,driving
+    2027-01-05T19:00-06:00,2027-01-05T21:00-06:00,off_duty
+    """
+  report = """
+    As of 2027-01-05 21:00 (all times are UTC-06:00)
+    May drive: 360 minutes (6h00m)
+    Binds first: workday
+    Best rest: 8h00m off duty, for 8h00m of driving (break limit)
+
+    Left under each limit:
+      week: 49h00m
+      workday: 6h00m
+      driving: 7h00m
+      break: 8h00m
+
+    Rests that would help, counted from now:
+      8h00m off duty, for 8h00m of driving (break limit)
+
+    Hours that come back to the week:
+      2027-01-12 00:00: 12h00m, making 61h00m
+      2027-01-13 00:00: 9h00m, making 70h00m
+
+    Violations: none
+
+    Possible violations, which depend on unlogged time: none
+
+    Paired rests:
+      10h00m from 2027-01-04 00:00, with 2h00m from 2027-01-04 17:00
+      2h00m from 2027-01-04 17:00, with 10h00m from 2027-01-05 01:00
+      10h00m from 2027-01-05 01:00, with 2h00m from 2027-01-05 19:00
+
+    Gaps, counted as driving: none
+    """
+  expect_report("policy - --starts-rested", log, report)
+}
+
+test "two resets are no pair" with scenarios {
+  log = """
+    start,end,status
+    2027-01-04T16:00-06:00,2027-01-04T20:00-06:00,driving
+    2027-01-04T20:00-06:00,2027-01-05T06:00-06:00,sleeper
+    2027-01-05T06:00-06:00,2027-01-05T08:00-06:00,on_duty
+    2027-01-05T08:00-06:00,2027-01-05T15:00-06:00,driving
+    2027-01-05T15:00-06:00,2027-01-06T01:00-06:00,sleeper
+    """
+  report = """
+    As of 2027-01-06 01:00 (all times are UTC-06:00)
+    May drive: 480 minutes (8h00m)
+    Binds first: break
+    Best rest: none needed
+
+    Left under each limit:
+      week: 57h00m
+      workday: 14h00m
+      driving: 11h00m
+      break: 8h00m
+
+    Rests that would help, counted from now: none
+
+    Hours that come back to the week:
+      2027-01-12 00:00: 4h00m, making 61h00m
+      2027-01-13 00:00: 9h00m, making 70h00m
+
+    Violations: none
+
+    Possible violations, which depend on unlogged time: none
+
+    Paired rests: none
+
+    Gaps, counted as driving: none
+    """
+  expect_report("policy - --starts-rested", log, report)
+}
+
+test "a week that's only full of the time before the log is a possible violation" with scenarios {
+  log = """
+    start,end,status
+    2027-01-04T00:00-06:00,2027-01-04T10:00-06:00,off_duty
+    2027-01-04T10:00-06:00,2027-01-04T19:00-06:00,driving
+    """
+  report = """
+    As of 2027-01-04 19:00 (all times are UTC-06:00)
+    May drive: 0 minutes (0h00m)
+    Binds first: week
+    Best rest: 34h00m off duty, for 8h00m of driving (break limit)
+
+    Left under each limit:
+      week: 0h00m
+      workday: 5h00m
+      driving: 2h00m
+      break: 0h00m
+
+    Rests that would help, counted from now:
+      34h00m off duty, for 8h00m of driving (break limit)
+
+    Hours that come back to the week:
+      2027-01-05 00:00: 24h00m, making 0h00m
+      2027-01-06 00:00: 24h00m, making 0h00m
+      2027-01-07 00:00: 24h00m, making 0h00m
+      2027-01-08 00:00: 24h00m, making 0h00m
+      2027-01-09 00:00: 24h00m, making 13h00m
+      2027-01-10 00:00: 24h00m, making 37h00m
+      2027-01-11 00:00: 24h00m, making 61h00m
+      2027-01-12 00:00: 9h00m, making 70h00m
+
+    Violations:
+      2027-01-04 18:00 to 2027-01-04 19:00 (1h00m): over the break limit
+
+    Possible violations, which depend on unlogged time:
+      2027-01-04 10:00 to 2027-01-04 19:00 (9h00m): over the week limit
+
+    Paired rests: none
+
+    Gaps, counted as driving:
+      all time before the log
+    """
+  expect_report("policy -", log, report)
+}
+
+test "a stretch that depends partly on a gap is divided between the lists" with scenarios {
+  log = """
+    start,end,status
+    2027-01-04T06:00-06:00,2027-01-04T11:00-06:00,driving
+    2027-01-04T12:00-06:00,2027-01-04T19:00-06:00,driving
+    """
+  report = """
+    As of 2027-01-04 19:00 (all times are UTC-06:00)
+    May drive: 0 minutes (0h00m)
+    Binds first: driving
+    Best rest: 10h00m off duty, for 8h00m of driving (break limit)
+
+    Left under each limit:
+      week: 57h00m
+      workday: 1h00m
+      driving: 0h00m
+      break: 0h00m
+
+    Rests that would help, counted from now:
+      10h00m off duty, for 8h00m of driving (break limit)
+
+    Hours that come back to the week:
+      2027-01-12 00:00: 13h00m, making 70h00m
+
+    Violations:
+      2027-01-04 18:00 to 2027-01-04 19:00 (1h00m): over the driving limit
+
+    Possible violations, which depend on unlogged time:
+      2027-01-04 14:00 to 2027-01-04 19:00 (5h00m): over the break limit
+      2027-01-04 17:00 to 2027-01-04 18:00 (1h00m): over the driving limit
+
+    Paired rests: none
+
+    Gaps, counted as driving:
+      2027-01-04 11:00 to 2027-01-04 12:00 (1h00m)
+    """
+  expect_report("policy - --starts-rested", log, report)
+}
+
+test "the time before the log may have been the first half of a pair" with scenarios {
+  log = """
+    start,end,status
+    2027-01-04T06:00-06:00,2027-01-04T11:00-06:00,on_duty
+    2027-01-04T11:00-06:00,2027-01-04T14:00-06:00,driving
+    2027-01-04T14:00-06:00,2027-01-04T17:00-06:00,off_duty
+    2027-01-04T17:00-06:00,2027-01-04T21:00-06:00,driving
+    """
+  report = """
+    As of 2027-01-04 21:00 (all times are UTC-06:00)
+    May drive: 0 minutes (0h00m)
+    Binds first: week
+    Best rest: 34h00m off duty, for 8h00m of driving (break limit)
+
+    Left under each limit:
+      week: 0h00m
+      workday: 0h00m
+      driving: 0h00m
+      break: 4h00m
+
+    Rests that would help, counted from now:
+      34h00m off duty, for 8h00m of driving (break limit)
+
+    Hours that come back to the week:
+      2027-01-05 00:00: 24h00m, making 0h00m
+      2027-01-06 00:00: 24h00m, making 0h00m
+      2027-01-07 00:00: 24h00m, making 0h00m
+      2027-01-08 00:00: 24h00m, making 0h00m
+      2027-01-09 00:00: 24h00m, making 4h00m
+      2027-01-10 00:00: 24h00m, making 28h00m
+      2027-01-11 00:00: 24h00m, making 52h00m
+      2027-01-12 00:00: 18h00m, making 70h00m
+
+    Violations: none
+
+    Possible violations, which depend on unlogged time:
+      2027-01-04 11:00 to 2027-01-04 14:00 (3h00m): over the week limit
+      2027-01-04 11:00 to 2027-01-04 14:00 (3h00m): over the workday limit
+      2027-01-04 11:00 to 2027-01-04 14:00 (3h00m): over the driving limit
+      2027-01-04 17:00 to 2027-01-04 21:00 (4h00m): over the week limit
+      2027-01-04 17:00 to 2027-01-04 21:00 (4h00m): over the workday limit
+      2027-01-04 17:00 to 2027-01-04 21:00 (4h00m): over the driving limit
+
+    Paired rests: none
+
+    Gaps, counted as driving:
+      all time before the log
+    """
+  expect_report("policy -", log, report)
+}
