@@ -104,11 +104,10 @@ pub fn report(rules: Policy, log: DutyLog, past: Past = :unknown) -> Report {
   claim rulebook.lists_once(rules, whole, pairs, result.violations, result.possible_violations)
 
   // It's only a possible violation if it wouldn't be over that limit with the gaps in the berth.
-  claim if whole.has_gap() {
+  claim if not whole.has_gap() { result.possible_violations.is_empty() }
+  claim if whole.has_gap() and result.violations.size + result.possible_violations.size > 0 {
     its_pairs = replay_log(rules, log, past).pairs_in_berth()
     rulebook.tells_apart(rules, whole, its_pairs, result.violations, result.possible_violations)
-  } else {
-    result.possible_violations.is_empty()
   }
 
   // The pairs are rests from the log, which the policy allows to be paired. They're listed without

@@ -95,13 +95,16 @@ spec fn Report.is_about(self, driver: Replay) -> Bool {
     and @minutes_left == driver.minutes_left()
     and @binding_limit == driver.binding_limit()
     and (driver.past.has_gap() or @violations == driver.violations())
-    and (every limit: Limit {
-      every minute: Int {
-        @shows(limit, minute) == blames(driver.violations(), limit, minute)
-      }
-    })
+    and @shows_just(driver.violations())
     and @pairs == driver.pairs()
     and @rest_options == forecast.rest_options(driver)
+}
+
+spec fn Report.shows_just(self, violations: [Violation]) -> Bool {
+  opaque
+  every limit: Limit {
+    every minute: Int { @shows(limit, minute) == blames(violations, limit, minute) }
+  }
 }
 
 // Whether these are the reports on the driver before and after the entry.
@@ -129,6 +132,10 @@ proof fn next_report(rules: Policy, past: Past, log: DutyLog, entry: Entry, long
   report_is_about_its_replay(rules, log, past)
   report_is_about_its_replay(rules, longer, past)
   one_more_entry(at_start(rules, log.start(), past), log.entries, entry, longer.entries)
+  prove identical(
+    replay_log(rules, longer, past),
+    replay_log(rules, log, past).after(entry.status, entry.minutes()),
+  )
 }
 
 proof fn report_is_about_its_replay(rules: Policy, log: DutyLog, past: Past) {

@@ -27,7 +27,7 @@ pub type Replay {
   claim @clocks.past == @past.before_rest()
   claim if @resting is some(taken) { @past.ends_with(taken) } else { @clocks.past == @past }
 
-data Step { status: Status, minutes: Size }
+data Step { status: Status, minutes: Size } where minutes > 0
 
 type Clocks {
   rules: Policy,
@@ -148,10 +148,9 @@ pub fn Replay.violations(self) -> List<Violation> { @clocks_now().violations() }
 // Tells the two kinds of violation apart, which may take a second replay of all that's been added.
 pub fn Replay.divided_violations(self) -> Divided {
   claim rulebook.lists_once(@rules(), @past, @whole_pairs(), result.firm, result.possible)
-  claim if @past.has_gap() {
+  claim if not @past.has_gap() { result.firm == @violations() and result.possible.is_empty() }
+  claim if @past.has_gap() and result.firm.size + result.possible.size > 0 {
     rulebook.tells_apart(@rules(), @past, @pairs_in_berth(), result.firm, result.possible)
-  } else {
-    result.firm == @violations() and result.possible.is_empty()
   }
 
   all = @violations()
@@ -171,7 +170,10 @@ fn Replay.in_berth(self) -> Replay {
   claim result.rules() == @rules() and result.past == @past.in_berth()
 
   var driver = Replay.new(@rules(), @origin, @start)
-  for step in @steps.oldest_first() {
+  for at, step in @steps.oldest_first() {
+    invariant driver.rules() == @rules()
+    invariant driver.past == past_of(@origin, @steps.items()[..at]).in_berth()
+
     driver.add(if step.status == :unlogged { :sleeper } else { step.status }, step.minutes)
   }
 
@@ -188,17 +190,14 @@ pub fn Replay.hours_back(self) -> List<HoursBack> {
 
 // A rest at the top of the log is listed by its logged start and length.
 pub fn Replay.pairs(self) -> List<Pair> {
+  claim rulebook.is_pairing(@rules(), @past, @whole_pairs())
   claim rest.are_listed(@whole_pairs(), result, @start)
 
-  @whole_pairs().map(pair => pair.as_logged(@start))
+  @clocks_now().day.chosen().pairs.oldest_first().map(pair => pair.as_logged(@start))
 }
 
 // Here a rest at the top of the log includes the reset that the driver started rested from.
-pub fn Replay.whole_pairs(self) -> List<Pair> {
-  claim rulebook.is_pairing(@rules(), @past, result)
-
-  @clocks_now().day.chosen().pairs.oldest_first()
-}
+pub spec fn Replay.whole_pairs(self) -> [Pair] { @clocks_now().pairs() }
 
 // Returns, in order, the lengths of further rest at which a limit can give time back. A new rule
 // has to add its own here, or the forecast will miss them.

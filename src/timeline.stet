@@ -149,3 +149,13 @@ pub proof fn short_rest_renews_nothing(timeline: Timeline, activity: Activity, l
 pub proof fn rest_ends_no_other(timeline: Timeline, taken: Rest) {
   claim timeline.has_work_after(taken) == timeline.before_rest().has_work_after(taken)
 }
+
+pub proof fn rests_end_apart(timeline: Timeline, one: Rest, other: Rest) {
+  claim if timeline.has_rest(one) and timeline.has_rest(other) and one != other {
+    one.start + one.minutes != other.start + other.minutes
+  }
+
+  rest_ends_no_other(timeline, one)
+  rest_ends_no_other(timeline, other)
+  if timeline is :goes_on(before, _, _) { rests_end_apart(before, one, other) }
+}

@@ -90,30 +90,68 @@ pub fn divide(all: [Violation], in_berth: [Violation]) -> Divided {
 fn without(given: [Violation], cuts: [Violation]) -> List<Violation> {
   claim every limit: Limit {
     every minute: Int {
-      blames(result, limit, minute)
-        == (blames(given, limit, minute) and not blames(cuts, limit, minute))
+      blames(result, limit, minute) == is_uncut(given, cuts, limit, minute)
     }
   }
 
   var pieces = List<Violation>()
-  for limit in Limit.all {
-    pieces.append(uncut(limit, only(limit, given), only(limit, cuts)))
+  for at, each in Limit.all {
+    invariant every limit: Limit {
+      every minute: Int {
+        blames(pieces, limit, minute) == (Int(limit) < at and is_uncut(given, cuts, limit, minute))
+      }
+    }
+
+    pieces.append(uncut(each, only(each, given), only(each, cuts)))
   }
 
   joined(pieces)
 }
 
+spec fn is_uncut(given: [Violation], cuts: [Violation], limit: Limit, minute: Int) -> Bool {
+  blames(given, limit, minute) and not blames(cuts, limit, minute)
+}
+
 // Returns the violations of one limit, in order.
-fn only(limit: Limit, violations: [Violation]) -> List<Violation> {
-  violations.filter(each => each.limit == limit).sorted_by(each => each.start)
+fn only(wanted: Limit, violations: [Violation]) -> List<Violation> {
+  claim are_in_order(wanted, result)
+  claim every limit: Limit {
+    every minute: Int {
+      blames(result, limit, minute) == (limit == wanted and blames(violations, limit, minute))
+    }
+  }
+
+  violations.filter(each => each.limit == wanted).sorted_by(each => each.start)
+}
+
+spec fn are_in_order(limit: Limit, violations: [Violation]) -> Bool {
+  every at, each in violations {
+    each.limit == limit and every earlier in 0..at { violations[earlier].start <= each.start }
+  }
 }
 
 // Goes through both lists side by side, since a long log can have very many in each.
 fn uncut(limit: Limit, given: [Violation], cuts: [Violation]) -> List<Violation> {
+  proved require are_in_order(limit, given), are_in_order(limit, cuts)
+
+  claim every other: Limit {
+    every minute: Int {
+      blames(result, other, minute) == is_uncut(given, cuts, other, minute)
+    }
+  }
+
   var pieces = List<Violation>(), next = 0, done = Int.min_value()
-  for each in given {
+  for at, each in given {
+    invariant every i in 0..at { given[i].end <= done }
+    invariant 0 <= next <= cuts.size and every i in 0..next { cuts[i].end <= done }
+    invariant is_cut_until(done, pieces, given, cuts)
+
     done = max(done, each.start)
     while cuts.get(next) is some(cut) and cut.start < each.end {
+      invariant each.start <= done and every i in 0..at { given[i].end <= done }
+      invariant 0 <= next <= cuts.size and every i in 0..next { cuts[i].end <= done }
+      invariant is_cut_until(done, pieces, given, cuts)
+
       if done < cut.start {
         pieces.push(Violation { limit, start: done, end: cut.start })
       }
@@ -127,4 +165,17 @@ fn uncut(limit: Limit, given: [Violation], cuts: [Violation]) -> List<Violation>
   }
 
   pieces
+}
+
+spec fn is_cut_until(
+  done: Int,
+  pieces: [Violation],
+  given: [Violation],
+  cuts: [Violation],
+) -> Bool {
+  every limit: Limit {
+    every minute: Int {
+      blames(pieces, limit, minute) == (minute < done and is_uncut(given, cuts, limit, minute))
+    }
+  }
 }

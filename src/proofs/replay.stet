@@ -151,10 +151,33 @@ pub proof fn one_more_minute_is_blamed(driver: Replay, minutes: Size) {
       and later.pairs() != driver.pairs()
   }
 
-  // Driving ends any rest, so the pairs before and after it are the clocks' own.
-  prove driver.pairs() == driver.clocks_now().pairs()
+  // Driving ends any rest, so the pairs after it are the clocks' own.
   prove if minutes > 0 { later.resting is none }
   prove if minutes > 0 {
-    later.pairs() == later.clocks.pairs() and later.now() == later.past.end()
+    later.whole_pairs() == later.clocks.pairs() and later.now() == later.past.end()
+  }
+
+  if minutes > 0 and later.pairs() == driver.pairs() {
+    prove every taken: Rest { later.past.has_rest(taken) == driver.past.has_rest(taken) }
+    same_listing(
+      driver.past,
+      driver.whole_pairs(),
+      later.whole_pairs(),
+      driver.pairs(),
+      driver.start,
+    )
+  }
+}
+
+// Leaving out the rest from before the log never makes two pairings look alike.
+proof fn same_listing(past: Timeline, one: [Pair], other: [Pair], listed: [Pair], start: Int) {
+  require every pair in one { past.has_rest(pair.first) }
+  require every pair in other { past.has_rest(pair.first) }
+  require rest.are_listed(one, listed, start), rest.are_listed(other, listed, start)
+
+  claim one == other
+
+  prove every at in 0..one.size { one[at] == other[at] } by {
+    timeline.rests_end_apart(past, one[at].first, other[at].first)
   }
 }
