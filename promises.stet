@@ -52,7 +52,33 @@ pub proof fn minutes_left_stay_legal(
   }
 }
 
-// One minute more is shown over the limit that was named, in one list or the other.
+// One minute more is never free, under any preference. The next report shows a minute over a limit
+// that wasn't shown over it before, in one list or the other.
+pub proof fn one_more_minute_is_never_free(
+  rules: Policy,
+  past: Past,
+  log: DutyLog,
+  drive: Entry,
+  longer: DutyLog,
+) {
+  require drive.status == :driving and longer.entries == log.entries + [drive]
+
+  claim if report(rules, log, past) returns before
+      and report(rules, longer, past) returns after
+      and drive.end - drive.start == before.minutes_left + 1 {
+    after.shows_more_than(before)
+  } by {
+    next_report(rules, past, log, drive, longer)
+  }
+}
+
+spec fn Report.shows_more_than(self, before: Report) -> Bool {
+  any limit: Limit {
+    any minute: Int { @shows(limit, minute) and not before.shows(limit, minute) }
+  }
+}
+
+// That very minute is shown over the limit that was named, in one list or the other.
 pub proof fn one_more_minute_is_a_violation(
   rules: Policy,
   past: Past,

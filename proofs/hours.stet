@@ -145,7 +145,7 @@ proof fn report_is_about_its_replay(rules: Policy, log: DutyLog, past: Past) {
   claim report(rules, log, past).is_about(replay_log(rules, log, past))
 }
 
-// Nothing cites the next three by name. Their `about` applies them wherever `next_report` is cited.
+// Nothing cites the next four by name. Their `about` applies them wherever `next_report` is cited.
 proof fn legal_step(before: Report, driver: Replay, drive: Entry, after: Report) {
   about is_step(before, driver, drive, after)
 
@@ -168,6 +168,18 @@ proof fn illegal_step(before: Report, driver: Replay, drive: Entry, after: Repor
   }
 
   if drive.status == :driving { replay.one_more_minute_is_blamed(driver, drive.minutes()) }
+}
+
+proof fn costly_step(before: Report, driver: Replay, drive: Entry, after: Report) {
+  about is_step(before, driver, drive, after)
+
+  require is_step(before, driver, drive, after)
+
+  claim if drive.status == :driving and drive.end - drive.start == before.minutes_left + 1 {
+    after.shows_more_than(before)
+  } by {
+    replay.one_more_minute_is_not_free(driver, drive.minutes())
+  }
 }
 
 proof fn suggested_step(before: Report, driver: Replay, taken: Entry, after: Report) {

@@ -280,6 +280,24 @@ test "one minute too many adds one minute in violation, even where it changes th
   expect tipped > 0
 }
 
+fn minutes_listed(driver: Replay) -> Set<(Limit, Int)> {
+  lists = driver.divided_violations()
+  var listed = Set<(Limit, Int)>()
+  for found in lists.firm + lists.possible {
+    for minute in found.start..found.end { listed.add((found.limit, minute)) }
+  }
+
+  listed
+}
+
+test "the minutes left add nothing to either list, and one more is never free" {
+  seed = each(0..1000)
+  driver = each(contested_scene(seed), overnight_scene(seed), patchy_scene(seed)).replay()
+  before = minutes_listed(driver)
+  expect minutes_listed(driver.after(:driving, driver.minutes_left())) == before
+  expect not before.has_all(minutes_listed(driver.after(:driving, driver.minutes_left() + 1)))
+}
+
 test "driving the minutes left is no violation, and one more breaks the binding limit" {
   given = scene(each(0..10_000))
   var driver = given.replay()

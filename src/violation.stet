@@ -1,6 +1,8 @@
 // The limits, and the stretches of driving that broke them.
 import ./history { History }
 
+part proofs/violation
+
 // When two limits run out together, the one listed first binds, since it takes more rest to renew.
 pub type Limit = week | workday | driving | break_due
 
@@ -14,6 +16,15 @@ pub spec fn Violation.covers(self, limit: Limit, minute: Int) -> Bool {
 // Whether the violations say that this minute was driven over this limit.
 pub spec fn blames(violations: [Violation], limit: Limit, minute: Int) -> Bool {
   any each in violations { each.covers(limit, minute) }
+}
+
+// Whether `after` has a minute over a limit that `before` doesn't have over that limit.
+pub spec fn blames_more(after: [Violation], before: [Violation]) -> Bool {
+  any limit: Limit {
+    any minute: Int {
+      blames(after, limit, minute) and not blames(before, limit, minute)
+    }
+  }
 }
 
 // A stretch of driving.

@@ -80,7 +80,7 @@ proof fn ways_follow_work(
   spec drive = Drive { start: before.now, minutes }
   spec later = before.past.then(status, minutes)
 
-  require not status.is_rest, ways.size == judged.size
+  require not status.is_rest, ways.size == judged.size, later.end() <= Int.max_value()
   require every way in judged {
     any earlier in before.day.ways { way.is_ready_for(earlier, status, drive) }
   }
@@ -167,6 +167,48 @@ pub proof fn one_more_minute_is_blamed(driver: Replay, minutes: Size) {
       driver.start,
     )
   }
+}
+
+// The clocks blame a new minute, whether or not that one has tipped the choice.
+proof fn one_more_minute_is_new(before: Clocks, after: Clocks, named: Limit) {
+  require after.now > before.now
+  require after.blames(named, after.now - 1) or after.has_tipped_from(before, named)
+
+  claim any limit: Limit {
+    any minute: Int {
+      after.blames(limit, minute) and not before.blames(limit, minute)
+    }
+  }
+
+  (was, is_now) = (before.day.chosen(), after.day.chosen())
+  blames_by_the_rulebook(before)
+  if after.blames(named, after.now - 1) {
+    prove not before.blames(named, after.now - 1)
+  } else {
+    prove was.has_right_count() and is_now.has_right_count()
+    violation.higher_count_has_a_new_minute(
+      was.violations.items(),
+      is_now.violations.items(),
+      Int.max_value(),
+    )
+    prove every minute: Int {
+      not violation.blames_the_day(before.other_violations.items(), minute)
+    }
+  }
+}
+
+pub proof fn one_more_minute_is_not_free(driver: Replay, minutes: Size) {
+  spec later = driver.after(:driving, minutes)
+
+  require driver.after(:driving, minutes) returns _, driver.binding_limit() returns _
+  require driver.violations() returns _, later.violations() returns _
+  require driver.minutes_left() returns _, minutes == driver.minutes_left() + 1
+
+  claim violation.blames_more(later.violations(), driver.violations())
+
+  prove later.resting is none
+  prove later.now() == later.clocks.now
+  one_more_minute_is_new(driver.clocks_now(), later.clocks, driver.binding_limit())
 }
 
 // Leaving out the rest from before the log never makes two pairings look alike.

@@ -2,7 +2,13 @@
 part of workday
 
 pub spec fn Workday.follows(self, rules: Policy, past: Timeline) -> Bool {
-  @has_right_time(rules, past) and @has_right_record(rules, past)
+  @has_right_time(rules, past) and @has_right_record(rules, past) and @has_right_count()
+}
+
+// Whether `minutes_over`, which the preferences go by, counts the minutes in this way's record.
+pub spec fn Workday.has_right_count(self) -> Bool {
+  opaque
+  @minutes_over == violation.count_over(@violations.items(), Int.max_value())
 }
 
 // Whether this way of pairing is allowed, and has the time left that the rulebook counts.
@@ -69,6 +75,7 @@ pub proof fn work_is_counted(
   require before.follows(rules, past), Activity.work.includes(status), drive.start == past.end()
   require judged.is_ready_for(before, status, drive)
   require after.is_after_spending(judged, drive.minutes, Activity.driving.includes(status))
+  require later.end() <= Int.max_value()
 
   claim after.follows(rules, later)
 
@@ -78,6 +85,28 @@ pub proof fn work_is_counted(
 
   prove every limit: Limit {
     every minute: Int { after.is_right_about(rules, later, limit, minute) }
+  }
+
+  prove after.has_right_count() by {
+    if status == :driving {
+      prove every minute: Int {
+        if minute >= drive.start {
+          not violation.blames_the_day(before.violations.items(), minute)
+        }
+      } by {
+        unfold before.has_right_record(rules, past)
+        prove before.is_right_about(rules, past, :workday, minute)
+        prove before.is_right_about(rules, past, :driving, minute)
+      }
+
+      violation.new_stretch_is_counted(
+        before.violations.items(),
+        after.violations.items(),
+        drive.start + min(drive.minutes, max(before.left.least(), 0)),
+        later.end(),
+        Int.max_value(),
+      )
+    }
   }
 }
 
