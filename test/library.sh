@@ -28,3 +28,28 @@ fn main() {
 END
 stet run src/main.stet > out
 printf 'empty\n0 180\n' | diff - out
+
+# The two kinds of violation, from a report and from a plan.
+cat > src/main.stet << 'END'
+import acme/hours { Divided, DutyLog, Entry, Policy, Replay }
+
+const limits: [u8] = embed "policy.json"
+
+fn main() {
+  rules = Policy.from_json(limits)
+  log = DutyLog.of([
+    Entry { start: 0, end: 600, status: :off_duty },
+    Entry { start: 600, end: 1140, status: :driving },
+  ])
+  report = hours.report(rules, log)
+  for each in report.violations + report.possible_violations {
+    Console.print("{each.limit.name} {each.start} {each.end}")
+  }
+
+  plan = Replay.with_unknown_past(rules, 0).after(:off_duty, 600).after(:driving, 540)
+  same = Divided { firm: report.violations, possible: report.possible_violations }
+  Console.print("{plan.divided_violations() == same}")
+}
+END
+stet run src/main.stet > out
+printf 'break_due 1080 1140\nweek 600 1140\ntrue\n' | diff - out
