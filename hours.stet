@@ -34,14 +34,14 @@ pub type LogError = duty_log.LogError
 pub type Limit = violation.Limit
 pub type Allowance = replay.Allowance
 pub type Violation = violation.Violation
-pub type Divided = violation.Divided
 pub type Pair = rest.Pair
 pub type Rest = rest.Rest
 pub type RestOption = forecast.RestOption
 pub type HoursBack = week.HoursBack
 
-// For trying out a plan a step at a time. The other two are what its claims count from.
+// For trying out a plan a step at a time. The last two are what its claims count from.
 pub type Replay = replay.Replay
+pub type Divided = violation.Divided
 pub type Timeline = timeline.Timeline
 pub type Activity = timeline.Activity
 

@@ -27,7 +27,7 @@ fn Rest.since(self, start: Int) -> Rest {
 pub type Pair { pub readonly first: Rest, pub readonly second: Rest }
 
 // Returns the pair as a log that begins at `start` shows it, without any rest from before then.
-pub fn Pair.as_logged(self, start: Int) -> Pair {
+internal fn Pair.as_logged(self, start: Int) -> Pair {
   claim result.is_logged_part_of(self, start)
 
   Pair { first: @first.since(start), second: @second }
@@ -66,7 +66,7 @@ spec fn is_enough(split: SplitRule, unbroken_sleep: Int, other_rest: Int) -> Boo
     and unbroken_sleep + other_rest >= split.total_minutes
 }
 
-// This is the only way to make a Pair. It returns none if the policy doesn't allow this one.
+// Every Pair starts here. It returns none if the policy doesn't allow this one.
 pub fn Pair.of(rules: Policy, first: Rest, second: Rest) -> Pair? {
   claim (result is not none) == may_pair(rules, first, second)
   claim if result is some(pair) { pair.first == first and pair.second == second }
