@@ -1,10 +1,10 @@
 # Notes
 
 ## Open questions
-None.
+10. **May legal driving move an earlier minute to the other list?** It can, since the ticket's rule is followed to the letter. With its gaps in the berth, a log can have other pairs and less time left. A drive that's legal in the real log can then tip `fewest_violations` in that one, and turn an old possible violation into a violation, or the reverse. It's rare, and the drive's own minutes are in neither list. hours.tests has such a log. The alternative is to list a minute under `Violations` only if it would be over under every pairing, which is steadier but blames less.
 
 ## Settled questions
-The owner has settled all nine. SPEC.md is a short brief. Where it's silent, the program follows the shape of the US hours-of-service rules, with every number taken from the company's policy.
+The owner has settled all nine of these. SPEC.md is a short brief. Where it's silent, the program follows the shape of the US hours-of-service rules, with every number taken from the company's policy.
 
 1. **What does a gap count as?** SPEC.md only says that it isn't rest. It counts as driving against every limit, since it may have been. A gap isn't reported as a violation itself, but the driving after it can be. A minute that's over a limit is listed as a violation if it would be over that same limit even had all unlogged time been spent in the berth, and otherwise as a possible violation.
 2. **What came before the log?** It's a gap too, unless the caller says that the driver started rested. So by default every limit starts used up, until the log shows the rest that renews it, and driving before then is over that limit. It's listed by the same rule as for any other gap.

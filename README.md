@@ -20,6 +20,8 @@ The report is as of the end of the log, or of a later time such as `--now 2027-0
 
 **Time that isn't logged counts as driving,** and that includes the time before the log. So begin the log with a restart, or pass `--starts-rested` if the driver had full hours when it began.
 
+**Minutes over a limit go in two lists.** One is under `Violations` if it would be over that same limit even had all unlogged time been spent in the berth. Any other is under `Possible violations, which depend on unlogged time`. That's a simple rule for sorting them, and not a finding of what really happened. It changes nothing else in the report, and never gives a driver more time.
+
 **The policy** is JSON. [examples/policy.json](examples/policy.json) has the US limits for carrying property.
 
 | Name | Meaning |
@@ -33,7 +35,9 @@ The report is as of the end of the log, or of a later time such as `--now 2027-0
 | `split` (optional) | `sleeper_minutes` in the berth and another rest of `other_minutes` make a pair, if together they reach `total_minutes`. Neither then counts toward the workday, and the daily limits count from the end of the first |
 | `split.prefer` | How to choose among pairings: `fewest_violations` (in minutes, and then the most time left), `most_time_left` (and then the fewest violations) or `earliest`, which also settles ties |
 
-[NOTES.md](NOTES.md) has the finer rules, and the questions that the spec left open.
+**A reset may begin a pair, but only as the half in the berth.** Its longest unbroken stretch there has to reach `sleeper_minutes`. It's still a reset, and two resets are never a pair. A reset with too little of the berth begins no pair, though a rest just short of a reset might, so a shorter rest can still leave more time. With the US limits, take 4 hours of driving, a rest off duty, 2 hours on duty, 5 driving and 7 in the berth. A rest of 10 hours leaves no minutes, and one that's a minute shorter leaves 360.
+
+[NOTES.md](NOTES.md) has the finer rules, and the owner's answers to the questions that the spec left open.
 
 ## The library
 
@@ -57,26 +61,30 @@ fn main() {
 }
 ```
 
-To try out a plan a step at a time, use `hours.Replay` ([src/replay.stet](src/replay.stet)).
+A report has the two lists as `violations` and `possible_violations`, so look at both to see whether any limit was passed.
+
+To try out a plan a step at a time, use `hours.Replay` ([src/replay.stet](src/replay.stet)). Its `violations()` has both kinds together, and `divided_violations()` tells them apart.
 
 ## What's proved, and what's tested
 
 [src/rulebook.stet](src/rulebook.stet) says what each limit means by counting from the driver's whole past, with none of the replay's logic. In it, a gap counts as driving against all four limits. Only an unbroken stop of the policy's full length is a break, a reset or a restart. It's our reading of the rules, and hasn't been compared with any regulation.
 
 **Proved of `hours.report`,** for every policy and log ([hours.stet](hours.stet)):
-- Each pair is two whole rests from the log that the policy allows to be paired. Only the longest unbroken stretch in the berth counts as sleep. The second rest starts within a workday of the first's end, and neither the first nor any between them is a reset. Pairs don't cross or nest.
+- Each pair is two whole rests from the log that the policy allows to be paired. Only the longest unbroken stretch in the berth counts as sleep. The second rest starts within a workday of the first's end, and no rest between them is a reset. A reset comes first only as the half in the berth, and never with another reset. Pairs don't cross or nest. The rest that a driver started rested from has no time in the berth, and isn't listed as part of a pair.
 - With those pairs, the minutes left are exactly what the rulebook allows, and the limit that's named runs out then. The minutes listed under each limit are exact too.
-- With those pairs, every minute that was driven over a limit is reported under that limit, and no other minute is.
+- With those pairs, every minute that was driven over a limit is in just one of the two lists, under that limit, and no other minute is in either.
+- Had all unlogged time been spent in the berth, each minute in `violations` would still be over its limit, and none in `possible_violations` would. That's with some pairing that the policy would then allow, and which one is only tested. With no unlogged time, there are no possible violations.
 - Hours come back just when a day's work drops out of the week, and by that much.
 - Every suggested rest promises more minutes than the driver has now, and the best one promises the most of those listed.
 
 **Proved of later reports** ([promises.stet](promises.stet)):
-- If the next entry drives the reported minutes, or fewer, the list of violations is just what it was. Those minutes never become a violation, whatever is logged after them.
-- If it drives one minute more, that minute is a violation of the limit that was named. There's one exception: under `fewest_violations`, a minute over the driving or workday limit may change which rests are paired instead (question 9 in [NOTES.md](NOTES.md)).
+- If the next entry drives the reported minutes, or fewer, the same minutes are over the same limits as before. With no unlogged time, the list of violations is just what it was. The minutes that were driven are never in either list, whatever is logged after them.
+- One minute more is never free. Under every preference, the next report shows a minute over a limit that wasn't shown over it before, in one list or the other.
+- That very minute is shown over the limit that was named, with one exception: under `fewest_violations`, a minute over the driving or workday limit may change which rests are paired instead (question 9 in [NOTES.md](NOTES.md)).
 - If the next entry is a suggested rest, it gives the minutes that it promised.
 
 **Proved in terms of the log alone,** as a check on the rulebook ([harms.stet](harms.stet)):
-- Only a minute that was logged as driving can be a violation.
+- Only a minute that was logged as driving can be in either list.
 - A gap at the end of the log renews no limit, however long it is. A rest there, after a drive, renews no limit that needs a longer one. These two leave out a weekly limit so high that hours could come back on the way.
 
 **Also proved:**
@@ -84,9 +92,10 @@ To try out a plan a step at a time, use `hours.Replay` ([src/replay.stet](src/re
 - `Pair.of` accepts two rests exactly when the policy's rule for a pair does.
 
 **Only tested:**
-- That the pairs are the ones that the preference picks, from all the pairings that keep legal minutes legal (question 3 in [NOTES.md](NOTES.md)). The proof shows only that they're the best of those that the replay has kept, so it wouldn't notice a pair that was missed. They're compared with a slow model that tries every pairing, on 20,000 random policies and logs.
-- That when one minute too many changes the pairs, the report still shows one more minute over the driving or workday limit.
+- That the pairs are the ones that the preference picks, from all the pairings that keep legal minutes legal (question 3 in [NOTES.md](NOTES.md)). The proof shows only that they're the best of those that the replay has kept, so it wouldn't notice a pair that was missed. They're compared with a slow model that tries every pairing, on 25,000 random policies and logs.
+- That the two lists are told apart by the pairs that the preference would pick with the unlogged time in the berth. They're compared with the same model, on 4,000 logs.
+- That when one minute too many changes the pairs, the minutes in violation add up to just one more than before.
 - That no better rest than those suggested is missed.
-- Which limit is named in a tie, the order of each list, that every limit and gap is listed, and that violations which touch are joined.
+- Which limit is named in a tie, the order of each list, that every limit and gap is listed, and that violations which touch are joined within each list.
 - That nothing panics. The proofs are about the reports that are returned.
 - Reading the files and options, and wording the report.
