@@ -171,7 +171,6 @@ fn Replay.in_berth(self) -> Replay {
 
   var driver = Replay.new(@rules(), @origin, @start)
   for at, step in @steps.oldest_first() {
-    invariant driver.rules() == @rules()
     invariant driver.past == past_of(@origin, @steps.items()[..at]).in_berth()
 
     driver.add(if step.status == :unlogged { :sleeper } else { step.status }, step.minutes)

@@ -153,14 +153,12 @@ fn uncut(limit: Limit, given: [Violation], cuts: [Violation]) -> List<Violation>
 
   var pieces = List<Violation>(), next = 0, done = Int.min_value()
   for at, each in given {
-    invariant every i in 0..at { given[i].end <= done }
-    invariant 0 <= next <= cuts.size and every i in 0..next { cuts[i].end <= done }
-    invariant is_cut_until(done, pieces, given, cuts)
-
     done = max(done, each.start)
     while cuts.get(next) is some(cut) and cut.start < each.end {
       invariant each.start <= done and every i in 0..at { given[i].end <= done }
       invariant 0 <= next <= cuts.size and every i in 0..next { cuts[i].end <= done }
+
+      // All that comes before `done` is settled.
       invariant is_cut_until(done, pieces, given, cuts)
 
       if done < cut.start {

@@ -181,19 +181,14 @@ proof fn one_more_minute_is_new(before: Clocks, after: Clocks, named: Limit) {
   }
 
   (was, is_now) = (before.day.chosen(), after.day.chosen())
-  blames_by_the_rulebook(before)
-  if after.blames(named, after.now - 1) {
-    prove not before.blames(named, after.now - 1)
-  } else {
-    prove was.has_right_count() and is_now.has_right_count()
+
+  // The pairing that took over has been over for one more minute, so one of its minutes is new.
+  if not after.blames(named, after.now - 1) {
     violation.higher_count_has_a_new_minute(
       was.violations.items(),
       is_now.violations.items(),
       Int.max_value(),
     )
-    prove every minute: Int {
-      not violation.blames_the_day(before.other_violations.items(), minute)
-    }
   }
 }
 
@@ -206,8 +201,6 @@ pub proof fn one_more_minute_is_not_free(driver: Replay, minutes: Size) {
 
   claim violation.blames_more(later.violations(), driver.violations())
 
-  prove later.resting is none
-  prove later.now() == later.clocks.now
   one_more_minute_is_new(driver.clocks_now(), later.clocks, driver.binding_limit())
 }
 

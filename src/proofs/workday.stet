@@ -89,16 +89,6 @@ pub proof fn work_is_counted(
 
   prove after.has_right_count() by {
     if status == :driving {
-      prove every minute: Int {
-        if minute >= drive.start {
-          not violation.blames_the_day(before.violations.items(), minute)
-        }
-      } by {
-        unfold before.has_right_record(rules, past)
-        prove before.is_right_about(rules, past, :workday, minute)
-        prove before.is_right_about(rules, past, :driving, minute)
-      }
-
       violation.new_stretch_is_counted(
         before.violations.items(),
         after.violations.items(),
@@ -127,17 +117,12 @@ pub proof fn rest_is_counted(
     prove every limit: Limit {
       every minute: Int { after.is_right_about(rules, past, limit, minute) }
     } by {
-      prove before.is_right_about(rules, past.before_rest(), limit, minute)
       splits = rulebook.splits_at(minute, after.pairs.items(), after.first_half?.taken)
       rulebook.rest_is_no_violation(rules, past, splits, limit, minute)
-      prove if minute < taken.start {
-        splits == rulebook.splits_at(minute, before.pairs.items(), before.first_half?.taken)
-      }
     }
   }
 
   unfold before.has_right_time(rules, past.before_rest())
-  unfold after.has_right_time(rules, past)
   timeline.short_rest_renews_nothing(past, :rest, rules.reset_minutes)
   timeline.rest_adds_no_work(
     past,
