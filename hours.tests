@@ -34,7 +34,7 @@ test "a gap up to now may have been the rest that would clear a violation" {
   expect later.minutes_left == 0 and later.pairs == []
 }
 
-test "legal driving can move an earlier minute to the other list" {
+test "legal driving moves no earlier minute to the other list, then or once it stops" {
   rules = Policy {
     ..us,
     driving_minutes: 240,
@@ -61,32 +61,18 @@ test "legal driving can move an earlier minute to the other list" {
   expect before.minutes_left == 120
   expect lists(before) == ([second], [first, over(:driving, 11h, 13h)])
 
-  // With the gaps in the berth, other rests are paired. This drive is over a limit then, and tips
-  // the choice.
+  // With the gaps in the berth, other rests are paired. This drive is over a limit then, and would
+  // tip the choice if it were counted.
   drive = Entry { start: 900, end: 1020, status: :driving }
   after = report(rules, DutyLog.of(entries + [drive]), :rested)
-  expect lists(after) == ([first, second], [over(:driving, 11h, 13h)])
+  expect lists(after) == lists(before)
+
+  stop = Entry { start: 1020, end: 1021, status: each(Status.on_duty, :off_duty, :unlogged) }
+  expect lists(report(rules, DutyLog.of(entries + [drive, stop]), :rested)) == lists(before)
 }
 
 fn lists(found: Report) -> (List<Violation>, List<Violation>) {
   (found.violations, found.possible_violations)
-}
-
-fn all_shown(found: Report) -> List<Violation> {
-  violation.joined(found.violations + found.possible_violations)
-}
-
-// Reports on the log with the berth written in for all of its unlogged time.
-fn in_berth(rules: Policy, log: DutyLog, past: Past) -> Report {
-  var entries = log.entries.map(entry => {
-    if entry.status == :unlogged { Entry { ..entry, status: :sleeper } } else { entry }
-  })
-
-  if past == :unknown {
-    entries.push(Entry { start: log.start() - 30 * 1440, end: log.start(), status: :sleeper })
-  }
-
-  report(rules, DutyLog.of(entries), :rested)
 }
 
 fn entries_of(given: Scene) -> List<Entry> {
@@ -110,14 +96,7 @@ test "logging the reported minutes as driving leaves the violations as they were
   if before.minutes_left == 0 { return }
 
   drive = Entry { start: before.now, end: before.now + before.minutes_left, status: :driving }
-  (log, longer) = (DutyLog.of(entries), DutyLog.of([drive] + entries))
-  after = report(given.rules, longer, past)
-  expect all_shown(after) == all_shown(before) and after.pairs == before.pairs
-
-  // A minute changes lists only if the drive changes the pairs that the berth would have made.
-  if in_berth(given.rules, longer, past).pairs == in_berth(given.rules, log, past).pairs {
-    expect lists(after) == lists(before)
-  }
-
+  after = report(given.rules, DutyLog.of([drive] + entries), past)
+  expect lists(after) == lists(before) and after.pairs == before.pairs
   expect after.minutes_left == 0 and after.binding_limit == before.binding_limit
 }

@@ -27,7 +27,8 @@ pub type Replay {
   claim @clocks.past == @past.before_rest()
   claim if @resting is some(taken) { @past.ends_with(taken) } else { @clocks.past == @past }
 
-data Step { status: Status, minutes: Size } where minutes > 0
+// A drive's `overruns` are the parts of it that a report, made at the time, wouldn't have allowed.
+data Step { status: Status, minutes: Size, overruns: List<Drive> } where minutes > 0
 
 type Clocks {
   rules: Policy,
@@ -109,6 +110,7 @@ pub fn Replay.add(edit self, status: Status, minutes: Size) {
 
   if minutes == 0 { return }
 
+  var step = Step { status, minutes, overruns: [] }
   if status.is_rest {
     var longer = @rest_so_far()
     longer.extend(minutes, is_in_berth: status == :sleeper)
@@ -116,10 +118,11 @@ pub fn Replay.add(edit self, status: Status, minutes: Size) {
   } else {
     @clocks = @clocks_now()
     @resting = none
+    if status == :driving { step.overruns = @clocks.overruns(minutes) }
     @clocks.work(status, minutes)
   }
 
-  @steps.add(Step { status, minutes })
+  @steps.add(step)
   @past = proof_only(@past.then(status, minutes))
 }
 
@@ -173,10 +176,36 @@ fn Replay.in_berth(self) -> Replay {
   for at, step in @steps.oldest_first() {
     invariant driver.past == past_of(@origin, @steps.items()[..at]).in_berth()
 
-    driver.add(if step.status == :unlogged { :sleeper } else { step.status }, step.minutes)
+    match step.status {
+      :unlogged => driver.add(:sleeper, step.minutes)
+      :driving => driver.repeat_drive(step)
+      else => driver.add(step.status, step.minutes)
+    }
   }
 
   driver
+}
+
+// Adds a drive from another replay, where all but its overruns were legal.
+fn Replay.repeat_drive(edit self, step: Step) {
+  end = @now() + step.minutes
+  for overrun in step.overruns {
+    @add_excused(overrun.start - @now())
+    @add(:driving, overrun.minutes)
+  }
+
+  @add_excused(end - @now())
+}
+
+// Adds driving that mustn't be held against any pairing, or it could tip the choice and move an
+// earlier minute to the other list. What doesn't fit goes in as a gap would, since that uses up
+// every limit but is never judged.
+fn Replay.add_excused(edit self, minutes: Size) {
+  if minutes == 0 { return }
+
+  fits = min(minutes, @minutes_left())
+  @add(:driving, fits)
+  @add(:unlogged, minutes - fits)
 }
 
 pub fn Replay.hours_back(self) -> List<HoursBack> {
@@ -336,6 +365,28 @@ fn Clocks.work(edit self, status: Status, minutes: Size) {
     chosen_follows(old self)
     chosen_follows(self)
   }
+}
+
+// Returns, in order, the parts of this much driving that a report just before them wouldn't allow.
+fn Clocks.overruns(self, minutes: Size) -> List<Drive> {
+  var overruns = List<Drive>(), done = @tightest().minutes
+  if done >= minutes { return overruns }
+
+  // The drive can become legal again, as the week's hours come back or the choice of pairs tips.
+  relied_on = @minutes_relied_on(minutes)
+  while done < relied_on {
+    resumes = relied_on.partition_point(at => @minutes_relied_on(at + 1) <= done)
+    overruns.push(Drive { start: @now + done, minutes: resumes - done })
+    var ahead = copy self
+    ahead.work(:driving, resumes)
+    done = min(resumes + ahead.tightest().minutes, relied_on)
+  }
+
+  if done < minutes {
+    overruns.push(Drive { start: @now + done, minutes: minutes - done })
+  }
+
+  overruns
 }
 
 // Returns how far into this much driving the last minute ends that a report, made just before that

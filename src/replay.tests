@@ -6,8 +6,9 @@ import ./random_logs {
 }
 import ./samples { replayed, us }
 
-// `origin` is the minute at which the first tick starts.
-data Model { rules: Policy, tick: Int, origin: Int, ticks: List<Status> }
+// `origin` is the minute at which the first tick starts. No pairing is faulted for the ticks that
+// are `excused`.
+data Model { rules: Policy, tick: Int, origin: Int, ticks: List<Status>, excused: List<Int> = [] }
 
 // A rest, as a range of ticks.
 data Run { from: Int, to: Int }
@@ -150,7 +151,7 @@ fn Model.breaks_daily_limit(self, pairing: Pairing, at: Int) -> Bool {
 fn Model.score(self, pairing: Pairing) -> (Int, Int) {
   var over = 0
   for at in 0..@ticks.size {
-    if @breaks_daily_limit(pairing, at) { over += 1 }
+    if @breaks_daily_limit(pairing, at) and not @excused.has(at) { over += 1 }
   }
 
   left = min(@driving_left(pairing, @ticks.size), @workday_left(pairing, @ticks.size))
@@ -168,8 +169,10 @@ fn Model.preferred(self, allowed: [Int]) -> Pairing {
   fair.min_by(pairing => @score(pairing)) else panic("the last choice is still fair")
 }
 
+fn Model.chosen(self) -> Pairing { @preferred(@allowed()) }
+
 // A tick of driving is allowed if it broke no limit, under the pairing that was chosen as it began.
-fn Model.chosen(self) -> Pairing {
+fn Model.allowed(self) -> List<Int> {
   var allowed = List<Int>()
   for at, status in @ticks {
     if status != :driving { continue }
@@ -178,7 +181,7 @@ fn Model.chosen(self) -> Pairing {
     if not Limit.all.any(limit => @violates(pairing, limit, at)) { allowed.push(at) }
   }
 
-  @preferred(allowed)
+  allowed
 }
 
 fn Model.violations(self, pairing: Pairing) -> List<Violation> {
@@ -186,10 +189,12 @@ fn Model.violations(self, pairing: Pairing) -> List<Violation> {
 }
 
 // A tick is firm if it's over the same limit in the log that has the berth for every unlogged tick.
+// The driving that was allowed in the real log is excused in that one.
 fn Model.divided_violations(self, pairing: Pairing) -> Divided {
   asleep = Model {
     ..self,
     ticks: @ticks.map(status => if status == :unlogged { Status.sleeper } else { status }),
+    excused: @allowed(),
   }
 
   its_pairing = asleep.chosen()
@@ -259,6 +264,25 @@ test "the two kinds of violation match the model" {
   expect given.replay().divided_violations() == model.divided_violations(model.chosen())
 }
 
+test "a drive's overruns are the ticks of it that the model didn't allow" {
+  var resumed = 0
+  for seed in 0..1000 {
+    for given in [contested_scene(seed), overworked_scene(seed)] {
+      model = Model.of(given)
+      (steps, allowed) = (given.replay().steps.oldest_first(), model.allowed())
+      overruns = steps.flat_map(step => step.overruns)
+      for at, status in model.ticks {
+        expect overruns.any(each => 0 <= model.minute(at) - each.start < each.minutes)
+          == (status == :driving and not allowed.has(at))
+      }
+
+      resumed += steps.count(step => step.overruns.size > 1)
+    }
+  }
+
+  expect resumed > 0
+}
+
 fn minutes_in_violation(driver: Replay) -> Int {
   var minutes = Set<Int>()
   for found in driver.violations() {
@@ -296,6 +320,17 @@ test "the minutes left add nothing to either list, and one more is never free" {
   before = minutes_listed(driver)
   expect minutes_listed(driver.after(:driving, driver.minutes_left())) == before
   expect not before.has_all(minutes_listed(driver.after(:driving, driver.minutes_left() + 1)))
+}
+
+test "the minutes left leave both lists just as they were, wherever the log stops" {
+  set_time_limit(120s)
+  given = patchy_scene(each(0..10_000))
+  var driver = Scene { ..given, steps: [] }.replay()
+  for (status, minutes) in given.steps {
+    driver.add(status, minutes)
+    later = driver.after(:driving, driver.minutes_left())
+    expect later.divided_violations() == driver.divided_violations()
+  }
 }
 
 test "driving the minutes left is no violation, and one more breaks the binding limit" {
@@ -347,4 +382,14 @@ test "it makes no difference how a status is cut into entries" {
   (whole, cut) = (given.replay(), Scene { ..given, steps }.replay())
   expect whole.pairs() == cut.pairs() and whole.violations() == cut.violations()
   expect whole.allowances() == cut.allowances()
+}
+
+test "nor does it change which list a minute is in" {
+  seed = each(0..3000)
+  given = if each(true, false) { scene(seed) } else { patchy_scene(seed) }
+  steps = given.steps.flat_map(
+    ((status, minutes)) => List.filled(minutes / given.tick, (status, given.tick))
+  )
+  expect given.replay().divided_violations()
+    == Scene { ..given, steps }.replay().divided_violations()
 }
