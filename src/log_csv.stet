@@ -20,14 +20,20 @@ pub InvalidRow is Shown {
 }
 
 pub fn parse(text: Str) -> List<Entry> {
-  var rows = csv.named_reader(text, ','), entries = List<Entry>()
-  rows.rename_columns(name => name.trim().lower_ascii())
+  var rows = reader(text), entries = List<Entry>()
   while rows.next() {
     entry = parse_entry(rows) catch problem { fail InvalidRow { line: rows.line, problem } }
     entries.push(entry)
   }
 
   entries
+}
+
+// Its columns are found by name, whatever their case and spacing.
+pub fn reader(text: Str) -> csv.Reader {
+  var rows = csv.named_reader(text, ',')
+  rows.rename_columns(name => name.trim().lower_ascii())
+  rows
 }
 
 // A time with no offset is refused, since it may be either of two on the night that the clocks go
