@@ -138,6 +138,7 @@ pub fn Replay.after(self, status: Status, minutes: Size) -> Replay {
 
 pub fn Replay.rules(self) -> Policy { @clocks.rules }
 pub fn Replay.now(self) -> Int { @rest_so_far().end() }
+internal fn Replay.is_resting(self) -> Bool { @resting is not none }
 
 // Returns how long the driver may drive from now without stopping.
 pub fn Replay.minutes_left(self) -> Size { @clocks_now().tightest().minutes }
@@ -232,8 +233,7 @@ pub spec fn Replay.whole_pairs(self) -> [Pair] { @clocks_now().pairs() }
 pub fn Replay.rests_worth_trying(self) -> List<Size> {
   (rules, so_far, clocks) = (@rules(), @rest_so_far(), @clocks_now())
   var lengths = clocks.week.waits_worth_trying()
-  lengths.push(rules.reset_minutes - so_far.minutes)
-  if rules.week.restart_minutes is some(restart) { lengths.push(restart - so_far.minutes) }
+  lengths.append(@minutes_to_full_rests())
   if clocks.breaks is some(clock) { lengths.push(clock.break_left) }
   if rules.split is some(rule) {
     for first in @clocks.day.first_halves() {
@@ -244,6 +244,14 @@ pub fn Replay.rests_worth_trying(self) -> List<Size> {
   lengths.sort()
   lengths.dedup()
   lengths.filter(minutes => minutes > 0).map(minutes => Size(minutes))
+}
+
+// Returns how much more rest completes a reset, and any restart. It's 0 or less if one is complete.
+internal fn Replay.minutes_to_full_rests(self) -> List<Int> {
+  (rules, so_far) = (@rules(), @rest_so_far())
+  var lengths: List<Int> = [rules.reset_minutes - so_far.minutes]
+  if rules.week.restart_minutes is some(restart) { lengths.push(restart - so_far.minutes) }
+  lengths
 }
 
 // How long one limit, taken alone, lets the driver drive without stopping.

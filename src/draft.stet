@@ -1,0 +1,100 @@
+// A plan for a load, which is built a stretch at a time. Which rests to add is up to the caller.
+import ./duty_log { Status }
+import ./forecast
+import ./history { History }
+import ./load { Step }
+import ./replay { Replay }
+
+// Steps are numbered from 1.
+pub type Purpose = step(number: Int) | waiting | rest
+
+pub data Stretch { start: Int, end: Int, status: Status, purpose: Purpose }
+
+// A rest that a plan adds.
+pub data Pause { status: Status, minutes: Size } where status.is_rest and minutes > 0
+
+// Unless it's finished, a draft stands just before some of a step, and after any wait for it.
+pub type Draft {
+  steps: Frozen<List<Step>>,
+  pub readonly driver: Replay,
+  pub readonly stretches: History<Stretch>,
+  pub readonly steps_done: Size,
+  pub readonly minutes_done: Size,  // Of the step that's under way.
+  pub readonly minutes_late: Size,  // Summed over the steps that are done.
+}
+
+pub fn Draft.new(take driver: Replay, steps: [Step]) -> Draft {
+  var draft = Draft {
+    steps: Frozen.of(copy steps),
+    driver,
+    stretches: History.new(),
+    steps_done: 0,
+    minutes_done: 0,
+    minutes_late: 0,
+  }
+
+  draft.wait_for_step()
+  draft
+}
+
+pub fn Draft.is_finished(self) -> Bool { @steps_done == @steps.size }
+
+// Returns the rests that may be added here, in the order that settles a tie. None is for no rest.
+pub fn Draft.choices(self) -> List<Pause?> {
+  status = @steps[@steps_done].status
+  needs_rest = status == :driving and @driver.minutes_left() == 0
+  var choices: List<Pause?> = if needs_rest { [] } else { [none] }
+  if needs_rest or (not status.is_rest and @driver.is_resting()) {
+    for pause in pauses(@driver) {
+      if status != :driving or @driver.after(pause.status, pause.minutes).minutes_left() > 0 {
+        choices.push(pause)
+      }
+    }
+  }
+
+  choices
+}
+
+// Returns the rests that a report would suggest, and those that complete a reset or a restart.
+fn pauses(driver: Replay) -> List<Pause> {
+  var all = forecast.rest_options(driver)
+    .map(each => { Pause { status: each.status, minutes: each.minutes } })
+
+  for minutes in driver.minutes_to_full_rests() {
+    if minutes > 0 { all.push_unique(Pause { status: :off_duty, minutes }) }
+  }
+
+  all.sorted_by(pause => (pause.minutes, pause.status == :sleeper))
+}
+
+// Takes one of the choices, and then does as much of the step as can be done without a stop.
+pub fn Draft.advance(edit self, choice: Pause?) {
+  if choice is some(pause) { @add(pause.status, pause.minutes, :rest) }
+
+  step = @steps[@steps_done]
+  to_do = step.minutes - @minutes_done
+  minutes = if step.status == :driving { min(to_do, @driver.minutes_left()) } else { to_do }
+  @add(step.status, minutes, :step(@steps_done + 1))
+  if minutes < to_do {
+    @minutes_done += minutes
+    return
+  }
+
+  @minutes_late += step.minutes_late(@driver.now())
+  @steps_done += 1
+  @minutes_done = 0
+  @wait_for_step()
+}
+
+fn Draft.wait_for_step(edit self) {
+  start = @steps.get(@steps_done)?.not_before else return
+  if start > @driver.now() { @add(:off_duty, start - @driver.now(), :waiting) }
+}
+
+fn Draft.add(edit self, status: Status, minutes: Size, purpose: Purpose) {
+  require minutes > 0
+
+  start = @driver.now()
+  @stretches.add(Stretch { start, end: start + minutes, status, purpose })
+  @driver.add(status, minutes)
+}
