@@ -1,8 +1,11 @@
 // The library's entry point: all that a dispatcher needs to know, from a policy and a log.
 pub module
 
+import ./src/draft
 import ./src/duty_log
 import ./src/forecast
+import ./src/load
+import ./src/plan as planning
 import ./src/policy
 import ./src/replay
 import ./src/rest
@@ -38,6 +41,14 @@ pub type Pair = rest.Pair
 pub type Rest = rest.Rest
 pub type RestOption = forecast.RestOption
 pub type HoursBack = week.HoursBack
+
+// A load, and its plan.
+pub type Step = load.Step
+pub type Plan = planning.Plan
+pub type DueTime = planning.DueTime
+pub type Stretch = draft.Stretch
+pub type Purpose = draft.Purpose
+pub type PlanError = planning.PlanError
 
 // For trying out a plan a step at a time. The last two are what its claims count from.
 pub type Replay = replay.Replay
@@ -143,6 +154,12 @@ pub fn report(rules: Policy, log: DutyLog, past: Past = :unknown) -> Report {
     rest_options,
     hours_back: driver.hours_back(),
   }
+}
+
+// Plans a load from the end of the log, with as few late minutes as can be, and then done soonest.
+pub fn plan(rules: Policy, log: DutyLog, steps: [Step], past: Past = :unknown) -> Plan
+    fails PlanError {
+  planning.best(replay_log(rules, log, past), steps)
 }
 
 fn replay_log(rules: Policy, log: DutyLog, past: Past) -> Replay {

@@ -1,0 +1,54 @@
+// The best plan for a load, and whether it will be on time.
+import ./draft { Draft, Stretch }
+import ./duty_log { Minute }
+import ./load { Step }
+import ./replay { Replay }
+import ./search
+
+pub data Plan {
+  is_on_time: Bool,
+  done: Minute,        // The end of the last step.
+  minutes_left: Size,  // How long the driver may then drive without stopping.
+  due_times: List<DueTime>,
+  stretches: List<Stretch>,
+}
+
+// Steps are numbered from 1. `to_spare` is below 0 if the step is late.
+pub data DueTime { step: Int, end: Int, to_spare: Int }
+
+pub table PlanError | message: Str {
+  no_steps          | "it has no steps"
+  ends_too_late     | "its plan would end after the year 9997"
+}
+
+pub PlanError is Shown {
+  fn text(self) -> Text { @message }
+}
+
+pub fn best(driver: Replay, steps: [Step]) -> Plan fails PlanError {
+  if steps.is_empty() { fail :no_steps }
+
+  var draft = Draft.new(driver, steps)
+  for choice in search.best_choices(draft) { draft.advance(choice) }
+
+  stretches = draft.stretches.oldest_first()
+  Plan {
+    is_on_time: draft.minutes_late == 0,
+    done: Minute.of(draft.driver.now()) else fail :ends_too_late,
+    minutes_left: draft.driver.minutes_left(),
+    due_times: due_times(steps, stretches),
+    stretches,
+  }
+}
+
+fn due_times(steps: [Step], stretches: [Stretch]) -> List<DueTime> {
+  var all = List<DueTime>()
+  for stretch in stretches {
+    :step(number) = stretch.purpose else continue
+    due = steps[number - 1].due else continue
+    if all.last()?.step == number { _ = all.pop() }
+    all.push(DueTime { step: number, end: stretch.end, to_spare: due - stretch.end })
+  }
+
+  all
+}

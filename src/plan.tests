@@ -1,0 +1,43 @@
+import ./duty_log { Status }
+import ./samples { replayed, us }
+
+fn outline(plan: Plan) -> List<(Status, Duration)> {
+  plan.stretches.map(each => (each.status, 1m * (each.end - each.start)))
+}
+
+const long_drive = [
+  Step { status: :on_duty, minutes: 120 },
+  Step { status: :driving, minutes: 480 },
+]
+
+test "a rest is finished first where that's sooner, unless it makes a step late" {
+  driver = replayed(us, [(:on_duty, 1h), (:driving, 3h), (:off_duty, 9h)])
+  unhurried = best(driver, [Step { status: :driving, minutes: 60 }] + long_drive)
+  expect outline(unhurried) == [(:off_duty, 1h), (:driving, 1h), (:on_duty, 2h), (:driving, 8h)]
+
+  hurried = best(driver, [Step { status: :driving, minutes: 60, due: 14 * 60 }] + long_drive)
+  expect outline(hurried) == [(:driving, 1h), (:on_duty, 2h), (:sleeper, 7h), (:driving, 8h)]
+  expect hurried.is_on_time and hurried.due_times == [DueTime { step: 1, end: 840, to_spare: 0 }]
+}
+
+test "a step that's cut by a rest is due at the end of its last part" {
+  plan = best(replayed(us, []), [Step { status: :driving, minutes: 500, due: 529 }])
+  expect not plan.is_on_time and plan.due_times == [DueTime { step: 1, end: 530, to_spare: -1 }]
+  expect plan.done == 530 and plan.minutes_left == 160
+}
+
+test "a tie goes to no rest, and then to the shorter one" {
+  later = Step { status: :on_duty, minutes: 1, not_before: 100 * 60 }
+  driver = replayed(us, [(:on_duty, 1h), (:off_duty, 1h)])
+  expect outline(best(driver, [Step { status: :driving, minutes: 540 }, later]))
+    == [(:driving, 8h), (:off_duty, 30m), (:driving, 1h), (:off_duty, 88h + 30m), (:on_duty, 1m)]
+}
+
+expect best(replayed(us, []), []) fails :no_steps
+
+test "a plan may end with the year 9997, and no later" {
+  step = Step { status: :driving, minutes: 60, not_before: 4_222_320_480 - 60 }
+  driver = Replay.rested(us, 4_222_000_000)
+  expect best(driver, [step]).done == 4_222_320_480
+  expect best(driver, [Step { ..step, minutes: 61 }]) fails :ends_too_late
+}
