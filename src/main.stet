@@ -1,9 +1,11 @@
-// hours-left POLICY LOG [--now TIME] [--starts-rested]
+// hours-left POLICY LOG [--now TIME] [--starts-rested] [--load FILE]
 import cli
 import io
 import system
 import /hours
 import ./duty_log { DutyLog, LogError }
+import ./load { Step }
+import ./load_csv
 import ./log_csv
 import ./policy { Policy }
 import ./report_text { WallClock }
@@ -14,10 +16,11 @@ data Options {
   log_file: cli.FileOrDash,  // the driver's log, in CSV, or - for standard input
   now: Text?,                // report as of this time, and not the end of the log
   starts_rested: Bool,       // the driver had full hours when the log began
+  load: cli.File?,           // also plan this load, whose steps are in CSV
 }
 
 Options is cli.Cli {
-  policy_file as "POLICY", log_file as "LOG", now as "--now TIME"
+  policy_file as "POLICY", log_file as "LOG", now as "--now TIME", load as "--load FILE"
 }
 
 data BadInput { message: Text }
@@ -43,6 +46,12 @@ fn read_log(options: Options, clock: WallClock) -> DutyLog {
   log
 }
 
+fn read_load(file: cli.File) -> List<Step> {
+  source = io.read(file.path()) catch e { fail BadInput { message: "load: {e}" } }
+  text = source.utf8() else fail BadInput { message: "load: it isn't UTF-8" }
+  load_csv.parse(text) catch e { fail BadInput { message: "load: {e}" } }
+}
+
 fn refusal(error: LogError, clock: WallClock) -> BadInput {
   message = match error {
     :empty => "log: it has no entries"
@@ -61,7 +70,12 @@ fn run(options: Options) -> Text {
   rules = read_policy(options.policy_file)
   clock = WallClock { utc_offset: rules.utc_offset_minutes }
   past: hours.Past = if options.starts_rested { :rested } else { :unknown }
-  report_text.render(hours.report(rules, read_log(options, clock), past), clock)
+  log = read_log(options, clock)
+  report = report_text.render(hours.report(rules, log, past), clock)
+  file = options.load else return report
+  steps = read_load(file)
+  plan = hours.plan(rules, log, steps, past) catch e { fail BadInput { message: "load: {e}" } }
+  "{report}\n{report_text.render_plan(plan, clock)}"
 }
 
 fn main() -> u8 {

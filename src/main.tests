@@ -474,3 +474,37 @@ test "driving the reported minutes turns no possible violation into a violation"
     """
   expect_report("policy - --starts-rested", log, report)
 }
+
+// Runs the tool on the log and the load with the example policy, for a driver who started rested.
+fn expect_with_load(log: Str, load: Str, expected: CommandResult) {
+  files = [("policy", example_policy), ("log", log), ("load", load)]
+  scenarios.run(main, autostart: false, files: files.map(x => (x.0, x.1.bytes)), () => {
+    expect run_command("policy log --starts-rested --load load") == expected
+  })
+}
+
+test "a bad load is refused, with no report" with scenarios {
+  header = "status,minutes,not_before,due"
+  (load, message) = each(
+    ("", "it has no steps"),
+    ("{header}\n", "it has no steps"),
+    (
+      "{header}\ndriving,60,,\nunlogged,120,,\n",
+      "line 3: the status has to be driving, on_duty, off_duty or sleeper",
+    ),
+    ("{header}\ndriving,0,,\n", "line 2: the minutes have to be a whole number from 1 to 527040"),
+    ("{header}\ndriving,1,,noon\n", "line 2: expected a time such as 2027-01-08T06:00-06:00"),
+    (
+      "status,minutes\ndriving,1\n",
+      "line 2: expected the columns status, minutes, not_before and due",
+    ),
+    ("{header}\ndriving,2,9997-12-31T23:59Z,\n", "its plan would end after the year 9997"),
+  )
+  expect_with_load(example_log, load, refused("load: {message}"))
+}
+
+test "a load that's missing is refused" with scenarios {
+  with_tool(() => {
+    expect run_command("policy log --load x") == refused(`load: "x": no such file or folder`)
+  })
+}

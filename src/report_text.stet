@@ -1,7 +1,7 @@
-// Words a report for a dispatcher, with times on the home terminal's clock.
+// Words a report and a plan for a dispatcher, with times on the home terminal's clock.
 import time
 import zone
-import /hours { Report }
+import /hours { DueTime, Plan, Report, Stretch }
 import ./forecast { RestOption }
 import ./violation { Limit, Violation }
 
@@ -29,7 +29,7 @@ pub fn render(report: Report, clock: WallClock) -> Text {
   best = report.best_rest.map(describe_rest) else "none needed"
   summary = """
     As of {clock.at(report.now)} (all times are UTC{clock.format("%:z", report.now)})
-    May drive: {report.minutes_left.with_noun("minute", "minutes")} ({length(report.minutes_left)})
+    May drive: {describe_time_left(report.minutes_left)}
     Binds first: {label(report.binding_limit)}
     Best rest: {best}
 
@@ -64,6 +64,21 @@ pub fn render(report: Report, clock: WallClock) -> Text {
   ].join("\n")
 }
 
+pub fn render_plan(plan: Plan, clock: WallClock) -> Text {
+  summary = """
+    Load: {if plan.is_on_time { "on time" } else { "late" }}
+    Done: {clock.at(plan.done)}
+    May then drive: {describe_time_left(plan.minutes_left)}
+
+    """
+
+  [
+    summary,
+    section("Due times", plan.due_times.map(each => describe_due_time(each, clock))),
+    section("Plan", plan.stretches.map(each => describe_stretch(each, clock))),
+  ].join("\n")
+}
+
 fn section(title: Str, lines: [Text]) -> Text {
   if lines.is_empty() { "{title}: none\n" } else { "{title}:\n  {lines.join("\n  ")}\n" }
 }
@@ -76,6 +91,25 @@ fn describe_rest(option: RestOption) -> Text {
   place = if option.status == :sleeper { "in the sleeper berth" } else { "off duty" }
   gain = "{length(option.minutes_left)} of driving ({label(option.binding_limit)} limit)"
   "{length(option.minutes)} {place}, for {gain}"
+}
+
+fn describe_due_time(due: DueTime, clock: WallClock) -> Text {
+  verdict = if due.to_spare < 0 { "late" } else { "to spare" }
+  "step {due.step}: ends {clock.at(due.end)}, {length(due.to_spare.abs())} {verdict}"
+}
+
+fn describe_stretch(stretch: Stretch, clock: WallClock) -> Text {
+  purpose: Text = match stretch.purpose {
+    :step(number) => "step {number}"
+    :waiting => "waiting"
+    :rest => "rest"
+  }
+
+  "{clock.span(stretch.start, stretch.end)}: {stretch.status.name}, {purpose}"
+}
+
+fn describe_time_left(minutes: Int) -> Text {
+  "{minutes.with_noun("minute", "minutes")} ({length(minutes)})"
 }
 
 fn length(minutes: Int) -> Text { "{minutes / 60}h{(minutes % 60).zero_pad(2)}m" }
