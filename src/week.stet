@@ -170,7 +170,8 @@ pub spec fn Week.is_after_rest(self, before: Week, minutes: Int) -> Bool {
 pub fn Week.finish_rest(edit self, minutes: Size) {
   claim @is_after_rest(old self, minutes)
 
-  @pass(minutes, is_work: false)
+  // Whole days change nothing once the week is empty, and a plan may wait for centuries.
+  @pass(min(minutes, @rule.days * minutes_per_day + minutes % minutes_per_day), is_work: false)
   if @rule.restart_minutes is some(restart) and minutes >= restart { @room = full_room(@rule) }
 }
 

@@ -68,3 +68,11 @@ test "a day off brings nothing back, and nor does a day before a restart" {
     == [HoursBack { at: 8 * 1440, minutes: 300, room: 4200 }]
   expect replayed(us, [(:driving, 5h), (:off_duty, 34h)]).hours_back() == []
 }
+
+test "a rest of centuries keeps to the terminal's days" {
+  rules = Policy { ..short_week, week: WeekRule { ..short_week.week, restart_minutes: none } }
+  rest = 24h * each(2, 3, 1_000_000) + 5h
+  driver = replayed(rules, [(:on_duty, 18h), (:off_duty, rest), (:on_duty, 2h)])
+  expect driver.hours_back().map(back => (back.at - driver.now(), back.minutes))
+    == [(23 * 60, 60), (47 * 60, 60)]
+}
