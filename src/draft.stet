@@ -13,7 +13,7 @@ pub data Stretch { start: Int, end: Int, status: Status, purpose: Purpose }
 // A rest that a plan adds.
 pub data Pause { status: Status, minutes: Size } where status.is_rest and minutes > 0
 
-// Unless it's finished, a draft stands just before some of a step, and after any wait for it.
+// Unless it's finished, a draft stands at a place where a rest may be added.
 pub type Draft {
   steps: Frozen<List<Step>>,
   pub readonly driver: Replay,
@@ -34,25 +34,33 @@ pub fn Draft.new(take driver: Replay, steps: [Step]) -> Draft {
   }
 
   draft.wait_for_step()
+  draft.go_to_next_place()
   draft
 }
 
 pub fn Draft.is_finished(self) -> Bool { @steps_done == @steps.size }
 
+pub fn Draft.steps_left(self) -> [Step] { @steps[@steps_done..] }
+
 // Returns the rests that may be added here, in the order that settles a tie. None is for no rest.
 pub fn Draft.choices(self) -> List<Pause?> {
   status = @steps[@steps_done].status
-  needs_rest = status == :driving and @driver.minutes_left() == 0
-  var choices: List<Pause?> = if needs_rest { [] } else { [none] }
-  if needs_rest or (not status.is_rest and @driver.is_resting()) {
-    for pause in pauses(@driver) {
-      if status != :driving or @driver.after(pause.status, pause.minutes).minutes_left() > 0 {
-        choices.push(pause)
-      }
+  var choices: List<Pause?> = if @needs_rest() { [] } else { [none] }
+  for pause in pauses(@driver) {
+    if status != :driving or @driver.after(pause.status, pause.minutes).minutes_left() > 0 {
+      choices.push(pause)
     }
   }
 
   choices
+}
+
+fn Draft.needs_rest(self) -> Bool {
+  @steps[@steps_done].status == :driving and @driver.minutes_left() == 0
+}
+
+fn Draft.may_rest(self) -> Bool {
+  @needs_rest() or (@driver.is_resting() and not @steps[@steps_done].status.is_rest)
 }
 
 // Returns the rests that a report would suggest, and those that complete a reset or a restart.
@@ -67,10 +75,19 @@ fn pauses(driver: Replay) -> List<Pause> {
   all.sorted_by(pause => (pause.minutes, pause.status == :sleeper))
 }
 
-// Takes one of the choices, and then does as much of the step as can be done without a stop.
+// Takes one of the choices, and goes on to the next place where there's one to make.
 pub fn Draft.advance(edit self, choice: Pause?) {
   if choice is some(pause) { @add(pause.status, pause.minutes, :rest) }
+  @do_step()
+  @go_to_next_place()
+}
 
+fn Draft.go_to_next_place(edit self) {
+  while not @is_finished() and not @may_rest() { @do_step() }
+}
+
+// Does as much of the step as can be done without a stop.
+fn Draft.do_step(edit self) {
   step = @steps[@steps_done]
   to_do = step.minutes - @minutes_done
   minutes = if step.status == :driving { min(to_do, @driver.minutes_left()) } else { to_do }

@@ -3,7 +3,8 @@ import ./samples { replayed, us }
 fn off_duty(minutes: Size) -> Pause? { Pause { status: :off_duty, minutes } }
 
 fn choices_before(status: Status, log: [(Status, Duration)]) -> List<Pause?> {
-  Draft.new(replayed(us, log), [Step { status, minutes: 60 }]).choices()
+  draft = Draft.new(replayed(us, log), [Step { status, minutes: 60 }])
+  if draft.is_finished() { [none] } else { draft.choices() }
 }
 
 test "a driver who is out of time has to rest, as a report suggests or for a reset or a restart" {
@@ -34,7 +35,7 @@ test "a step is waited for, and driving stops when no minutes are left" {
     Step { status: :driving, minutes: 500, not_before: 60, due: 580 },
     Step { status: :on_duty, minutes: 900, not_before: 0, due: 1500 },
   ])
-  for choice in [none, off_duty(30), none] { draft.advance(choice) }
+  for choice in [none, off_duty(30)] { draft.advance(choice) }
 
   expect draft.is_finished() and draft.minutes_late == 10
   expect draft.stretches.oldest_first() == [

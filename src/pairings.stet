@@ -5,7 +5,7 @@
 import ./policy { Policy, Preference }
 import ./rest { Rest }
 import ./violation { Drive }
-import ./workday { Workday }
+import ./workday { FirstHalf, TimeLeft, Workday }
 
 // `ways` is in order of how soon they pair, which is what settles a tie.
 pub type Pairings { pub readonly prefer: Preference, pub readonly ways: List<Workday>, best: Size }
@@ -21,6 +21,18 @@ pub fn Pairings.chosen(self) -> read Workday { @ways[@best] }
 
 // Returns the rests that the next one might be paired with, some of them more than once.
 pub fn Pairings.first_halves(self) -> List<Rest> { @ways.filter_map(way => way.first_half?.taken) }
+
+// What the preference and the limits will read of a way. `extra_over` is how many more minutes it
+// has in violation than the chosen way.
+pub data Prospect { left: TimeLeft, first_half: FirstHalf?, extra_over: Int }
+
+pub fn Pairings.prospects(self) -> List<Prospect> {
+  @ways.map(way => Prospect {
+    left: way.left,
+    first_half: way.first_half,
+    extra_over: way.minutes_over - @chosen().minutes_over,
+  })
+}
 
 // Whether the way that would be chosen after this drive allows one more minute. The
 // choice can change partway, as violations pile up.

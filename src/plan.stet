@@ -29,7 +29,7 @@ pub fn best(driver: Replay, steps: [Step]) -> Plan fails PlanError {
   if steps.is_empty() { fail :no_steps }
 
   var draft = Draft.new(driver, steps)
-  for choice in search.best_choices(draft) { draft.advance(choice) }
+  for choice in search.best_path(draft) { draft.advance(draft.choices()[Int(choice)]) }
 
   stretches = draft.stretches.oldest_first()
   Plan {

@@ -1,6 +1,7 @@
 // Random policies and logs, small enough that limits, ties and rival pairings come up often.
 import random
 import ./duty_log { Status }
+import ./load { Step }
 import ./policy { BreakRule, Policy, Preference, SplitRule, WeekRule }
 import ./replay { Replay }
 
@@ -110,6 +111,33 @@ fn random_contest(edit rng: random.Rng, tick: Int) -> Scene {
   }
 
   Scene { tick, rules, starts_rested: true, steps }
+}
+
+// A load to follow the scene's log, with up to five steps. The number of plans grows exponentially
+// with the driving, which is kept to `stints` times the policy's smallest limit.
+pub fn Scene.load(self, seed: Int, stints: Int) -> List<Step> {
+  var rng = random.new(~u64(seed)), steps = List<Step>()
+  var about_now = @steps.sum(step => step.1), driving_left = stints * @rules.smallest_limit()
+  for _ in 0..between(edit rng, 1, 5) {
+    status = [Status.driving, :driving, :driving, :on_duty, :off_duty, :sleeper][rng.below(6)]
+    var step = Step { status, minutes: @tick * between(edit rng, 1, 9) }
+    if status == :driving {
+      if driving_left == 0 { break }
+      step.minutes = min(step.minutes, driving_left)
+      driving_left -= step.minutes
+    }
+
+    if rng.below(3) == 0 {
+      about_now += @tick * between(edit rng, -2, 20)
+      step.not_before = about_now
+    }
+
+    about_now += step.minutes * 2
+    if rng.below(2) == 0 { step.due = about_now + @tick * between(edit rng, -6, 6) }
+    steps.push(step)
+  }
+
+  steps
 }
 
 pub fn Scene.replay(self) -> Replay {

@@ -393,3 +393,23 @@ test "nor does it change which list a minute is in" {
   expect given.replay().divided_violations()
     == Scene { ..given, steps }.replay().divided_violations()
 }
+
+// Returns the driver after each way to spend this many spells of `minutes`.
+fn futures(driver: Replay, spells: Int, minutes: Int) -> List<Replay> {
+  if spells == 0 { return [driver] }
+  [Status.driving, :on_duty, :off_duty, :sleeper].flat_map(status => {
+    futures(driver.after(status, minutes), spells - 1, minutes)
+  })
+}
+
+test "drivers with the same outlook have the same minutes left, whatever they do next" {
+  set_time_limit(120s)
+  seed = each(0..100)
+  given = each(scene(seed), overnight_scene(seed), overworked_scene(seed))
+  var known = Map<Outlook, List<Size>>()
+  for driver in futures(given.replay(), 4, given.tick) {
+    ahead = [driver] + futures(driver, 1, given.tick) + futures(driver, 2, 2 * given.tick)
+    left = ahead.map(later => later.minutes_left())
+    expect known.get_or_insert(driver.outlook(work: 4 * given.tick), left) == left
+  }
+}

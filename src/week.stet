@@ -113,6 +113,9 @@ pub fn Week.hours_back(self, now: Int) -> List<HoursBack> {
   all
 }
 
+// Returns the room in each week that today is part of, or `most` if it has more.
+pub fn Week.room_up_to(self, most: Int) -> List<Int> { @room.map(room => room.clamp(0, most)) }
+
 // Returns, for each day, the wait after which that day's room would last until its end.
 pub fn Week.waits_worth_trying(self) -> List<Int> {
   List.filled_by(@room.size, day => @until_end_of(day) - max(@room[day], 0))

@@ -1,0 +1,102 @@
+// Compares the search with a slow model, which writes out every plan that the rules allow.
+import ./draft { Purpose, Stretch }
+import ./duty_log { Status }
+import ./forecast
+import ./load { Step }
+import ./plan
+import ./random_logs { Scene, contested_scene, overnight_scene, overworked_scene, scene }
+import ./replay { Replay }
+
+// `resting` is how long the driver has been resting. `rests` has the minutes of the rest that was
+// added at each place, or 0, and whether it was in the berth.
+data Trial {
+  driver: Replay,
+  resting: Int,
+  late: Int = 0,
+  rests: List<(Int, Bool)> = [],
+  stretches: List<Stretch> = [],
+}
+
+fn Trial.of(given: Scene) -> Trial {
+  var resting = if given.starts_rested { Int(given.rules.reset_minutes) } else { 0 }
+  for (status, minutes) in given.steps {
+    resting = if status.is_rest { resting + minutes } else { 0 }
+  }
+
+  Trial { driver: given.replay(), resting }
+}
+
+fn Trial.then(self, status: Status, minutes: Int, purpose: Purpose) -> Trial {
+  start = @driver.now()
+  Trial {
+    ..self,
+    driver: @driver.after(status, minutes),
+    resting: if status.is_rest { @resting + minutes } else { 0 },
+    stretches: @stretches + [Stretch { start, end: start + minutes, status, purpose }],
+  }
+}
+
+fn Trial.with_each_rest(self) -> List<Trial> {
+  rules = @driver.rules()
+  var rests = forecast.rest_options(@driver).map(option => (option.status, Int(option.minutes)))
+  for full in [rules.reset_minutes, rules.week.restart_minutes else rules.reset_minutes] {
+    if full > @resting { rests.push_unique((:off_duty, full - @resting)) }
+  }
+
+  rests.map(((status, minutes)) => {
+    Trial { ..@then(status, minutes, :rest), rests: @rests + [(minutes, status == :sleeper)] }
+  })
+}
+
+// Returns every way to do the last `minutes` of the step.
+fn Trial.doing(self, step: Step, number: Int, minutes: Int) -> List<Trial> {
+  if minutes == 0 {
+    return [Trial { ..self, late: @late + max(@driver.now() - (step.due else @driver.now()), 0) }]
+  }
+
+  is_driving = step.status == :driving
+  var starts = [Trial { ..self, rests: @rests + [(0, false)] }]
+    + if (is_driving and @driver.minutes_left() == 0)
+        or (@resting > 0 and not step.status.is_rest) {
+          @with_each_rest()
+        } else {
+          []
+        }
+
+  starts.flat_map(start => {
+    part = if is_driving { min(minutes, start.driver.minutes_left()) } else { minutes }
+    if part == 0 { return List<Trial>() }
+    start.then(step.status, part, :step(number)).doing(step, number, minutes - part)
+  })
+}
+
+fn Trial.waiting_for(self, step: Step) -> Trial {
+  wait = (step.not_before else @driver.now()) - @driver.now()
+  if wait > 0 { @then(:off_duty, wait, :waiting) } else { self }
+}
+
+fn expect_the_best_of_all_plans(given: Scene, steps: [Step]) {
+  var trials: List<Trial> = [Trial.of(given)]
+  for at, step in steps {
+    trials = trials.flat_map(trial => trial.waiting_for(step).doing(step, at + 1, step.minutes))
+  }
+
+  best = trials.min_by(each => (each.late, each.driver.now(), each.rests)) else panic("no plan")
+  found = plan.best(given.replay(), steps)
+  expect found.stretches == best.stretches and found.is_on_time == (best.late == 0)
+  expect found.done == best.driver.now() and found.minutes_left == best.driver.minutes_left()
+}
+
+test "the plan is the best of all that the model lists" {
+  set_time_limit(120s)
+  seed = each(0..5000)
+  given = scene(seed)
+  expect_the_best_of_all_plans(given, given.load(seed, stints: 6))
+}
+
+test "so it is among rival pairings, resets that pair, and weeks that run out" {
+  set_time_limit(120s)
+  seed = each(0..2000)
+  given = each(contested_scene(seed), overnight_scene(seed), overworked_scene(seed))
+  expect_the_best_of_all_plans(given, given.load(seed, stints: 6))
+}
