@@ -19,6 +19,7 @@ pub data DueTime { step: Int, end: Int, to_spare: Int }
 pub table PlanError | message: Str {
   no_steps          | "it has no steps"
   ends_too_late     | "its plan would end after the year 9997"
+  too_many_plans    | "it has too many plans to weigh"
 }
 
 pub PlanError is Shown {
@@ -29,7 +30,8 @@ pub fn best(driver: Replay, steps: [Step]) -> Plan fails PlanError {
   if steps.is_empty() { fail :no_steps }
 
   var draft = Draft.new(driver, steps)
-  for choice in search.best_path(draft) { draft.advance(draft.choices()[Int(choice)]) }
+  path = search.best_path(draft) else fail :too_many_plans
+  for choice in path { draft.advance(draft.choices()[Int(choice)]) }
 
   stretches = draft.stretches.oldest_first()
   Plan {

@@ -254,6 +254,9 @@ internal fn Replay.minutes_to_full_rests(self) -> List<Int> {
   lengths
 }
 
+// Returns how many ways of pairing the rests are still open.
+internal fn Replay.open_pairings(self) -> Size { @clocks.day.ways.size }
+
 // All that's left of a driver's past that can affect their minutes. A new rule has to add its own
 // state here, or plans that differ in it will be taken for the same.
 internal data Outlook {

@@ -6,16 +6,25 @@
 import ./draft { Draft }
 import ./replay { Outlook }
 
+// This is about ten seconds of work. With the US limits, the hardest load that we could find of ten
+// steps and 60 hours of driving takes a quarter of it.
+pub const max_drafts = 3_000_000
+
 // The late minutes, and then when the load is done.
 type Score = (Int, Int)
 
 // `path` has the position of each choice that led to the draft.
-data Candidate { best_case: Score, path: List<u16>, draft: Draft }
+data Candidate { best_case: Score, path: List<u16>, draft: Frozen<Draft> }
 
-// Returns the position of the choice to make at each place, to finish the draft.
-pub fn best_path(start: Draft) -> List<u16> {
-  var open = Heap<Candidate>(), seen = Set<(Size, Size, Outlook)>()
-  open.push(Candidate { best_case: best_case(start), path: [], draft: start }, comes_first)
+fn Candidate.new(take path: List<u16>, take draft: Draft) -> Candidate {
+  Candidate { best_case: best_case(draft), path, draft: Frozen.of(draft) }
+}
+
+// Returns the position of the choice to make at each place, to finish the draft. Returns none if
+// that takes more than `limit` drafts to settle.
+pub fn best_path(start: Draft, limit: Size = max_drafts) -> List<u16>? {
+  var weighed = 0, open = Heap<Candidate>(), seen = Set<(Size, Size, Outlook)>()
+  open.push(Candidate([], start), comes_first)
   loop {
     first = open.pop(comes_first) else panic("some rest always lets the driver go on")
     if first.draft.is_finished() { return first.path }
@@ -23,13 +32,25 @@ pub fn best_path(start: Draft) -> List<u16> {
     key = future_of(first.draft)
     if seen.has(key) { continue }
     seen.add(key)
-    for at, choice in first.draft.choices() {
-      var draft = copy first.draft
+    choices = first.draft.choices()
+    weighed += choices.size + extra_weight(first)
+    if weighed > limit { return none }
+
+    for at, choice in choices {
+      var draft: Draft = first.draft
       draft.advance(choice)
-      path = first.path + [u16(at)]
-      open.push(Candidate { best_case: best_case(draft), path, draft }, comes_first)
+      open.push(Candidate(first.path + [u16(at)], draft), comes_first)
     }
   }
+}
+
+// A long week, many open pairings or a long load makes a draft slower to take further, so it counts
+// as this many more.
+fn extra_weight(candidate: Candidate) -> Int {
+  driver = candidate.draft.driver
+  (days, ways) = (driver.rules().week.days, driver.open_pairings())
+  tries = driver.rests_worth_trying().size + candidate.draft.steps_left().size
+  (tries * (days + ways * ways) + candidate.path.size) / 1000
 }
 
 fn comes_first(one: Candidate, other: Candidate) -> Bool {

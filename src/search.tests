@@ -6,6 +6,7 @@ import ./load { Step }
 import ./plan
 import ./random_logs { Scene, contested_scene, overnight_scene, overworked_scene, scene }
 import ./replay { Replay }
+import ./samples { replayed, us }
 
 // `resting` is how long the driver has been resting. `rests` has the minutes of the rest that was
 // added at each place, or 0, and whether it was in the berth.
@@ -99,4 +100,15 @@ test "so it is among rival pairings, resets that pair, and weeks that run out" {
   seed = each(0..2000)
   given = each(contested_scene(seed), overnight_scene(seed), overworked_scene(seed))
   expect_the_best_of_all_plans(given, given.load(seed, stints: 6))
+}
+
+test "the search gives up at its limit, and doesn't guess" {
+  draft = Draft.new(replayed(us, []), [Step { status: :driving, minutes: 20 * 60 }])
+  expect best_path(draft, limit: 10) is none
+  expect best_path(draft, limit: 1000) is some(path) and path == best_path(draft)
+}
+
+test "steps that leave no choice don't count toward the limit" {
+  steps = List.filled(10_000, Step { status: :on_duty, minutes: 1 })
+  expect best_path(Draft.new(replayed(us, [(:on_duty, 1h)]), steps), limit: 0) == []
 }

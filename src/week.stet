@@ -85,7 +85,7 @@ pub fn Week.end_of_last_allowed(self, minutes: Size) -> Size {
 
     today = min(minutes - done, ahead.until_tomorrow)
     if ahead.room[0] > 0 { end = done + min(today, ahead.room[0]) }
-    ahead.pass_within_day(today, is_work: true)
+    ahead.pass(today, is_work: true)
     done += today
   }
 
@@ -149,7 +149,7 @@ pub fn Week.judge(self, drive: Drive, edit violations: History<Violation>) {
     minutes = min(drive.minutes - done, ahead.until_tomorrow)
     in_one_day = Drive { start: drive.start + done, minutes }
     in_one_day.record_excess(:week, ahead.room[0], edit violations)
-    ahead.pass_within_day(minutes, is_work: true)
+    ahead.pass(minutes, is_work: true)
     done += minutes
   }
 }
@@ -173,8 +173,7 @@ pub spec fn Week.is_after_rest(self, before: Week, minutes: Int) -> Bool {
 pub fn Week.finish_rest(edit self, minutes: Size) {
   claim @is_after_rest(old self, minutes)
 
-  // Whole days change nothing once the week is empty, and a plan may wait for centuries.
-  @pass(min(minutes, @rule.days * minutes_per_day + minutes % minutes_per_day), is_work: false)
+  @pass(minutes, is_work: false)
   if @rule.restart_minutes is some(restart) and minutes >= restart { @room = full_room(@rule) }
 }
 
@@ -184,30 +183,16 @@ fn Week.until_end_of(self, day: Int) -> Int { @until_tomorrow + day * minutes_pe
 fn Week.pass(edit self, minutes: Size, is_work: Bool) {
   claim @is_after(old self, minutes, is_work)
 
-  var left = minutes
-  while left > 0 {
-    invariant left <= minutes and @is_after(old self, minutes - left, is_work)
-
-    today = min(left, @until_tomorrow)
-    @pass_within_day(today, is_work)
-    left -= today
-  }
-}
-
-fn Week.pass_within_day(edit self, minutes: Size, is_work: Bool) {
-  require minutes <= @until_tomorrow
-
-  claim @is_after(old self, minutes, is_work)
-
+  // It doesn't go a day at a time, since a plan tries long rests often, and may wait for centuries.
+  days = (minutes + minutes_per_day - @until_tomorrow) / minutes_per_day
+  @until_tomorrow += days * minutes_per_day - minutes
   if is_work {
     for edit room in @room { room -= minutes }
   }
 
-  if minutes < @until_tomorrow {
-    @until_tomorrow -= minutes
-  } else {
-    _ = @room.remove(0)
-    @room.push(@rule.duty_minutes)
-    @until_tomorrow = minutes_per_day
+  @room.remove_range(0, min(days, @room.size))
+  for day in @room.size..@rule.days {
+    since_it_began = (@rule.days - day) * minutes_per_day - @until_tomorrow
+    @room.push(@rule.duty_minutes - if is_work { since_it_began } else { 0 })
   }
 }

@@ -1,0 +1,61 @@
+#!/bin/sh
+# Runs the built program, $PROGRAM, on the hardest loads that it has to plan, and on one that it
+# has to refuse.
+set -eu
+
+policy=$(dirname "$0")/../examples/policy.json
+
+# Ten years of split rests with no reset, in which the week is always nearly full.
+awk 'BEGIN {
+  print "start,end,status"
+  split("31 28 31 30 31 30 31 31 30 31 30 31", days, " ")
+  for (year = 2017; year < 2027; year++) for (month = 1; month <= 12; month++) {
+    for (day = 1; day <= days[month] + (month == 2 && year % 4 == 0); day++) {
+      date = sprintf("%d-%02d-%02dT", year, month, day)
+      print date "00:00Z," date "04:00Z,driving"
+      print date "04:00Z," date "12:00Z,sleeper"
+      print date "12:00Z," date "16:00Z,driving"
+      print date "16:00Z," date "24:00Z,off_duty"
+    }
+  }
+}' > log.csv
+
+# Plans the steps on standard input.
+plan() {
+  { echo status,minutes,not_before,due; cat; } > load.csv
+  "$PROGRAM" "$policy" log.csv --starts-rested --load load.csv > out
+}
+
+# There's time to spare before the long steps near the end, so nearly every plan has to be weighed.
+plan << 'END'
+on_duty,1,,
+driving,699,,
+off_duty,520,,
+driving,2898,,
+sleeper,7,,2027-01-14T00:00Z
+driving,2,,
+off_duty,4,,
+on_duty,1439,,
+on_duty,6052,2027-01-12T00:00Z,
+driving,1,,
+END
+grep -qx 'Load: on time' out
+grep -qx 'Done: 2027-01-17 08:53' out
+
+# So it does here, and each one then waits for thousands of years.
+plan << 'END'
+driving,2900,,
+driving,700,9997-01-01T00:00-06:00,9997-01-02T00:00-06:00
+END
+grep -qx 'Load: on time' out
+grep -q '^Done: 9997-01-01 ' out
+
+# Very many steps are no trouble if they leave no choice.
+awk 'BEGIN { for (step = 0; step < 200000; step++) print "on_duty,10000,," }' | plan
+test "$(grep -c ': on_duty, step ' out)" = 200000
+
+code=0
+echo driving,527040,, | plan 2> err || code=$?
+test "$code" = 2
+test ! -s out
+grep -qx 'hours-left: load: it has too many plans to weigh' err
