@@ -1,8 +1,7 @@
 // What a report promises about later ones. Each is proved for every policy and log.
 part of hours
 
-// Driving the reported minutes, or fewer, leaves the same minutes over the same limits. Only in a
-// log with unlogged time can one of them move to the other list.
+// Driving the reported minutes, or fewer, leaves both lists just as they were.
 pub proof fn minutes_left_are_legal(
   rules: Policy,
   past: Past,
@@ -15,16 +14,10 @@ pub proof fn minutes_left_are_legal(
   claim if report(rules, log, past) returns before
       and report(rules, longer, past) returns after
       and drive.end - drive.start <= before.minutes_left {
-    after.shows_the_same_as(before)
-      and (whole_past(rules, log, past).has_gap() or after.violations == before.violations)
+    after.violations == before.violations
+      and after.possible_violations == before.possible_violations
   } by {
     next_report(rules, past, log, drive, longer)
-  }
-}
-
-spec fn Report.shows_the_same_as(self, before: Report) -> Bool {
-  every limit: Limit {
-    every minute: Int { @shows(limit, minute) == before.shows(limit, minute) }
   }
 }
 

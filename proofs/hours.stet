@@ -94,7 +94,9 @@ spec fn Report.is_about(self, driver: Replay) -> Bool {
     and @now == driver.past.end()
     and @minutes_left == driver.minutes_left()
     and @binding_limit == driver.binding_limit()
-    and (driver.past.has_gap() or @violations == driver.violations())
+    and driver.divided_violations() returns _
+    and @violations == driver.divided_violations().firm
+    and @possible_violations == driver.divided_violations().possible
     and @shows_just(driver.violations())
     and @pairs == driver.pairs()
     and @rest_options == forecast.rest_options(driver)
@@ -152,8 +154,10 @@ proof fn legal_step(before: Report, driver: Replay, drive: Entry, after: Report)
   require is_step(before, driver, drive, after)
 
   claim if drive.status == :driving and drive.end - drive.start <= before.minutes_left {
-    after.shows_the_same_as(before)
-      and (driver.past.has_gap() or after.violations == before.violations)
+    after.violations == before.violations
+      and after.possible_violations == before.possible_violations
+  } by {
+    replay.legal_drive_moves_nothing(driver, drive.minutes())
   }
 }
 

@@ -25,6 +25,11 @@ pub type Replay {
 }
   claim @past == past_of(@origin, @steps.items())
   claim @clocks.past == @past.before_rest()
+  claim every minute: Int {
+    if @past.is_driving_at(minute) {
+      has_overrun(@steps.items(), minute) or @clocks.has_cleared(minute)
+    }
+  }
   claim if @resting is some(taken) { @past.ends_with(taken) } else { @clocks.past == @past }
 
 // A drive's `overruns` are the parts of it that a report, made at the time, wouldn't have allowed.
@@ -84,6 +89,9 @@ pub fn Replay.add(edit self, status: Status, minutes: Size) {
   // Driving the minutes left, or fewer, adds no violation and changes none.
   claim if status == :driving and minutes <= allowed { @violations() == (old self).violations() }
 
+  // Nor does it overrun, so the replay that tells violations apart can excuse it.
+  claim if status == :driving and minutes <= allowed { @is_after_legal_drive(old self, minutes) }
+
   // Nor can those minutes become a violation, whatever follows.
   claim every minute: Int {
     is_allowed = status == :driving and 0 <= minute - (old @past).end() < min(minutes, allowed)
@@ -103,6 +111,8 @@ pub fn Replay.add(edit self, status: Status, minutes: Size) {
   claim if status == :unlogged and minutes > 0 {
     @resting is none and @clocks.is_after_gap((old self).clocks_now(), minutes)
   }
+
+  claim if status == :unlogged { @violations() == (old self).violations() }
 
   // This ties `past`, which the other claims count from, to what was really added.
   claim @rules() == (old self).rules() and @start == old @start
@@ -162,7 +172,9 @@ pub fn Replay.divided_violations(self) -> Divided {
     return Divided { firm: all, possible: [] }
   }
 
-  violation.divide(all, @in_berth().violations())
+  in_berth = @in_berth()
+  proof berth_tells_apart(self, in_berth)
+  violation.divide(all, in_berth.violations())
 }
 
 // The pairs that would be chosen had all unlogged time been spent in the berth.
@@ -171,15 +183,30 @@ pub spec fn Replay.pairs_in_berth(self) -> [Pair] { @in_berth().whole_pairs() }
 // Returns the replay as it would be had all unlogged time been spent in the berth. Its minutes left
 // are no driver's, so it's only for telling violations apart.
 fn Replay.in_berth(self) -> Replay {
-  claim result.rules() == @rules() and result.past == @past.in_berth()
+  claim result.rules() == @rules() and result.past.is_recut(@past.in_berth())
+  claim every minute: Int {
+    if has_overrun(@steps.items(), minute) { result.past.is_driving_at(minute) }
+  }
 
   var driver = Replay.new(@rules(), @origin, @start)
   for at, step in @steps.oldest_first() {
-    invariant driver.past == past_of(@origin, @steps.items()[..at]).in_berth()
+    invariant driver.past.is_recut(past_of(@origin, @steps.items()[..at]).in_berth())
+    invariant every minute: Int {
+      if has_overrun(@steps.items()[..at], minute) { driver.past.is_driving_at(minute) }
+    }
 
     match step.status {
       :unlogged => driver.add(:sleeper, step.minutes)
-      :driving => driver.repeat_drive(step)
+      :driving => {
+        spec cut = driver.past
+        driver.repeat_drive(step)
+        proof timeline.driving_on_is_recut(
+          driver.past,
+          cut,
+          past_of(@origin, @steps.items()[..at]).in_berth(),
+          step.minutes,
+        )
+      }
       else => driver.add(step.status, step.minutes)
     }
   }
@@ -189,8 +216,20 @@ fn Replay.in_berth(self) -> Replay {
 
 // Adds a drive from another replay, where all but its overruns were legal.
 fn Replay.repeat_drive(edit self, step: Step) {
+  claim @rules() == (old self).rules()
+  claim if step.overruns.is_empty() { @violations() == (old self).violations() }
+  claim @past.end() == (old @past).end() + step.minutes and @past.drives_on_from(old @past)
+  claim every minute: Int {
+    if includes(step.overruns, minute) { @past.is_driving_at(minute) }
+  }
+
   end = @now() + step.minutes
-  for overrun in step.overruns {
+  for at, overrun in step.overruns {
+    invariant @past.drives_on_from(old @past)
+    invariant every minute: Int {
+      if includes(step.overruns[..at], minute) { @past.is_driving_at(minute) }
+    }
+
     @add_excused(overrun.start - @now())
     @add(:driving, overrun.minutes)
   }
@@ -202,6 +241,9 @@ fn Replay.repeat_drive(edit self, step: Step) {
 // earlier minute to the other list. What doesn't fit goes in as a gap would, since that uses up
 // every limit but is never judged.
 fn Replay.add_excused(edit self, minutes: Size) {
+  claim @rules() == (old self).rules() and @violations() == (old self).violations()
+  claim @past.end() == (old @past).end() + minutes and @past.drives_on_from(old @past)
+
   if minutes == 0 { return }
 
   fits = min(minutes, @minutes_left())
@@ -386,7 +428,16 @@ fn Clocks.work(edit self, status: Status, minutes: Size) {
     if (old self).has_cleared(minute) { @has_cleared(minute) }
   }
 
+  // So are any later minutes that were relied on.
+  claim if status == :driving and (old self).minutes_relied_on(minutes) returns relied_on {
+    every minute: Int {
+      if (old self).fits_week_within(relied_on, minute) { @has_cleared(minute) }
+    }
+  }
+
+  claim @week.is_after(old @week, minutes, is_work: true)
   claim if status == :unlogged { @is_after_gap(old self, minutes) }
+  claim if status == :unlogged { identical(@other_violations, old @other_violations) }
 
   if status == :driving {
     drive = Drive { start: @now, minutes }
@@ -415,17 +466,38 @@ fn Clocks.work(edit self, status: Status, minutes: Size) {
 
 // Returns, in order, the parts of this much driving that a report just before them wouldn't allow.
 fn Clocks.overruns(self, minutes: Size) -> List<Drive> {
+  claim if minutes <= @tightest().minutes { result.is_empty() }
+  claim if minutes > @tightest().minutes {
+    every minute: Int {
+      if 0 <= minute - @now < minutes and not includes(result, minute) {
+        @fits_week_within(@minutes_relied_on(minutes), minute)
+      }
+    }
+  }
+
   var overruns = List<Drive>(), done = @tightest().minutes
   if done >= minutes { return overruns }
 
   // The drive can become legal again, as the week's hours come back or the choice of pairs tips.
   relied_on = @minutes_relied_on(minutes)
   while done < relied_on {
+    invariant done <= relied_on
+    invariant every minute: Int {
+      if 0 <= minute - @now < done {
+        includes(overruns, minute) or @fits_week_within(relied_on, minute)
+      }
+    }
+
     resumes = relied_on.partition_point(at => @minutes_relied_on(at + 1) <= done)
     overruns.push(Drive { start: @now + done, minutes: resumes - done })
     var ahead = copy self
     ahead.work(:driving, resumes)
     done = min(resumes + ahead.tightest().minutes, relied_on)
+    prove every minute: Int {
+      if resumes <= minute - @now < done { @fits_week_within(relied_on, minute) }
+    } by {
+      week.fills_as_it_would_have(@week, ahead.week, resumes, minute - @now)
+    }
   }
 
   if done < minutes {

@@ -159,3 +159,122 @@ pub proof fn rests_end_apart(timeline: Timeline, one: Rest, other: Rest) {
   rest_ends_no_other(timeline, other)
   if timeline is :goes_on(before, _, _) { rests_end_apart(before, one, other) }
 }
+
+pub spec fn Timeline.is_driving_at(self, minute: Int) -> Bool {
+  claim if result { minute < @end() }
+
+  :goes_on(before, status, _) = self else return false
+  if minute < before.end() { return before.is_driving_at(minute) }
+  status == :driving and minute < @end()
+}
+
+pub spec fn Timeline.then_driving(self, minutes: Size) -> Timeline {
+  if minutes > 0 { @then(:driving, minutes) } else { self }
+}
+
+// Whether this is `whole`, but for drives that are cut into pieces, some of which may be gaps. No
+// limit can tell the two apart.
+pub spec fn Timeline.is_recut(self, whole: Timeline) -> Bool {
+  claim if result { @start() == whole.start() and @end() == whole.end() }
+
+  :goes_on(before, status, minutes) = self else return self == whole
+  :goes_on(earlier, whole_status, whole_minutes) = whole else return false
+  fits = if whole_status == :driving {
+    Activity.driving.includes(status) and minutes <= whole_minutes
+  } else {
+    status == whole_status and minutes == whole_minutes
+  }
+
+  fits and before.is_recut(earlier.then_driving(whole_minutes - minutes))
+}
+
+// Whether this is `before`, and then only driving and gaps.
+pub spec fn Timeline.drives_on_from(self, before: Timeline) -> Bool {
+  claim if result { before.end() <= @end() }
+
+  if self == before { return true }
+  :goes_on(earlier, status, minutes) = self else return false
+  Activity.driving.includes(status) and minutes > 0 and earlier.drives_on_from(before)
+}
+
+pub proof fn driving_on_is_transitive(last: Timeline, middle: Timeline, first: Timeline) {
+  about last.drives_on_from(middle), middle.drives_on_from(first)
+
+  claim if last.drives_on_from(middle) and middle.drives_on_from(first) {
+    last.drives_on_from(first)
+  }
+}
+
+pub proof fn driving_on_keeps_the_past(later: Timeline, before: Timeline, minute: Int) {
+  about later.drives_on_from(before), before.is_driving_at(minute)
+
+  claim if later.drives_on_from(before) and before.is_driving_at(minute) {
+    later.is_driving_at(minute)
+  }
+}
+
+pub proof fn driving_on_is_recut(later: Timeline, cut: Timeline, whole: Timeline, minutes: Size) {
+  require later.drives_on_from(cut), cut.is_recut(whole), later.end() == cut.end() + minutes
+
+  claim later.is_recut(whole.then_driving(minutes))
+
+  if later != cut and later is :goes_on(before, _, last) {
+    driving_on_is_recut(before, cut, whole, minutes - last)
+  }
+}
+
+// Returns what's left of a past, once the last piece of a recut one is taken off it.
+pub spec fn Timeline.without_last(self, minutes: Size) -> Timeline {
+  :goes_on(before, _, all) = self else return self
+  before.then_driving(max(all - minutes, 0))
+}
+
+pub proof fn recut_keeps_runs(cut: Timeline, whole: Timeline, activity: Activity) {
+  require cut.is_recut(whole)
+
+  claim cut.current_run(activity) == whole.current_run(activity)
+
+  if cut is :goes_on(before, _, minutes) {
+    recut_keeps_runs(before, whole.without_last(minutes), activity)
+  }
+}
+
+pub proof fn recut_keeps_totals(cut: Timeline, whole: Timeline, activity: Activity, since: Int) {
+  require cut.is_recut(whole)
+
+  claim cut.total(activity, since) == whole.total(activity, since)
+
+  if cut is :goes_on(before, _, minutes) {
+    recut_keeps_totals(before, whole.without_last(minutes), activity, since)
+  }
+}
+
+pub proof fn recut_keeps_stops(cut: Timeline, whole: Timeline, activity: Activity, length: Int) {
+  require cut.is_recut(whole)
+
+  claim cut.end_of_last(activity, length) == whole.end_of_last(activity, length)
+
+  recut_keeps_runs(cut, whole, activity)
+  if cut is :goes_on(before, _, minutes) {
+    recut_keeps_stops(before, whole.without_last(minutes), activity, length)
+  }
+}
+
+pub proof fn recut_keeps_rests(cut: Timeline, whole: Timeline, taken: Rest) {
+  require cut.is_recut(whole)
+
+  claim cut.longest_sleep() == whole.longest_sleep()
+  claim cut.ends_with(taken) == whole.ends_with(taken)
+  claim cut.has_work_after(taken) == whole.has_work_after(taken)
+
+  recut_keeps_runs(cut, whole, :rest)
+  recut_keeps_runs(cut, whole, :sleep)
+  if cut is :goes_on(before, _, minutes) {
+    recut_keeps_rests(before, whole.without_last(minutes), taken)
+  }
+}
+
+pub proof fn berth_keeps_driving(timeline: Timeline, minute: Int) {
+  claim timeline.in_berth().end() == timeline.end()
+  claim timeline.in_berth().is_driving_at(minute) == timeline.is_driving_at(minute)
+}

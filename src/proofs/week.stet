@@ -99,3 +99,9 @@ pub proof fn hours_come_back_by_the_rulebook(
     week.room_on(day, 0) == rulebook.left_on(rules, past, day)
   }
 }
+
+pub proof fn fills_as_it_would_have(before: Week, after: Week, done: Size, work: Size) {
+  require after.is_after(before, done, is_work: true), done <= work
+
+  claim after.is_full_after(work - done) == before.is_full_after(work)
+}
