@@ -1,7 +1,6 @@
 // The library's entry point: all that a dispatcher needs to know, from a policy and a log.
 pub module
 
-import ./src/draft
 import ./src/duty_log
 import ./src/forecast
 import ./src/load
@@ -10,6 +9,7 @@ import ./src/policy
 import ./src/replay
 import ./src/rest
 import ./src/rulebook
+import ./src/schedule
 import ./src/timeline
 import ./src/violation { blames }
 import ./src/week
@@ -46,8 +46,8 @@ pub type HoursBack = week.HoursBack
 pub type Step = load.Step
 pub type Plan = planning.Plan
 pub type DueTime = planning.DueTime
-pub type Stretch = draft.Stretch
-pub type Purpose = draft.Purpose
+pub type Stretch = schedule.Stretch
+pub type Purpose = schedule.Purpose
 pub type PlanError = planning.PlanError
 
 // For trying out a plan a step at a time. The last two are what its claims count from.

@@ -121,3 +121,47 @@ spec fn Report.gives_what_was_promised(self, before: Report, taken: Entry) -> Bo
     }
   }
 }
+
+// If a plan is logged as given, none of its driving is in either list, and the driver ends with the
+// minutes that it promised.
+pub proof fn logged_plan_delivers(
+  rules: Policy,
+  past: Past,
+  log: DutyLog,
+  steps: [Step],
+  longer: DutyLog,
+) {
+  claim if plan(rules, log, steps, past) returns planned
+      and is_logged(planned.stretches, log.entries, longer.entries)
+      and report(rules, longer, past) returns after {
+    after.minutes_left == planned.minutes_left and after.clears(planned.stretches)
+  } by {
+    planned = plan(rules, log, steps, past)
+    report_is_about_its_replay(rules, longer, past)
+    plan_is_replayed(rules, past, log, planned.stretches, longer)
+    planned_driving_is_clear(
+      replay_log(rules, log, past),
+      planned.stretches,
+      replay_log(rules, longer, past),
+      report(rules, longer, past),
+    )
+  }
+}
+
+// Whether `longer` is these entries, and then one for each stretch.
+spec fn is_logged(stretches: [Stretch], entries: [Entry], longer: [Entry]) -> Bool {
+  entries.is_prefix_of(longer)
+    and longer.size == entries.size + stretches.size
+    and every at, each in stretches {
+      entry = longer[entries.size + at]
+      entry.start == each.start and entry.end == each.end and entry.status == each.status
+    }
+}
+
+spec fn Report.clears(self, stretches: [Stretch]) -> Bool {
+  every each in stretches {
+    every limit: Limit {
+      every minute in each.start..each.end { each.status != :driving or not @shows(limit, minute) }
+    }
+  }
+}

@@ -278,3 +278,80 @@ proof fn last_drive_counts(
     )
   }
 }
+
+proof fn stretches_are_replayed(
+  first: Replay,
+  entries: [Entry],
+  stretches: [Stretch],
+  longer: [Entry],
+) {
+  spec driver = replayed(first, entries)
+
+  require is_logged(stretches, entries, longer)
+  require replayed(first, entries) returns _, replayed(first, longer) returns _
+  require schedule.after_legal(driver, stretches) is not none
+
+  claim schedule.after_legal(driver, stretches) is some(last)
+    and identical(last, replayed(first, longer))
+
+  prove replayed.given(first, entries).passes() == entries.size
+  prove replayed.given(first, longer).passes() == longer.size
+  prove every i in 0..entries.size + 1 {
+    identical(
+      replayed.given(first, longer).after(i).driver,
+      replayed.given(first, entries).after(i).driver,
+    )
+  }
+
+  prove identical(driver, replayed.given(first, longer).after(entries.size).driver)
+  prove every i in 0..stretches.size + 1 {
+    if schedule.after_legal(driver, stretches[..i]) is some(last) {
+      identical(last, replayed.given(first, longer).after(entries.size + i).driver)
+    }
+  }
+
+  prove identical(replayed(first, longer), replayed.given(first, longer).after(longer.size).driver)
+}
+
+proof fn plan_is_replayed(
+  rules: Policy,
+  past: Past,
+  log: DutyLog,
+  stretches: [Stretch],
+  longer: DutyLog,
+) {
+  spec driver = replay_log(rules, log, past)
+
+  require is_logged(stretches, log.entries, longer.entries)
+  require replay_log(rules, log, past) returns _, replay_log(rules, longer, past) returns _
+  require schedule.after_legal(driver, stretches) is not none
+
+  claim schedule.after_legal(driver, stretches) is some(last)
+    and identical(last, replay_log(rules, longer, past))
+
+  prove longer.start() == log.start()
+  stretches_are_replayed(at_start(rules, log.start(), past), log.entries, stretches, longer.entries)
+}
+
+proof fn planned_driving_is_clear(
+  first: Replay,
+  stretches: [Stretch],
+  driver: Replay,
+  after: Report,
+) {
+  require schedule.after_legal(first, stretches) is some(last) and identical(last, driver)
+  require after.is_about(driver)
+
+  claim after.clears(stretches)
+
+  prove every at, each in stretches {
+    every limit: Limit {
+      every minute in each.start..each.end {
+        if each.status == :driving { not after.shows(limit, minute) }
+      }
+    }
+  } by {
+    schedule.legal_driving_is_cleared(first, stretches, at, minute)
+    replay.cleared_is_not_blamed(driver, minute)
+  }
+}

@@ -1,14 +1,9 @@
 // A plan for a load, which is built a stretch at a time. Which rests to add is up to the caller.
 import ./duty_log { Status }
 import ./forecast
-import ./history { History }
 import ./load { Step }
 import ./replay { Replay }
-
-// Steps are numbered from 1.
-pub type Purpose = step(number: Int) | waiting | rest
-
-pub data Stretch { start: Int, end: Int, status: Status, purpose: Purpose }
+import ./schedule { Schedule }
 
 // A rest that a plan adds.
 pub data Pause { status: Status, minutes: Size } where status.is_rest and minutes > 0
@@ -16,28 +11,28 @@ pub data Pause { status: Status, minutes: Size } where status.is_rest and minute
 // Unless it's finished, a draft stands at a place where a rest may be added.
 pub type Draft {
   steps: Frozen<List<Step>>,
-  pub readonly driver: Replay,
-  pub readonly stretches: History<Stretch>,
+  pub readonly planned: Schedule,
   pub readonly steps_done: Size,
   pub readonly minutes_done: Size,  // Of the step that's under way.
   pub readonly minutes_late: Size,  // Summed over the steps that are done.
 }
 
 pub fn Draft.new(take driver: Replay, steps: [Step]) -> Draft {
+  var planned = Schedule.new(driver)
+  planned.wait_until(steps.first()?.not_before)
   var draft = Draft {
     steps: Frozen.of(copy steps),
-    driver,
-    stretches: History.new(),
+    planned,
     steps_done: 0,
     minutes_done: 0,
     minutes_late: 0,
   }
 
-  draft.wait_for_step()
   draft.go_to_next_place()
   draft
 }
 
+pub fn Draft.driver(self) -> read Replay { @planned.driver }
 pub fn Draft.is_finished(self) -> Bool { @steps_done == @steps.size }
 
 pub fn Draft.steps_left(self) -> [Step] { @steps[@steps_done..] }
@@ -46,8 +41,8 @@ pub fn Draft.steps_left(self) -> [Step] { @steps[@steps_done..] }
 pub fn Draft.choices(self) -> List<Pause?> {
   status = @steps[@steps_done].status
   var choices: List<Pause?> = if @needs_rest() { [] } else { [none] }
-  for pause in pauses(@driver) {
-    if status != :driving or @driver.after(pause.status, pause.minutes).minutes_left() > 0 {
+  for pause in pauses(@driver()) {
+    if status != :driving or @driver().after(pause.status, pause.minutes).minutes_left() > 0 {
       choices.push(pause)
     }
   }
@@ -56,11 +51,11 @@ pub fn Draft.choices(self) -> List<Pause?> {
 }
 
 fn Draft.needs_rest(self) -> Bool {
-  @steps[@steps_done].status == :driving and @driver.minutes_left() == 0
+  @steps[@steps_done].status == :driving and @driver().minutes_left() == 0
 }
 
 fn Draft.may_rest(self) -> Bool {
-  @needs_rest() or (@driver.is_resting() and not @steps[@steps_done].status.is_rest)
+  @needs_rest() or (@driver().is_resting() and not @steps[@steps_done].status.is_rest)
 }
 
 // Returns the rests that a report would suggest, and those that complete a reset or a restart.
@@ -77,7 +72,7 @@ fn pauses(driver: Replay) -> List<Pause> {
 
 // Takes one of the choices, and goes on to the next place where there's one to make.
 pub fn Draft.advance(edit self, choice: Pause?) {
-  if choice is some(pause) { @add(pause.status, pause.minutes, :rest) }
+  if choice is some(pause) { @planned.add(pause.status, pause.minutes, :rest) }
   @do_step()
   @go_to_next_place()
 }
@@ -90,28 +85,15 @@ fn Draft.go_to_next_place(edit self) {
 fn Draft.do_step(edit self) {
   step = @steps[@steps_done]
   to_do = step.minutes - @minutes_done
-  minutes = if step.status == :driving { min(to_do, @driver.minutes_left()) } else { to_do }
-  @add(step.status, minutes, :step(@steps_done + 1))
+  minutes = if step.status == :driving { min(to_do, @driver().minutes_left()) } else { to_do }
+  @planned.add(step.status, minutes, :step(@steps_done + 1))
   if minutes < to_do {
     @minutes_done += minutes
     return
   }
 
-  @minutes_late += step.minutes_late(@driver.now())
+  @minutes_late += step.minutes_late(@driver().now())
   @steps_done += 1
   @minutes_done = 0
-  @wait_for_step()
-}
-
-fn Draft.wait_for_step(edit self) {
-  start = @steps.get(@steps_done)?.not_before else return
-  if start > @driver.now() { @add(:off_duty, start - @driver.now(), :waiting) }
-}
-
-fn Draft.add(edit self, status: Status, minutes: Size, purpose: Purpose) {
-  require minutes > 0
-
-  start = @driver.now()
-  @stretches.add(Stretch { start, end: start + minutes, status, purpose })
-  @driver.add(status, minutes)
+  @planned.wait_until(@steps.get(@steps_done)?.not_before)
 }

@@ -1,4 +1,5 @@
 import ./samples { replayed, us }
+import ./schedule { Stretch }
 
 fn off_duty(minutes: Size) -> Pause? { Pause { status: :off_duty, minutes } }
 
@@ -38,7 +39,7 @@ test "a step is waited for, and driving stops when no minutes are left" {
   for choice in [none, off_duty(30)] { draft.advance(choice) }
 
   expect draft.is_finished() and draft.minutes_late == 10
-  expect draft.stretches.oldest_first() == [
+  expect draft.planned.stretches.oldest_first() == [
     Stretch { start: 0, end: 60, status: :off_duty, purpose: :waiting },
     Stretch { start: 60, end: 540, status: :driving, purpose: :step(1) },
     Stretch { start: 540, end: 570, status: :off_duty, purpose: :rest },

@@ -1,8 +1,9 @@
 // The best plan for a load, and whether it will be on time.
-import ./draft { Draft, Stretch }
+import ./draft { Draft }
 import ./duty_log { Minute }
 import ./load { Step }
 import ./replay { Replay }
+import ./schedule { Stretch }
 import ./search
 
 pub data Plan {
@@ -27,17 +28,28 @@ pub PlanError is Shown {
 }
 
 pub fn best(driver: Replay, steps: [Step]) -> Plan fails PlanError {
+  // No stretch drives more than the minutes left, and they leave the driver with what's promised.
+  claim if succeeds {
+    schedule.after_legal(driver, result.stretches) is some(last)
+      and last.minutes_left() returns _
+      and last.minutes_left() == result.minutes_left
+  }
+
+  claim if succeeds {
+    schedule.run_between(result.stretches, driver.past.end(), result.done)
+  }
+
   if steps.is_empty() { fail :no_steps }
 
   var draft = Draft.new(driver, steps)
   path = search.best_path(draft) else fail :too_many_plans
   for choice in path { draft.advance(draft.choices()[Int(choice)]) }
 
-  stretches = draft.stretches.oldest_first()
+  stretches = draft.planned.stretches.oldest_first()
   Plan {
     is_on_time: draft.minutes_late == 0,
-    done: Minute.of(draft.driver.now()) else fail :ends_too_late,
-    minutes_left: draft.driver.minutes_left(),
+    done: Minute.of(draft.driver().now()) else fail :ends_too_late,
+    minutes_left: draft.driver().minutes_left(),
     due_times: due_times(steps, stretches),
     stretches,
   }

@@ -47,7 +47,7 @@ pub fn best_path(start: Draft, limit: Size = max_drafts) -> List<u16>? {
 // A long week, many open pairings or a long load makes a draft slower to take further, so it counts
 // as this many more.
 fn extra_weight(candidate: Candidate) -> Int {
-  driver = candidate.draft.driver
+  driver = candidate.draft.driver()
   (days, ways) = (driver.rules().week.days, driver.open_pairings())
   tries = driver.rests_worth_trying().size + candidate.draft.steps_left().size
   (tries * (days + ways * ways) + candidate.path.size) / 1000
@@ -60,7 +60,7 @@ fn comes_first(one: Candidate, other: Candidate) -> Bool {
 
 // Returns how the draft would end if the driver never had to rest.
 fn best_case(draft: Draft) -> Score {
-  var late = Int(draft.minutes_late), now = draft.driver.now() - draft.minutes_done
+  var late = Int(draft.minutes_late), now = draft.driver().now() - draft.minutes_done
   for step in draft.steps_left() {
     now = max(now, step.not_before else now) + step.minutes
     late += step.minutes_late(now)
@@ -76,6 +76,6 @@ fn future_of(draft: Draft) -> (Size, Size, Outlook) {
   last_drive = steps.find_last_where(step => step.status == :driving) else -1
   work =
     steps[..last_drive + 1].filter(step => not step.status.is_rest).sum(step => Int(step.minutes))
-  outlook = draft.driver.outlook(work - draft.minutes_done)
+  outlook = draft.driver().outlook(work - draft.minutes_done)
   (draft.steps_done, draft.minutes_done, outlook)
 }

@@ -1,5 +1,4 @@
 // Compares the search with a slow model, which writes out every plan that the rules allow.
-import ./draft { Purpose, Stretch }
 import ./duty_log { Status }
 import ./forecast
 import ./load { Step }
@@ -7,6 +6,7 @@ import ./plan
 import ./random_logs { Scene, contested_scene, overnight_scene, overworked_scene, scene }
 import ./replay { Replay }
 import ./samples { replayed, us }
+import ./schedule { Purpose, Stretch }
 
 // `resting` is how long the driver has been resting. `rests` has the minutes of the rest that was
 // added at each place, or 0, and whether it was in the berth.

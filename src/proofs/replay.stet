@@ -130,7 +130,7 @@ proof fn blames_by_the_rulebook(clocks: Clocks) {
   }
 }
 
-pub proof fn cleared_is_not_blamed(driver: Replay, minute: Minute) {
+pub proof fn cleared_is_not_blamed(driver: Replay, minute: Int) {
   require driver.has_cleared(minute), driver.violations() returns _
 
   claim every limit: Limit { not blames(driver.violations(), limit, minute) }
