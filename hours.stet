@@ -1,6 +1,7 @@
 // The library's entry point: all that a dispatcher needs to know, from a policy and a log.
 pub module
 
+import ./src/draft
 import ./src/duty_log
 import ./src/forecast
 import ./src/load
@@ -159,6 +160,18 @@ pub fn report(rules: Policy, log: DutyLog, past: Past = :unknown) -> Report {
 // Plans a load from the end of the log, with as few late minutes as can be, and then done soonest.
 pub fn plan(rules: Policy, log: DutyLog, steps: [Step], past: Past = :unknown) -> Plan
     fails PlanError {
+  // From the end of the log, it has every step in full and in order, and none too early.
+  claim if succeeds {
+    schedule.run_between(result.stretches, log.end(), result.done)
+  }
+
+  claim if succeeds { draft.carry_out(result.stretches, steps) }
+
+  // It's on time just when no step goes on after it's due.
+  claim if succeeds {
+    result.is_on_time == not any each in result.stretches { draft.is_late(each, steps) }
+  }
+
   planning.best(replay_log(rules, log, past), steps)
 }
 

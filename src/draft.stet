@@ -3,21 +3,32 @@ import ./duty_log { Status }
 import ./forecast
 import ./load { Step }
 import ./replay { Replay }
-import ./schedule { Schedule }
+import ./schedule { Schedule, Stretch }
+
+part proofs/draft
 
 // A rest that a plan adds.
 pub data Pause { status: Status, minutes: Size } where status.is_rest and minutes > 0
 
 // Unless it's finished, a draft stands at a place where a rest may be added.
 pub type Draft {
-  steps: Frozen<List<Step>>,
+  pub readonly steps: Frozen<List<Step>>,
   pub readonly planned: Schedule,
   pub readonly steps_done: Size,
   pub readonly minutes_done: Size,  // Of the step that's under way.
   pub readonly minutes_late: Size,  // Summed over the steps that are done.
 }
+  claim @steps_done <= @steps.size
+  claim are_in_order(@planned.stretches.items())
+  claim have_done(@planned.stretches.items(), @steps, @steps_done, @minutes_done)
+  claim (@minutes_late > 0) == any_is_late(@planned.stretches.items(), @steps, @steps_done)
+  claim if @steps.get(@steps_done)?.not_before is some(start) {
+    start <= @planned.driver.past.end()
+  }
 
 pub fn Draft.new(take driver: Replay, steps: [Step]) -> Draft {
+  claim result.steps == steps and identical(result.planned.first, old driver)
+
   var planned = Schedule.new(driver)
   planned.wait_until(steps.first()?.not_before)
   var draft = Draft {
@@ -72,6 +83,8 @@ fn pauses(driver: Replay) -> List<Pause> {
 
 // Takes one of the choices, and goes on to the next place where there's one to make.
 pub fn Draft.advance(edit self, choice: Pause?) {
+  claim @steps == old @steps and identical(@planned.first, old @planned.first)
+
   if choice is some(pause) { @planned.add(pause.status, pause.minutes, :rest) }
   @do_step()
   @go_to_next_place()
@@ -87,12 +100,13 @@ fn Draft.do_step(edit self) {
   to_do = step.minutes - @minutes_done
   minutes = if step.status == :driving { min(to_do, @driver().minutes_left()) } else { to_do }
   @planned.add(step.status, minutes, :step(@steps_done + 1))
+  prove are_in_order(@planned.stretches.items())
   if minutes < to_do {
     @minutes_done += minutes
     return
   }
 
-  @minutes_late += step.minutes_late(@driver().now())
+  @minutes_late += step.minutes_late(@planned.driver.now())
   @steps_done += 1
   @minutes_done = 0
   @planned.wait_until(@steps.get(@steps_done)?.not_before)

@@ -39,17 +39,23 @@ pub fn best(driver: Replay, steps: [Step]) -> Plan fails PlanError {
     schedule.run_between(result.stretches, driver.past.end(), result.done)
   }
 
+  claim if succeeds { draft.carry_out(result.stretches, steps) }
+  claim if succeeds {
+    result.is_on_time == not any each in result.stretches { draft.is_late(each, steps) }
+  }
+
   if steps.is_empty() { fail :no_steps }
 
-  var draft = Draft.new(driver, steps)
-  path = search.best_path(draft) else fail :too_many_plans
-  for choice in path { draft.advance(draft.choices()[Int(choice)]) }
+  var whole = Draft.new(driver, steps)
+  path = search.best_path(whole) else fail :too_many_plans
+  for choice in path { whole.advance(whole.choices()[Int(choice)]) }
+  if not whole.is_finished() { panic("the search ends with a finished draft") }
 
-  stretches = draft.planned.stretches.oldest_first()
+  stretches = whole.planned.stretches.oldest_first()
   Plan {
-    is_on_time: draft.minutes_late == 0,
-    done: Minute.of(draft.driver().now()) else fail :ends_too_late,
-    minutes_left: draft.driver().minutes_left(),
+    is_on_time: whole.minutes_late == 0,
+    done: Minute.of(whole.driver().now()) else fail :ends_too_late,
+    minutes_left: whole.driver().minutes_left(),
     due_times: due_times(steps, stretches),
     stretches,
   }
