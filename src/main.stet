@@ -16,7 +16,7 @@ data Options {
   log_file: cli.FileOrDash,  // the driver's log, in CSV, or - for standard input
   now: Text?,                // report as of this time, and not the end of the log
   starts_rested: Bool,       // the driver had full hours when the log began
-  load: cli.File?,           // also plan this load, whose steps are in CSV
+  load: cli.FileOrDash?,     // also plan this load, in CSV, or - for standard input
 }
 
 Options is cli.Cli {
@@ -46,8 +46,11 @@ fn read_log(options: Options, clock: WallClock) -> DutyLog {
   log
 }
 
-fn read_load(file: cli.File) -> List<Step> {
-  source = io.read(file.path()) catch e { fail BadInput { message: "load: {e}" } }
+fn read_load(file: cli.FileOrDash) -> List<Step> {
+  source = io.reader_or_stdin(file.path()).read_all() catch e {
+    fail BadInput { message: "load: {e}" }
+  }
+
   text = source.utf8() else fail BadInput { message: "load: it isn't UTF-8" }
   load_csv.parse(text) catch e { fail BadInput { message: "load: {e}" } }
 }

@@ -503,6 +503,18 @@ test "a bad load is refused, with no report" with scenarios {
   expect_with_load(example_log, load, refused("load: {message}"))
 }
 
+test "a load may come from standard input, and is planned from --now" with scenarios {
+  with_tool(() => {
+    input = "status,minutes,not_before,due\ndriving,44,,\n"
+    output = run_command("policy log --now 2027-01-08T17:00Z --load -", input: input).stdout
+    expect output.starts_with(run_command("policy log --now 2027-01-08T17:00Z").stdout)
+    expect output.contains("May then drive: 1 minute (0h01m)\n")
+    expect output.ends_with(
+      "Plan:\n  2027-01-08 11:00 to 2027-01-08 11:44 (0h44m): driving, step 1\n"
+    )
+  })
+}
+
 test "a load that's missing is refused" with scenarios {
   with_tool(() => {
     expect run_command("policy log --load x") == refused(`load: "x": no such file or folder`)
