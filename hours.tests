@@ -1,4 +1,4 @@
-import ./src/random_logs { Scene, scene }
+import ./src/random_logs { Scene, patchy_scene, scene }
 import ./src/samples { over, us }
 
 test "a night that's missing from the log is no reset" {
@@ -99,4 +99,30 @@ test "logging the reported minutes as driving leaves the violations as they were
   after = report(given.rules, DutyLog.of([drive] + entries), past)
   expect lists(after) == lists(before) and after.pairs == before.pairs
   expect after.minutes_left == 0 and after.binding_limit == before.binding_limit
+}
+
+test "a plan that's logged as given adds no violation, and leaves the minutes that it promised" {
+  seed = each(0..2000)
+  given = if each(true, false) { scene(seed) } else { patchy_scene(seed) }
+  past = if given.starts_rested { Past.rested } else { Past.unknown }
+  entries = entries_of(given)
+  if entries.is_empty() { return }
+
+  (log, steps) = (DutyLog.of(entries), given.load(seed, stints: 6))
+  planned = plan(given.rules, log, steps, past)
+  logged =
+    planned.stretches.map(each => Entry { start: each.start, end: each.end, status: each.status })
+  after = report(given.rules, DutyLog.of(entries + logged), past)
+  expect after.now == planned.done and after.minutes_left == planned.minutes_left
+  expect (after.violations + after.possible_violations).all(each => each.end <= log.end())
+
+  var due_times = List<DueTime>()
+  for at, step in steps {
+    due = step.due else continue
+    end = planned.stretches.last_where(each => each.purpose == :step(at + 1))?.end
+      else panic("no step")
+    due_times.push(DueTime { step: at + 1, end, to_spare: due - end })
+  }
+
+  expect planned.due_times == due_times
 }

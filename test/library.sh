@@ -53,3 +53,22 @@ fn main() {
 END
 stet run src/main.stet > out
 printf 'break_due 1080 1140\nweek 600 1140\ntrue\n' | diff - out
+
+# A load's plan, and a load that's refused.
+cat > src/main.stet << 'END'
+import acme/hours { DutyLog, Entry, Policy, Step }
+
+const limits: [u8] = embed "policy.json"
+
+fn main() {
+  rules = Policy.from_json(limits)
+  log = DutyLog.of([Entry { start: 0, end: 60, status: :on_duty }])
+  plan = hours.plan(rules, log, [Step { status: :driving, minutes: 540, due: 600 }], past: :rested)
+  Console.print("{plan.is_on_time} {plan.done} {plan.minutes_left} {plan.due_times[0].to_spare}")
+  for each in plan.stretches { Console.print("{each.status.name} {each.purpose == :rest}") }
+
+  _ = hours.plan(rules, log, []) catch e { Console.print("{e}") }
+}
+END
+stet run src/main.stet > out
+printf 'false 630 120 -30\ndriving false\noff_duty true\ndriving false\nit has no steps\n' | diff - out
