@@ -16,7 +16,7 @@ data Options {
   log_file: cli.FileOrDash,  // the driver's log, in CSV, or - for standard input
   now: Text?,                // report as of this time, and not the end of the log
   starts_rested: Bool,       // the driver had full hours when the log began
-  load: cli.FileOrDash?,     // also plan this load, in CSV, or - for standard input
+  load: cli.FileOrDash?,     // also plan this load, whose steps are in CSV
 }
 
 Options is cli.Cli {
