@@ -47,7 +47,7 @@ pub fn best(driver: Replay, steps: [Step]) -> Plan fails PlanError {
   if steps.is_empty() { fail :no_steps }
 
   var whole = Draft.new(driver, steps)
-  path = search.best_path(whole) else fail :too_many_plans
+  path = search.best_path(whole, search.max_drafts(steps)) else fail :too_many_plans
   for choice in path { whole.advance(whole.choices()[Int(choice)]) }
   if not whole.is_finished() { panic("the search ends with a finished draft") }
 

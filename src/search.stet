@@ -4,11 +4,8 @@
 // always the one that could end best, and of drafts with the same future, only the first. Having
 // more time left doesn't make a draft better, since it also changes where the driver has to stop.
 import ./draft { Draft }
+import ./load { Step }
 import ./replay { Outlook }
-
-// This is about ten seconds of work. With the US limits, the hardest load that we could find of ten
-// steps and 60 hours of driving takes a quarter of it.
-pub const max_drafts = 3_000_000
 
 // The late minutes, and then when the load is done.
 type Score = (Int, Int)
@@ -20,9 +17,16 @@ fn Candidate.new(take path: List<u16>, take draft: Draft) -> Candidate {
   Candidate { best_case: best_case(draft), path, draft: Frozen.of(draft) }
 }
 
+// Ten steps with 60 hours of driving have to be planned under the US limits, and the hardest such
+// load that we could find takes 1.3 million drafts. A longer load's drafts each take more memory.
+pub fn max_drafts(steps: [Step]) -> Size {
+  driving = steps.filter(step => step.status == :driving).sum(step => Int(step.minutes))
+  if driving <= 60 * 60 { 5_000_000 } else { 2_000_000 }
+}
+
 // Returns the position of the choice to make at each place, to finish the draft. Returns none if
 // that takes more than `limit` drafts to settle.
-pub fn best_path(start: Draft, limit: Size = max_drafts) -> List<u16>? {
+pub fn best_path(start: Draft, limit: Size) -> List<u16>? {
   var weighed = 0, open = Heap<Candidate>(), seen = Set<(Size, Size, Outlook)>()
   open.push(Candidate([], start), comes_first)
   loop {

@@ -105,7 +105,7 @@ test "so it is among rival pairings, resets that pair, and weeks that run out" {
 test "the search gives up at its limit, and doesn't guess" {
   draft = Draft.new(replayed(us, []), [Step { status: :driving, minutes: 20 * 60 }])
   expect best_path(draft, limit: 10) is none
-  expect best_path(draft, limit: 1000) is some(path) and path == best_path(draft)
+  expect best_path(draft, limit: 1000) is some(path) and path == best_path(draft, limit: 1_000_000)
 }
 
 test "steps that leave no choice don't count toward the limit" {

@@ -50,6 +50,32 @@ END
 grep -qx 'Load: on time' out
 grep -q '^Done: 9997-01-01 ' out
 
+# This is the hardest log and load that a long search for one came up with.
+cat > log.csv << 'END'
+start,end,status
+2027-01-01T00:00-06:00,2027-01-02T22:28-06:00,sleeper
+2027-01-02T22:28-06:00,2027-01-02T23:21-06:00,driving
+2027-01-02T23:21-06:00,2027-01-03T04:29-06:00,off_duty
+2027-01-03T04:29-06:00,2027-01-03T04:30-06:00,off_duty
+2027-01-03T04:30-06:00,2027-01-03T05:25-06:00,on_duty
+2027-01-03T05:25-06:00,2027-01-03T07:59-06:00,off_duty
+2027-01-03T07:59-06:00,2027-01-03T08:55-06:00,on_duty
+2027-01-03T08:55-06:00,2027-01-03T16:14-06:00,driving
+END
+plan << 'END'
+driving,793,2027-01-03T16:24-06:00,2027-01-11T12:07-06:00
+sleeper,16,,2027-01-15T21:47-06:00
+driving,12,,
+off_duty,137,2027-01-04T23:25-06:00,2027-01-11T21:40-06:00
+driving,1,,
+off_duty,1,2027-01-03T16:25-06:00,2027-01-16T14:38-06:00
+driving,2792,,
+on_duty,5668,2027-01-14T07:35-06:00,
+driving,1,,2027-01-11T00:34-06:00
+off_duty,12894,2027-01-03T16:31-06:00,2027-01-03T16:42-06:00
+END
+grep -qx 'Done: 2027-01-28 14:58' out
+
 # Very many steps are no trouble if they leave no choice.
 awk 'BEGIN { for (step = 0; step < 200000; step++) print "on_duty,10000,," }' | plan
 test "$(grep -c ': on_duty, step ' out)" = 200000
