@@ -16,9 +16,9 @@ pub type Draft {
   pub readonly planned: Schedule,
   pub readonly steps_done: Size,
   pub readonly minutes_done: Size,  // Of the step that's under way.
-  pub readonly minutes_late: Size,  // Summed over the steps that are done.
+  pub readonly minutes_late: Int,   // Summed over the steps that are done.
 }
-  claim @steps_done <= @steps.size
+  claim @steps_done <= @steps.size and @minutes_late >= 0
   claim are_in_order(@planned.stretches.items())
   claim have_done(@planned.stretches.items(), @steps, @steps_done, @minutes_done)
   claim (@minutes_late > 0) == any_is_late(@planned.stretches.items(), @steps, @steps_done)

@@ -46,6 +46,9 @@ pub fn best(driver: Replay, steps: [Step]) -> Plan fails PlanError {
 
   if steps.is_empty() { fail :no_steps }
 
+  // No search is needed if the steps alone take too long, and their late minutes could overflow.
+  if Minute.of(driver.now() + steps.sum(step => Int(step.minutes))) is none { fail :ends_too_late }
+
   var whole = Draft.new(driver, steps)
   path = search.best_path(whole, search.max_drafts(steps)) else fail :too_many_plans
   for choice in path { whole.advance(whole.choices()[Int(choice)]) }

@@ -41,3 +41,8 @@ test "a plan may end with the year 9997, and no later" {
   expect best(driver, [step]).done == 4_222_320_480
   expect best(driver, [Step { ..step, minutes: 61 }]) fails :ends_too_late
 }
+
+test "a load of more than a calendar's worth of steps is refused, however late they'd be" {
+  steps = List.filled(600_000, Step { status: :on_duty, minutes: 527_040, due: 0 })
+  expect best(replayed(us, []), steps) fails :ends_too_late
+}

@@ -64,7 +64,7 @@ fn comes_first(one: Candidate, other: Candidate) -> Bool {
 
 // Returns how the draft would end if the driver never had to rest.
 fn best_case(draft: Draft) -> Score {
-  var late = Int(draft.minutes_late), now = draft.driver().now() - draft.minutes_done
+  var late = draft.minutes_late, now = draft.driver().now() - draft.minutes_done
   for step in draft.steps_left() {
     now = max(now, step.not_before else now) + step.minutes
     late += step.minutes_late(now)
