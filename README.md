@@ -1,6 +1,6 @@
 # Driving Hours Left
 
-A library, and a small command, that replay a trucker's duty log through a company's limits. They say how many minutes the driver may drive without stopping, which limit binds first, what was violated, when hours come back, and which rest would help most.
+A library, and a small command, that replay a trucker's duty log through a company's limits. They say how many minutes the driver may drive without stopping, which limit binds first, what was violated, when hours come back, and which rest would help most. They also plan a load, and say whether it will be on time.
 
 ## The command
 
@@ -20,7 +20,7 @@ The report is as of the end of the log, or of a later time such as `--now 2027-0
 
 **Time that isn't logged counts as driving,** and that includes the time before the log. So begin the log with a restart, or pass `--starts-rested` if the driver had full hours when it began.
 
-**Minutes over a limit go in two lists.** One is under `Violations` if it would be over that same limit even had all unlogged time been spent in the berth. Any other is under `Possible violations, which depend on unlogged time`. That's a simple rule for sorting them, and not a finding of what really happened. It changes nothing else in the report, and never gives a driver more time.
+**Minutes over a limit go in two lists.** One is under `Violations` if it would be over that same limit even had all unlogged time been spent in the berth. Any other is under `Possible violations, which depend on unlogged time`. With that time in the berth, the preference picks its pairs afresh, but no pairing is faulted for a minute that a report just before it would have allowed in the real log. So legal driving never moves a minute between the lists. That's a simple rule for sorting them, and not a finding of what really happened. It changes nothing else in the report, and never gives a driver more time.
 
 **The policy** is JSON. [examples/policy.json](examples/policy.json) has the US limits for carrying property.
 
@@ -36,6 +36,30 @@ The report is as of the end of the log, or of a later time such as `--now 2027-0
 | `split.prefer` | How to choose among pairings: `fewest_violations` (in minutes, and then the most time left), `most_time_left` (and then the fewest violations) or `earliest`, which also settles ties |
 
 **A reset may begin a pair, but only as the half in the berth.** Its longest unbroken stretch there has to reach `sleeper_minutes`. It's still a reset, and two resets are never a pair. A reset with too little of the berth begins no pair, though a rest just short of a reset might, so a shorter rest can still leave more time. With the US limits, take 4 hours of driving, a rest off duty, 2 hours on duty, 5 driving and 7 in the berth. A rest of 10 hours leaves no minutes, and one that's a minute shorter leaves 360.
+
+## Planning a load
+
+    tmp/main examples/policy.json examples/log.csv --load examples/load.csv
+
+The same report is then followed by a plan, which starts at its "As of" time. This one is [examples/plan.txt](examples/plan.txt), and begins:
+
+    Load: on time
+    Done: 2027-01-09 16:00
+    May then drive: 105 minutes (1h45m)
+
+**The load** is CSV, read like the log, with the columns `status`, `minutes`, `not_before` and `due`. Each row is a step, and they're done in order. The status is any but `unlogged`, and the minutes are from 1 to 366 days' worth. Either time may be empty or already past. The driver waits off duty until `not_before`, and a step is late by however long it ends after `due`. A late load still exits with 0. A load with no steps, or whose plan ends after the year 9997, is bad input.
+
+**A plan has this shape:**
+- Planned time counts as logged time would, under every limit.
+- Driving goes on until the step ends or no minutes are left. Other steps are never interrupted.
+- One rest is added wherever there's driving to do and no minutes are left. One may also be added just before a step of driving or other work, after any wait, if the driver is already resting.
+- An added rest is one that a report would suggest at that moment, or just enough time off duty to complete a reset or a restart. Before driving, it has to leave at least a minute.
+
+Of all such plans, you get the one with the fewest late minutes, summed over the steps, and then the one that's done soonest. A tie goes by the first place where they differ: no rest beats a rest, a shorter beats a longer, and off duty beats the berth.
+
+**A plan of another shape may do better,** such as one that stops before the minutes run out, or waits in the berth. So `Load: late` doesn't mean that the load can't be on time.
+
+**A load with too many plans to weigh is refused,** as bad input. The limit is 5 million partial plans for a load with up to 60 hours of driving, and 2 million for a longer one. A partial plan counts as several if the week is very long, or if there are very many steps or open pairings. Reaching the limit can take 20 seconds and over a gigabyte of memory. With the example policy, ten steps with 60 hours of driving usually take well under a second, and the hardest such load that we could find takes 1.3 million partial plans and 3 seconds. Loads of 100 hours are usually planned too.
 
 [NOTES.md](NOTES.md) has the finer rules, and the owner's answers to the questions that the spec left open.
 
@@ -63,7 +87,9 @@ fn main() {
 
 A report has the two lists as `violations` and `possible_violations`, so look at both to see whether any limit was passed.
 
-To try out a plan a step at a time, use `hours.Replay` ([src/replay.stet](src/replay.stet)). Its `violations()` has both kinds together, and `divided_violations()` tells them apart.
+`hours.plan(rules, log, steps, past)` plans a load from a list of `Step`, or fails with a `PlanError`. Each of the plan's `stretches` has the start, end and status of an entry for the log.
+
+To try out a plan of your own a step at a time, use `hours.Replay` ([src/replay.stet](src/replay.stet)). Its `violations()` has both kinds together, and `divided_violations()` tells them apart.
 
 ## What's proved, and what's tested
 
@@ -78,10 +104,15 @@ To try out a plan a step at a time, use `hours.Replay` ([src/replay.stet](src/re
 - Every suggested rest promises more minutes than the driver has now, and the best one promises the most of those listed.
 
 **Proved of later reports** ([promises.stet](promises.stet)):
-- If the next entry drives the reported minutes, or fewer, the same minutes are over the same limits as before. With no unlogged time, the list of violations is just what it was. The minutes that were driven are never in either list, whatever is logged after them.
+- If the next entry drives the reported minutes, or fewer, both lists are just what they were, with unlogged time or without. The minutes that were driven are never in either list, whatever is logged after them.
 - One minute more is never free. Under every preference, the next report shows a minute over a limit that wasn't shown over it before, in one list or the other.
 - That very minute is shown over the limit that was named, with one exception: under `fewest_violations`, a minute over the driving or workday limit may change which rests are paired instead (question 9 in [NOTES.md](NOTES.md)).
 - If the next entry is a suggested rest, it gives the minutes that it promised.
+
+**Proved of `hours.plan`,** whenever it gives a plan ([hours.stet](hours.stet), [promises.stet](promises.stet)):
+- If the plan is logged as given, none of its driving is in either list in the next report, and that report has the minutes that the plan promised.
+- It runs without a gap from the end of the log to `done`. It has every step in full, in order and in its own status, and none before its `not_before`. All else in it is rest. That the search reached the last step is checked on every call.
+- It's on time just when no step goes on after it's due.
 
 **Proved in terms of the log alone,** as a check on the rulebook ([harms.stet](harms.stet)):
 - Only a minute that was logged as driving can be in either list.
@@ -94,8 +125,10 @@ To try out a plan a step at a time, use `hours.Replay` ([src/replay.stet](src/re
 **Only tested:**
 - That the pairs are the ones that the preference picks, from all the pairings that keep legal minutes legal (question 3 in [NOTES.md](NOTES.md)). The proof shows only that they're the best of those that the replay has kept, so it wouldn't notice a pair that was missed. They're compared with a slow model that tries every pairing, on 25,000 random policies and logs.
 - That the two lists are told apart by the pairs that the preference would pick with the unlogged time in the berth. They're compared with the same model, on 4,000 logs.
+- That the plan has the shape above, and is the best of that shape. It's compared with a slow model that lists every plan, on 11,000 random policies, logs and loads.
+- That a load is refused only for the reasons above, how long planning takes, and each step's line under `Due times`.
 - That when one minute too many changes the pairs, the minutes in violation add up to just one more than before.
 - That no better rest than those suggested is missed.
 - Which limit is named in a tie, the order of each list, that every limit and gap is listed, and that violations which touch are joined within each list.
 - That nothing panics. The proofs are about the reports that are returned.
-- Reading the files and options, and wording the report.
+- Reading the files and options, and wording the report and the plan.
