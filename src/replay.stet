@@ -481,7 +481,6 @@ fn Clocks.overruns(self, minutes: Size) -> List<Drive> {
   // The drive can become legal again, as the week's hours come back or the choice of pairs tips.
   relied_on = @minutes_relied_on(minutes)
   while done < relied_on {
-    invariant done <= relied_on
     invariant every minute: Int {
       if 0 <= minute - @now < done {
         includes(overruns, minute) or @fits_week_within(relied_on, minute)

@@ -268,7 +268,6 @@ pub proof fn recut_keeps_rests(cut: Timeline, whole: Timeline, taken: Rest) {
   claim cut.has_work_after(taken) == whole.has_work_after(taken)
 
   recut_keeps_runs(cut, whole, :rest)
-  recut_keeps_runs(cut, whole, :sleep)
   if cut is :goes_on(before, _, minutes) {
     recut_keeps_rests(before, whole.without_last(minutes), taken)
   }

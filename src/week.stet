@@ -79,8 +79,10 @@ pub fn Week.end_of_last_allowed(self, minutes: Size) -> Size {
   while done < minutes {
     invariant 0 <= end <= done <= minutes and ahead.is_after(self, done, is_work: true)
 
-    // So far, the minute before `end` is allowed, and none after it is.
+    // So far, the minute before `end` is allowed.
     invariant end == 0 or not @is_full_after(end - 1)
+
+    // None after it is.
     invariant every later in end..done { @is_full_after(later) }
 
     today = min(minutes - done, ahead.until_tomorrow)
