@@ -1,10 +1,10 @@
 # Notes
 
 ## Open questions
-11. **Should legal driving stay harmless after the driver stops?** The ticket asks that both lists stay as they were after the reported minutes, with no more change to the sorting than that needs. Leaving out just the legal driving at the very end of a log would do that, but the minute would then move as soon as the driver logged anything else. So legal driving is discounted wherever it is in the log (question 10). A log is sorted as before unless it has a legal minute that would have been over a limit with the gaps in the berth.
+12. **What if rounding a rest up changes what it gives?** The workday can keep running through the extra minutes, so a rounded rest may give less than the exact one, or nothing. Rule 7 has to hold, so each rest is judged at its rounded length: it promises what that length gives, and is listed only if that still helps. Where it now falls short, a longer rest is listed that wouldn't have been needed, and may be the best. With the US limits and 15, a break of 0h23m that would leave just 8h00m of the workday becomes 0h30m for 7h53m, and a reset is then the best rest. The alternative is to round only the rests that would be listed without the setting, but that can leave a driver who is out of time with no rest to take.
 
 ## Settled questions
-The owner has settled all ten of these. SPEC.md is a short brief. Where it's silent, the program follows the shape of the US hours-of-service rules, with every number taken from the company's policy.
+The owner has settled all eleven of these. SPEC.md is a short brief. Where it's silent, the program follows the shape of the US hours-of-service rules, with every number taken from the company's policy.
 
 1. **What does a gap count as?** SPEC.md only says that it isn't rest. It counts as driving against every limit, since it may have been. A gap isn't reported as a violation itself, but the driving after it can be. A minute that's over a limit is listed as a violation if it would be over that same limit even had all unlogged time been spent in the berth, and otherwise as a possible violation.
 2. **What came before the log?** It's a gap too, unless the caller says that the driver started rested. So by default every limit starts used up, until the log shows the rest that renews it, and driving before then is over that limit. It's listed by the same rule as for any other gap.
@@ -16,6 +16,7 @@ The owner has settled all ten of these. SPEC.md is a short brief. Where it's sil
 8. **Does the week roll by the day or by the minute?** By the day. Days are 24 hours long, at a fixed offset from UTC, so they don't follow daylight saving time.
 9. **May driving alone change which rests are paired?** Yes, under `fewest_violations`. A driver who goes past a limit can reach a minute at which another pairing has no more violations, and more time. The stated preference still decides which minute is blamed, so the report then shows that pairing's earlier violation, and not this minute. But the minute is never free (rule 2).
 10. **May legal driving move an earlier minute to the other list?** No. With its gaps in the berth, a log can have other pairs and less time left, so a drive that was legal can be over a limit there. Those minutes use up the limits there, but aren't held against any pairing.
+11. **Should legal driving stay harmless after the driver stops?** Yes. It's discounted as question 10 says wherever it is in the log, and not just at the end.
 
 ## Rules that must always hold
 1. If I drive the minutes that I was told I have, they're in neither list of violations, then or later, and the drive leaves both lists just as they were.
@@ -27,6 +28,8 @@ The owner has settled all ten of these. SPEC.md is a short brief. Where it's sil
 7. If I take a rest that was suggested, I get the minutes that it promised.
 8. If I log a plan as given, none of its driving is in either list of violations, and I end with the minutes that it promised.
 9. A plan has every step in full and in order, none too early, and says "on time" only if none is late.
+10. Every rest that's suggested, or added to a plan, is a multiple of `rest_rounding_minutes`.
+11. That setting never changes the minutes that I may drive now, either list of violations, or the paired rests.
 
 ## Other rules
 - A rest is an unbroken run of `off_duty` and `sleeper`, in any mix. The whole of a paired rest is left out of the workday, though only its longest unbroken stretch in the berth counts as sleep.
@@ -46,7 +49,7 @@ The owner has settled all ten of these. SPEC.md is a short brief. Where it's sil
 - Every length in a policy is from 1 minute to 366 days, and every time is in the years 1 to 9997.
 - A policy is refused if it has an unknown name, a restart shorter than its reset, a break longer than its reset, `other_minutes` above `sleeper_minutes`, or a week that could never be filled.
 - A driver is "already resting" if the last minute, logged or planned, was off duty or in the berth. After a gap up to `--now`, they aren't.
-- A plan adds at most one rest in any one place. A rest that completes a reset or a restart counts the rest that's under way, including the reset that `--starts-rested` stands for.
+- A plan adds at most one rest in any one place. A rest that completes a reset or a restart counts the rest that's under way, including the reset that `--starts-rested` stands for. Only the part that's added is rounded.
 - A step that ends just at its due time is on time. A due time may be before the step's `not_before`.
 - A step's minutes are written in digits alone.
 - A plan has to be fit to log, so its year 9997 ends in UTC, as a log's does. If the best plan ends later, the load is refused, and no other plan is offered.
