@@ -26,6 +26,7 @@ pub type Preference = policy.Preference
 pub type Length = policy.Length
 pub type Days = policy.Days
 pub type MinuteOfDay = policy.MinuteOfDay
+pub type Rounding = policy.Rounding
 
 // The driver's log.
 pub type DutyLog = duty_log.DutyLog

@@ -101,6 +101,25 @@ test "logging the reported minutes as driving leaves the violations as they were
   expect after.minutes_left == 0 and after.binding_limit == before.binding_limit
 }
 
+test "rounding changes nothing in a report but its rests, which give what they promise" {
+  seed = each(0..2000)
+  given = each(scene(seed), patchy_scene(seed))
+  past = if given.starts_rested { Past.rested } else { Past.unknown }
+  entries = entries_of(given)
+  if entries.is_empty() { return }
+
+  rules = given.rounded(seed).rules
+  exact = report(given.rules, DutyLog.of(entries), past)
+  rounded = report(rules, DutyLog.of(entries), past)
+  expect Report { ..rounded, rest_options: exact.rest_options, best_rest: exact.best_rest } == exact
+  expect rounded.rest_options.is_empty() == exact.rest_options.is_empty()
+  for option in rounded.rest_options {
+    taken = Entry { start: exact.now, end: exact.now + option.minutes, status: option.status }
+    expect option.minutes % rules.rest_rounding_minutes == 0
+    expect report(rules, DutyLog.of(entries + [taken]), past).minutes_left == option.minutes_left
+  }
+}
+
 test "a plan that's logged as given adds no violation, and leaves the minutes that it promised" {
   seed = each(0..2000)
   given = if each(true, false) { scene(seed) } else { patchy_scene(seed) }

@@ -9,6 +9,9 @@ pub data RestOption { status: Status, minutes: Size, minutes_left: Size, binding
 // Lists each rest that leaves more time than any shorter one would, shortest first, up to the one
 // that leaves the driver as well off as a fresh one. The berth is listed only where it beats time
 // off duty. Time off duty is compared only with itself, for a driver who can't use the berth.
+//
+// A rest is rounded before it's tried, since the extra minutes can change what it gives. Lengths
+// that round to the same one are listed once, as the second try does no better than the first.
 pub fn rest_options(driver: Replay) -> List<RestOption> {
   // Every rest that's suggested helps.
   claim every option in result {
@@ -23,12 +26,14 @@ pub fn rest_options(driver: Replay) -> List<RestOption> {
 
   now = driver.minutes_left()
   enough = driver.rules().smallest_limit()
+  rounding = driver.rules().rest_rounding_minutes
   var options = List<RestOption>(), best_off_duty = now, best = now
-  for minutes in driver.rests_worth_trying() {
+  for exact in driver.rests_worth_trying() {
     invariant now <= best_off_duty <= best
 
     if best_off_duty >= enough { break }
 
+    minutes = exact.round_up(rounding)
     off_duty = try_rest(driver, :off_duty, minutes)
     if off_duty.minutes_left > best_off_duty {
       options.push(off_duty)

@@ -881,3 +881,275 @@ test "a step of rest is lengthened to end a pair, on a line of its own" with sce
     """
   expect_with_load(log, load, CommandResult { stdout: "{output}\n" })
 }
+
+// The example policy, with `rounding` as the JSON for its setting.
+fn expect_with_rounding(rounding: Str, log: Str, expected: CommandResult) {
+  policy = example_policy.replace(`"week"`, `"rest_rounding_minutes": ` + rounding + `, "week"`)
+  files = [("policy", policy[..]), ("log", log)]
+  scenarios.run(main, autostart: false, files: files.map(x => (x.0, x.1.bytes)), () => {
+    expect run_command("policy log --starts-rested") == expected
+  })
+}
+
+test "a rounding that isn't a whole number from 1 to 60 is refused by name" with scenarios {
+  (rounding, reason) = each(
+    ("0", "must be 1 to 60"),
+    ("61", "must be 1 to 60"),
+    ("-15", "must be 1 to 60"),
+    ("7.5", "must be a whole number"),
+    (`"15"`, "must be a whole number"),
+    ("null", "is null"),
+  )
+  log = "start,end,status\n2027-01-04T06:00-06:00,2027-01-04T07:00-06:00,driving\n"
+  expect_with_rounding(rounding, log, refused("policy: \"rest_rounding_minutes\": {reason}"))
+}
+
+test "a break and a reset are rounded up from now" with scenarios {
+  log = """
+    start,end,status
+    2027-01-04T06:00-06:00,2027-01-04T06:30-06:00,on_duty
+    2027-01-04T06:30-06:00,2027-01-04T11:30-06:00,driving
+    2027-01-04T11:30-06:00,2027-01-04T11:37-06:00,off_duty
+    """
+  report = """
+    As of 2027-01-04 11:37 (all times are UTC-06:00)
+    May drive: 180 minutes (3h00m)
+    Binds first: break
+    Best rest: 10h00m off duty, for 8h00m of driving (break limit)
+
+    Left under each limit:
+      week: 64h30m
+      workday: 8h23m
+      driving: 6h00m
+      break: 3h00m
+
+    Rests that would help, counted from now:
+      0h30m off duty, for 6h00m of driving (driving limit)
+      10h00m off duty, for 8h00m of driving (break limit)
+
+    Hours that come back to the week:
+      2027-01-12 00:00: 5h30m, making 70h00m
+
+    Violations: none
+
+    Possible violations, which depend on unlogged time: none
+
+    Paired rests: none
+
+    Gaps, counted as driving: none
+    """
+  expect_with_rounding("15", log, CommandResult { stdout: "{report}\n" })
+}
+
+test "a rounding of 1 leaves them to the minute" with scenarios {
+  log = """
+    start,end,status
+    2027-01-04T06:00-06:00,2027-01-04T06:30-06:00,on_duty
+    2027-01-04T06:30-06:00,2027-01-04T11:30-06:00,driving
+    2027-01-04T11:30-06:00,2027-01-04T11:37-06:00,off_duty
+    """
+  report = """
+    As of 2027-01-04 11:37 (all times are UTC-06:00)
+    May drive: 180 minutes (3h00m)
+    Binds first: break
+    Best rest: 9h53m off duty, for 8h00m of driving (break limit)
+
+    Left under each limit:
+      week: 64h30m
+      workday: 8h23m
+      driving: 6h00m
+      break: 3h00m
+
+    Rests that would help, counted from now:
+      0h23m off duty, for 6h00m of driving (driving limit)
+      9h53m off duty, for 8h00m of driving (break limit)
+
+    Hours that come back to the week:
+      2027-01-12 00:00: 5h30m, making 70h00m
+
+    Violations: none
+
+    Possible violations, which depend on unlogged time: none
+
+    Paired rests: none
+
+    Gaps, counted as driving: none
+    """
+  expect_with_rounding("1", log, CommandResult { stdout: "{report}\n" })
+}
+
+test "a rest in the berth is rounded too" with scenarios {
+  log = """
+    start,end,status
+    2027-01-04T06:00-06:00,2027-01-04T07:00-06:00,on_duty
+    2027-01-04T07:00-06:00,2027-01-04T11:00-06:00,driving
+    2027-01-04T11:00-06:00,2027-01-04T14:07-06:00,off_duty
+    2027-01-04T14:07-06:00,2027-01-04T21:07-06:00,driving
+    2027-01-04T21:07-06:00,2027-01-04T21:59-06:00,sleeper
+    """
+  report = """
+    As of 2027-01-04 21:59 (all times are UTC-06:00)
+    May drive: 0 minutes (0h00m)
+    Binds first: workday
+    Best rest: 9h15m off duty, for 8h00m of driving (break limit)
+
+    Left under each limit:
+      week: 58h00m
+      workday: 0h00m
+      driving: 0h00m
+      break: 8h00m
+
+    Rests that would help, counted from now:
+      6h15m in the sleeper berth, for 4h00m of driving (driving limit)
+      9h15m off duty, for 8h00m of driving (break limit)
+
+    Hours that come back to the week:
+      2027-01-12 00:00: 12h00m, making 70h00m
+
+    Violations:
+      2027-01-04 20:00 to 2027-01-04 21:07 (1h07m): over the workday limit
+
+    Possible violations, which depend on unlogged time: none
+
+    Paired rests: none
+
+    Gaps, counted as driving: none
+    """
+  expect_with_rounding("15", log, CommandResult { stdout: "{report}\n" })
+}
+
+test "two rests that round to the same length are listed once" with scenarios {
+  log = """
+    start,end,status
+    2027-01-04T06:00-06:00,2027-01-04T14:00-06:00,driving
+    2027-01-04T14:00-06:00,2027-01-04T14:45-06:00,on_duty
+    2027-01-04T14:45-06:00,2027-01-05T06:00-06:00,off_duty
+    2027-01-05T06:00-06:00,2027-01-05T14:00-06:00,driving
+    2027-01-05T14:00-06:00,2027-01-05T14:45-06:00,on_duty
+    2027-01-05T14:45-06:00,2027-01-06T06:00-06:00,off_duty
+    2027-01-06T06:00-06:00,2027-01-06T14:00-06:00,driving
+    2027-01-06T14:00-06:00,2027-01-06T14:45-06:00,on_duty
+    2027-01-06T14:45-06:00,2027-01-07T06:00-06:00,off_duty
+    2027-01-07T06:00-06:00,2027-01-07T14:00-06:00,driving
+    2027-01-07T14:00-06:00,2027-01-07T14:45-06:00,on_duty
+    2027-01-07T14:45-06:00,2027-01-08T06:00-06:00,off_duty
+    2027-01-08T06:00-06:00,2027-01-08T14:00-06:00,driving
+    2027-01-08T14:00-06:00,2027-01-08T14:45-06:00,on_duty
+    2027-01-08T14:45-06:00,2027-01-09T06:00-06:00,off_duty
+    2027-01-09T06:00-06:00,2027-01-09T14:00-06:00,driving
+    2027-01-09T14:00-06:00,2027-01-09T14:45-06:00,on_duty
+    2027-01-09T14:45-06:00,2027-01-10T06:00-06:00,off_duty
+    2027-01-10T06:00-06:00,2027-01-10T14:00-06:00,driving
+    2027-01-10T14:00-06:00,2027-01-10T14:50-06:00,on_duty
+    2027-01-10T14:50-06:00,2027-01-11T14:40-06:00,off_duty
+    2027-01-11T14:40-06:00,2027-01-11T22:40-06:00,driving
+    """
+  report = """
+    As of 2027-01-11 22:40 (all times are UTC-06:00)
+    May drive: 0 minutes (0h00m)
+    Binds first: break
+    Best rest: 10h00m off duty, for 8h00m of driving (break limit)
+
+    Left under each limit:
+      week: 0h40m
+      workday: 6h00m
+      driving: 3h00m
+      break: 0h00m
+
+    Rests that would help, counted from now:
+      1h00m off duty, for 3h00m of driving (driving limit)
+      10h00m off duty, for 8h00m of driving (break limit)
+
+    Hours that come back to the week:
+      2027-01-12 00:00: 8h45m, making 9h25m
+      2027-01-13 00:00: 8h45m, making 18h10m
+      2027-01-14 00:00: 8h45m, making 26h55m
+      2027-01-15 00:00: 8h45m, making 35h40m
+      2027-01-16 00:00: 8h45m, making 44h25m
+      2027-01-17 00:00: 8h45m, making 53h10m
+      2027-01-18 00:00: 8h50m, making 62h00m
+      2027-01-19 00:00: 8h00m, making 70h00m
+
+    Violations: none
+
+    Possible violations, which depend on unlogged time: none
+
+    Paired rests: none
+
+    Gaps, counted as driving: none
+    """
+  expect_with_rounding("60", log, CommandResult { stdout: "{report}\n" })
+}
+
+test "the rest of a restart is rounded" with scenarios {
+  log = """
+    start,end,status
+    2027-01-04T06:00-06:00,2027-01-04T07:00-06:00,on_duty
+    2027-01-04T07:00-06:00,2027-01-04T13:00-06:00,driving
+    2027-01-04T13:00-06:00,2027-01-04T13:30-06:00,off_duty
+    2027-01-04T13:30-06:00,2027-01-04T18:00-06:00,driving
+    2027-01-04T18:00-06:00,2027-01-04T19:00-06:00,on_duty
+    2027-01-04T19:00-06:00,2027-01-05T06:00-06:00,off_duty
+    2027-01-05T06:00-06:00,2027-01-05T07:00-06:00,on_duty
+    2027-01-05T07:00-06:00,2027-01-05T13:00-06:00,driving
+    2027-01-05T13:00-06:00,2027-01-05T13:30-06:00,off_duty
+    2027-01-05T13:30-06:00,2027-01-05T18:00-06:00,driving
+    2027-01-05T18:00-06:00,2027-01-05T19:00-06:00,on_duty
+    2027-01-05T19:00-06:00,2027-01-06T06:00-06:00,off_duty
+    2027-01-06T06:00-06:00,2027-01-06T07:00-06:00,on_duty
+    2027-01-06T07:00-06:00,2027-01-06T13:00-06:00,driving
+    2027-01-06T13:00-06:00,2027-01-06T13:30-06:00,off_duty
+    2027-01-06T13:30-06:00,2027-01-06T18:00-06:00,driving
+    2027-01-06T18:00-06:00,2027-01-06T19:00-06:00,on_duty
+    2027-01-06T19:00-06:00,2027-01-07T06:00-06:00,off_duty
+    2027-01-07T06:00-06:00,2027-01-07T07:00-06:00,on_duty
+    2027-01-07T07:00-06:00,2027-01-07T13:00-06:00,driving
+    2027-01-07T13:00-06:00,2027-01-07T13:30-06:00,off_duty
+    2027-01-07T13:30-06:00,2027-01-07T18:00-06:00,driving
+    2027-01-07T18:00-06:00,2027-01-07T19:00-06:00,on_duty
+    2027-01-07T19:00-06:00,2027-01-08T06:00-06:00,off_duty
+    2027-01-08T06:00-06:00,2027-01-08T07:00-06:00,on_duty
+    2027-01-08T07:00-06:00,2027-01-08T13:00-06:00,driving
+    2027-01-08T13:00-06:00,2027-01-08T13:30-06:00,off_duty
+    2027-01-08T13:30-06:00,2027-01-08T18:00-06:00,driving
+    2027-01-08T18:00-06:00,2027-01-08T19:00-06:00,on_duty
+    2027-01-08T19:00-06:00,2027-01-09T06:00-06:00,off_duty
+    2027-01-09T06:00-06:00,2027-01-09T07:00-06:00,on_duty
+    2027-01-09T07:00-06:00,2027-01-09T13:00-06:00,driving
+    2027-01-09T13:00-06:00,2027-01-09T13:30-06:00,off_duty
+    2027-01-09T13:30-06:00,2027-01-09T14:00-06:00,driving
+    2027-01-09T14:00-06:00,2027-01-10T00:17-06:00,off_duty
+    """
+  report = """
+    As of 2027-01-10 00:17 (all times are UTC-06:00)
+    May drive: 0 minutes (0h00m)
+    Binds first: week
+    Best rest: 24h00m off duty, for 8h00m of driving (break limit)
+
+    Left under each limit:
+      week: 0h00m
+      workday: 14h00m
+      driving: 11h00m
+      break: 8h00m
+
+    Rests that would help, counted from now:
+      24h00m off duty, for 8h00m of driving (break limit)
+
+    Hours that come back to the week:
+      2027-01-12 00:00: 12h30m, making 12h30m
+      2027-01-13 00:00: 12h30m, making 25h00m
+      2027-01-14 00:00: 12h30m, making 37h30m
+      2027-01-15 00:00: 12h30m, making 50h00m
+      2027-01-16 00:00: 12h30m, making 62h30m
+      2027-01-17 00:00: 7h30m, making 70h00m
+
+    Violations: none
+
+    Possible violations, which depend on unlogged time: none
+
+    Paired rests: none
+
+    Gaps, counted as driving: none
+    """
+  expect_with_rounding("30", log, CommandResult { stdout: "{report}\n" })
+}

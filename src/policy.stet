@@ -10,6 +10,7 @@ pub const max_minutes = max_days * minutes_per_day
 pub type Length = Int where 1 <= it <= max_minutes
 pub type Days = Int where 1 <= it <= max_days
 pub type MinuteOfDay = Int where 0 <= it < minutes_per_day
+pub type Rounding = Int where 1 <= it <= 60
 
 // The minutes that are left of a limit, which go below 0 once it's overdrawn.
 pub type Balance = Int where it <= max_minutes
@@ -22,6 +23,7 @@ pub data Policy {
   week: WeekRule,
   breaks: BreakRule? = none,
   split: SplitRule? = none,
+  rest_rounding_minutes: Rounding = 1,  // Rests are suggested and planned in multiples of this.
 }
   where (week.restart_minutes else reset_minutes) >= reset_minutes,
     "a restart can't be shorter than a reset",

@@ -140,6 +140,13 @@ pub fn Scene.load(self, seed: Int, stints: Int) -> List<Step> {
   steps
 }
 
+// The same scene with its rests rounded, to a length that's seldom a whole number of long ticks.
+pub fn Scene.rounded(self, seed: Int) -> Scene {
+  var rng = random.new(u64(seed) << 32), given = self
+  given.rules.rest_rounding_minutes = between(edit rng, 2, if @tick == 1 { 7 } else { 60 })
+  given
+}
+
 pub fn Scene.replay(self) -> Replay {
   var driver = if @starts_rested {
     Replay.rested(@rules, 0)

@@ -22,6 +22,8 @@ pub const us = Policy {
   split: us_split,
 }
 
+pub const us_in_quarters = Policy { ..us, rest_rounding_minutes: 15 }
+
 pub fn in_minutes(length: Duration) -> Int { length.seconds() / 60 }
 
 // Replays the steps for a driver who is rested at minute 0, which is a midnight.
