@@ -122,7 +122,8 @@ test "rounding changes nothing in a report but its rests, which give what they p
 
 test "a plan that's logged as given adds no violation, and leaves the minutes that it promised" {
   seed = each(0..2000)
-  given = if each(true, false) { scene(seed) } else { patchy_scene(seed) }
+  exact = if each(true, false) { scene(seed) } else { patchy_scene(seed) }
+  given = each(exact, exact.rounded(seed))
   past = if given.starts_rested { Past.rested } else { Past.unknown }
   entries = entries_of(given)
   if entries.is_empty() { return }
@@ -134,6 +135,9 @@ test "a plan that's logged as given adds no violation, and leaves the minutes th
   after = report(given.rules, DutyLog.of(entries + logged), past)
   expect after.now == planned.done and after.minutes_left == planned.minutes_left
   expect (after.violations + after.possible_violations).all(each => each.end <= log.end())
+  for rest in planned.stretches.filter(each => each.purpose == :rest) {
+    expect (rest.end - rest.start) % given.rules.rest_rounding_minutes == 0
+  }
 
   var due_times = List<DueTime>()
   for at, step in steps {

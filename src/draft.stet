@@ -74,7 +74,8 @@ fn pauses(driver: Replay) -> List<Pause> {
   var all = forecast.rest_options(driver)
     .map(each => { Pause { status: each.status, minutes: each.minutes } })
 
-  for minutes in driver.minutes_to_full_rests() {
+  for exact in driver.minutes_to_full_rests() {
+    minutes = exact.round_up(driver.rules().rest_rounding_minutes)
     if minutes > 0 { all.push_unique(Pause { status: :off_duty, minutes }) }
   }
 

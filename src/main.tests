@@ -476,8 +476,8 @@ test "driving the reported minutes turns no possible violation into a violation"
 }
 
 // Runs the tool on the log and the load with the example policy, for a driver who started rested.
-fn expect_with_load(log: Str, load: Str, expected: CommandResult) {
-  files = [("policy", example_policy), ("log", log), ("load", load)]
+fn expect_with_load(log: Str, load: Str, expected: CommandResult, policy: Str = example_policy) {
+  files = [("policy", policy), ("log", log), ("load", load)]
   scenarios.run(main, autostart: false, files: files.map(x => (x.0, x.1.bytes)), () => {
     expect run_command("policy log --starts-rested --load load") == expected
   })
@@ -883,8 +883,12 @@ test "a step of rest is lengthened to end a pair, on a line of its own" with sce
 }
 
 // The example policy, with `rounding` as the JSON for its setting.
+fn policy_with_rounding(rounding: Str) -> Text {
+  example_policy.replace(`"week"`, `"rest_rounding_minutes": ` + rounding + `, "week"`)
+}
+
 fn expect_with_rounding(rounding: Str, log: Str, expected: CommandResult) {
-  policy = example_policy.replace(`"week"`, `"rest_rounding_minutes": ` + rounding + `, "week"`)
+  policy = policy_with_rounding(rounding)
   files = [("policy", policy[..]), ("log", log)]
   scenarios.run(main, autostart: false, files: files.map(x => (x.0, x.1.bytes)), () => {
     expect run_command("policy log --starts-rested") == expected
@@ -1152,4 +1156,60 @@ test "the rest of a restart is rounded" with scenarios {
     Gaps, counted as driving: none
     """
   expect_with_rounding("30", log, CommandResult { stdout: "{report}\n" })
+}
+
+test "a plan's rest is rounded though the load is then late, and its wait isn't" with scenarios {
+  log = """
+    start,end,status
+    2027-01-04T06:00-06:00,2027-01-04T06:30-06:00,on_duty
+    2027-01-04T06:30-06:00,2027-01-04T14:30-06:00,driving
+    2027-01-04T14:30-06:00,2027-01-04T15:00-06:00,off_duty
+    2027-01-04T15:00-06:00,2027-01-04T18:00-06:00,driving
+    2027-01-04T18:00-06:00,2027-01-04T18:07-06:00,off_duty
+    """
+  load = """
+    status,minutes,not_before,due
+    driving,247,,2027-01-05T08:10-06:00
+    on_duty,50,2027-01-05T08:50-06:00,
+    """
+  output = """
+    As of 2027-01-04 18:07 (all times are UTC-06:00)
+    May drive: 0 minutes (0h00m)
+    Binds first: driving
+    Best rest: 10h00m off duty, for 8h00m of driving (break limit)
+
+    Left under each limit:
+      week: 58h30m
+      workday: 1h53m
+      driving: 0h00m
+      break: 5h00m
+
+    Rests that would help, counted from now:
+      10h00m off duty, for 8h00m of driving (break limit)
+
+    Hours that come back to the week:
+      2027-01-12 00:00: 11h30m, making 70h00m
+
+    Violations: none
+
+    Possible violations, which depend on unlogged time: none
+
+    Paired rests: none
+
+    Gaps, counted as driving: none
+
+    Load: late
+    Done: 2027-01-05 09:40
+    May then drive: 413 minutes (6h53m)
+
+    Due times:
+      step 1: ends 2027-01-05 08:14, 0h04m late
+
+    Plan:
+      2027-01-04 18:07 to 2027-01-05 04:07 (10h00m): off_duty, rest
+      2027-01-05 04:07 to 2027-01-05 08:14 (4h07m): driving, step 1
+      2027-01-05 08:14 to 2027-01-05 08:50 (0h36m): off_duty, waiting
+      2027-01-05 08:50 to 2027-01-05 09:40 (0h50m): on_duty, step 2
+    """
+  expect_with_load(log, load, CommandResult { stdout: "{output}\n" }, policy_with_rounding("15"))
 }

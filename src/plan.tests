@@ -1,5 +1,5 @@
 import ./duty_log { Status }
-import ./samples { replayed, us }
+import ./samples { replayed, us, us_in_quarters }
 
 fn outline(plan: Plan) -> List<(Status, Duration)> {
   plan.stretches.map(each => (each.status, 1m * (each.end - each.start)))
@@ -31,6 +31,27 @@ test "a tie goes to no rest, and then to the shorter one" {
   driver = replayed(us, [(:on_duty, 1h), (:off_duty, 1h)])
   expect outline(best(driver, [Step { status: :driving, minutes: 540 }, later]))
     == [(:driving, 8h), (:off_duty, 30m), (:driving, 1h), (:off_duty, 88h + 30m), (:on_duty, 1m)]
+}
+
+test "a reset that no report suggests is rounded, and a wait or a step of rest isn't" {
+  steps = [
+    Step { status: :sleeper, minutes: 7 },
+    Step { status: :on_duty, minutes: 361, not_before: 10 * 60 + 1 },
+    Step { status: :driving, minutes: 475 },
+  ]
+  log: List<(Status, Duration)> = [(:on_duty, 10m)]
+  expect outline(best(replayed(us_in_quarters, log), steps))
+    == [(:sleeper, 7m), (:off_duty, 9h + 44m), (:off_duty, 15m), (:on_duty, 361m), (:driving, 475m)]
+}
+
+test "the rest of a restart is rounded, even if that makes the load late" {
+  log: List<(Status, Duration)> = [(:on_duty, 61h), (:off_duty, 33h + 59m)]
+  steps = [Step { status: :driving, minutes: 600, due: 105 * 60 + 30 }]
+  expect best(replayed(us, log), steps).is_on_time
+
+  rounded = best(replayed(us_in_quarters, log), steps)
+  expect outline(rounded) == [(:off_duty, 15m), (:driving, 8h), (:off_duty, 30m), (:driving, 2h)]
+  expect not rounded.is_on_time and rounded.due_times[0].to_spare == -14
 }
 
 expect best(replayed(us, []), []) fails :no_steps

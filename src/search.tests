@@ -41,7 +41,11 @@ fn Trial.with_each_rest(self) -> List<Trial> {
   rules = @driver.rules()
   var rests = forecast.rest_options(@driver).map(option => (option.status, Int(option.minutes)))
   for full in [rules.reset_minutes, rules.week.restart_minutes else rules.reset_minutes] {
-    if full > @resting { rests.push_unique((:off_duty, full - @resting)) }
+    if full <= @resting { continue }
+
+    var minutes = full - @resting
+    while minutes % rules.rest_rounding_minutes != 0 { minutes += 1 }
+    rests.push_unique((:off_duty, minutes))
   }
 
   rests.map(((status, minutes)) => {
@@ -100,6 +104,13 @@ test "so it is among rival pairings, resets that pair, and weeks that run out" {
   seed = each(0..2000)
   given = each(contested_scene(seed), overnight_scene(seed), overworked_scene(seed))
   expect_the_best_of_all_plans(given, given.load(seed, stints: 6))
+}
+
+test "so it is when rests are rounded" {
+  set_time_limit(120s)
+  seed = each(0..1000)
+  given = each(scene(seed), contested_scene(seed), overnight_scene(seed), overworked_scene(seed))
+  expect_the_best_of_all_plans(given.rounded(seed), given.load(seed, stints: 6))
 }
 
 test "the search gives up at its limit, and doesn't guess" {
