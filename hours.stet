@@ -139,6 +139,9 @@ pub fn report(rules: Policy, log: DutyLog, past: Past = :unknown) -> Report {
     }
   }
 
+  // Each is a multiple of the policy's rounding.
+  claim every option in result.rest_options { option.minutes % rules.rest_rounding_minutes == 0 }
+
   driver = replay_log(rules, log, past)
   rest_options = forecast.rest_options(driver)
   violations = driver.divided_violations()
@@ -171,6 +174,11 @@ pub fn plan(rules: Policy, log: DutyLog, steps: [Step], past: Past = :unknown) -
   // It's on time just when no step goes on after it's due.
   claim if succeeds {
     result.is_on_time == not any each in result.stretches { draft.is_late(each, steps) }
+  }
+
+  // Each rest that it adds is a multiple of the policy's rounding.
+  claim if succeeds {
+    draft.rests_are_round(result.stretches, rules.rest_rounding_minutes)
   }
 
   planning.best(replay_log(rules, log, past), steps)

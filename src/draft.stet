@@ -2,6 +2,7 @@
 import ./duty_log { Status }
 import ./forecast
 import ./load { Step }
+import ./policy { Rounding }
 import ./replay { Replay }
 import ./schedule { Schedule, Stretch }
 
@@ -22,6 +23,7 @@ pub type Draft {
   claim are_in_order(@planned.stretches.items())
   claim have_done(@planned.stretches.items(), @steps, @steps_done, @minutes_done)
   claim (@minutes_late > 0) == any_is_late(@planned.stretches.items(), @steps, @steps_done)
+  claim rests_are_round(@planned.stretches.items(), @planned.first.rules().rest_rounding_minutes)
   claim if @steps.get(@steps_done)?.not_before is some(start) {
     start <= @planned.driver.past.end()
   }
@@ -50,6 +52,8 @@ pub fn Draft.steps_left(self) -> [Step] { @steps[@steps_done..] }
 
 // Returns the rests that may be added here, in the order that settles a tie. None is for no rest.
 pub fn Draft.choices(self) -> List<Pause?> {
+  claim every choice in result { is_round(choice, @driver()) }
+
   status = @steps[@steps_done].status
   var choices: List<Pause?> = if @needs_rest() { [] } else { [none] }
   for pause in pauses(@driver()) {
@@ -71,6 +75,8 @@ fn Draft.may_rest(self) -> Bool {
 
 // Returns the rests that a report would suggest, and those that complete a reset or a restart.
 fn pauses(driver: Replay) -> List<Pause> {
+  claim every pause in result { is_round(pause, driver) }
+
   var all = forecast.rest_options(driver)
     .map(each => { Pause { status: each.status, minutes: each.minutes } })
 
@@ -84,6 +90,8 @@ fn pauses(driver: Replay) -> List<Pause> {
 
 // Takes one of the choices, and goes on to the next place where there's one to make.
 pub fn Draft.advance(edit self, choice: Pause?) {
+  proved require is_round(choice, @driver())
+
   claim @steps == old @steps and identical(@planned.first, old @planned.first)
 
   if choice is some(pause) { @planned.add(pause.status, pause.minutes, :rest) }

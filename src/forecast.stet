@@ -18,6 +18,8 @@ pub fn rest_options(driver: Replay) -> List<RestOption> {
     option.status.is_rest and option.minutes_left > driver.minutes_left()
   }
 
+  claim every option in result { option.minutes % driver.rules().rest_rounding_minutes == 0 }
+
   // It gives what it promises.
   claim every option in result {
     try_rest(driver, option.status, option.minutes) returns _

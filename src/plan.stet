@@ -44,6 +44,10 @@ pub fn best(driver: Replay, steps: [Step]) -> Plan fails PlanError {
     result.is_on_time == not any each in result.stretches { draft.is_late(each, steps) }
   }
 
+  claim if succeeds {
+    draft.rests_are_round(result.stretches, driver.rules().rest_rounding_minutes)
+  }
+
   if steps.is_empty() { fail :no_steps }
 
   // No search is needed if the steps alone take too long, and their late minutes could overflow.

@@ -16,6 +16,7 @@ pub type Schedule {
 }
   claim run_between(@stretches.items(), @first.past.end(), @driver.past.end())
   claim after_legal(@first, @stretches.items()) is some(last) and identical(last, @driver)
+  claim @driver.rules() == @first.rules()
 
 pub fn Schedule.new(take driver: Replay) -> Schedule {
   Schedule { first: proof_only(driver), stretches: History.new(), driver }

@@ -42,6 +42,16 @@ pub spec fn is_late(stretch: Stretch, steps: [Step]) -> Bool {
   stretch.purpose is :step(number) and steps.get(number - 1)?.due is some(due) and stretch.end > due
 }
 
+pub spec fn rests_are_round(stretches: [Stretch], rounding: Rounding) -> Bool {
+  every each in stretches {
+    if each.purpose is :rest { (each.end - each.start) % rounding == 0 }
+  }
+}
+
+pub spec fn is_round(choice: Pause?, driver: Replay) -> Bool {
+  if choice is some(pause) { pause.minutes % driver.rules().rest_rounding_minutes == 0 }
+}
+
 // Whether the stretches have the first `count` steps in full, this much of the next, and no more.
 spec fn have_done(stretches: [Stretch], steps: [Step], count: Int, minutes: Int) -> Bool {
   (every each in stretches {
