@@ -122,6 +122,27 @@ spec fn Report.gives_what_was_promised(self, before: Report, taken: Entry) -> Bo
   }
 }
 
+// The rounding of rests never changes the minutes left, the pairs, or which minutes are shown over
+// which limit. With no unlogged time, both lists are just the same.
+pub proof fn rounding_changes_only_rests(rules: Policy, rounded: Policy, past: Past, log: DutyLog) {
+  require rounded.is_like(rules)
+
+  claim if report(rules, log, past) returns one and report(rounded, log, past) returns other {
+    one.minutes_left == other.minutes_left
+      and one.pairs == other.pairs
+      and not one.shows_more_than(other)
+      and not other.shows_more_than(one)
+      and if not whole_past(rules, log, past).has_gap() {
+        one.violations == other.violations and one.possible_violations == other.possible_violations
+      }
+  } by {
+    report_is_about_its_replay(rules, log, past)
+    report_is_about_its_replay(rounded, log, past)
+    logs_replay_alike(rules, rounded, past, log)
+    replay.answer_alike(replay_log(rules, log, past), replay_log(rounded, log, past))
+  }
+}
+
 // If a plan is logged as given, none of its driving is in either list, and the driver ends with the
 // minutes that it promised.
 pub proof fn logged_plan_delivers(

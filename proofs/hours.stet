@@ -355,3 +355,37 @@ proof fn planned_driving_is_clear(
     replay.cleared_is_not_blamed(driver, minute)
   }
 }
+
+proof fn entries_replay_alike(one: Replay, other: Replay, entries: [Entry]) {
+  require one.is_like(other), replayed(one, entries) returns _, replayed(other, entries) returns _
+
+  claim replayed(one, entries).is_like(replayed(other, entries))
+
+  prove replayed.given(one, entries).passes() == entries.size
+  prove replayed.given(other, entries).passes() == entries.size
+  prove every i in 0..entries.size + 1 {
+    replayed.given(one, entries)
+      .after(i).driver
+      .is_like(replayed.given(other, entries).after(i).driver)
+  } by {
+    if i > 0 {
+      replay.go_on_alike(
+        replayed.given(one, entries).after(i - 1).driver,
+        replayed.given(other, entries).after(i - 1).driver,
+        entries[i - 1].status,
+        entries[i - 1].minutes(),
+      )
+    }
+  }
+}
+
+proof fn logs_replay_alike(rules: Policy, rounded: Policy, past: Past, log: DutyLog) {
+  require rounded.is_like(rules)
+  require replay_log(rules, log, past) returns _, replay_log(rounded, log, past) returns _
+
+  claim replay_log(rules, log, past).is_like(replay_log(rounded, log, past))
+
+  (one, other) = (at_start(rules, log.start(), past), at_start(rounded, log.start(), past))
+  prove one.is_like(other)
+  entries_replay_alike(one, other, log.entries)
+}

@@ -67,3 +67,8 @@ pub fn Policy.smallest_limit(self) -> Length {
   smallest = min(min(@driving_minutes, @workday_minutes), @week.duty_minutes)
   if @breaks is some(rule) { min(smallest, rule.after_driving_minutes) } else { smallest }
 }
+
+// Whether the two policies differ in nothing but how they round rests.
+pub spec fn Policy.is_like(self, other: Policy) -> Bool {
+  Policy { ..self, rest_rounding_minutes: other.rest_rounding_minutes } == other
+}

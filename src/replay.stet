@@ -11,7 +11,7 @@ import ./violation { Divided, Drive, Limit, Violation, blames }
 import ./week { HoursBack, Week }
 import ./workday { Workday }
 
-part proofs/replay
+part proofs/replay, proofs/rounding
 
 // What a rest is worth depends on its whole length, so one that's under way is kept apart, and
 // `clocks` stays at its start until it ends. `past` is all that has been added, for claims to read.
