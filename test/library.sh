@@ -72,3 +72,21 @@ fn main() {
 END
 stet run src/main.stet > out
 printf 'false 630 120 -30\ndriving false\noff_duty true\ndriving false\nit has no steps\n' | diff - out
+
+# Rests in round lengths.
+cat > src/main.stet << 'END'
+import acme/hours { DutyLog, Entry, Policy, Rounding }
+
+const limits: [u8] = embed "policy.json"
+
+fn main() {
+  rounding: Rounding = 45
+  rules = Policy { ..Policy.from_json(limits), rest_rounding_minutes: rounding }
+  log = DutyLog.of([Entry { start: 0, end: 480, status: :driving }])
+  for each in hours.report(rules, log, past: :rested).rest_options {
+    Console.print("{each.minutes} {each.minutes_left}")
+  }
+}
+END
+stet run src/main.stet > out
+printf '45 180\n630 480\n' | diff - out

@@ -76,6 +76,16 @@ off_duty,12894,2027-01-03T16:31-06:00,2027-01-03T16:42-06:00
 END
 grep -qx 'Done: 2027-01-28 14:58' out
 
+# It's still planned with its rests rounded, whether or not the setting divides the policy's lengths.
+for rounding in 7 15; do
+  sed "s/\"week\"/\"rest_rounding_minutes\": $rounding, &/" "$policy" > rounded.json
+  "$PROGRAM" rounded.json log.csv --starts-rested --load load.csv > out
+  awk -F '[(hm]' -v rounding=$rounding '
+    /, rest$/ { rests++; if (($2 * 60 + $3) % rounding) odd++ }
+    END { exit odd || !rests }
+  ' out
+done
+
 # Very many steps are no trouble if they leave no choice.
 awk 'BEGIN { for (step = 0; step < 200000; step++) print "on_duty,10000,," }' | plan
 test "$(grep -c ': on_duty, step ' out)" = 200000
