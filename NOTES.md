@@ -1,7 +1,7 @@
 # Notes
 
 ## Open questions
-12. **What if rounding a rest up changes what it gives?** The workday can keep running through the extra minutes, so a rounded rest may give less than the exact one, or nothing. Rule 7 has to hold, so each rest is judged at its rounded length: it promises what that length gives, and is listed only if that still helps. Where it now falls short, a longer rest is listed that wouldn't have been needed, and may be the best. With the US limits and 15, a break of 0h23m that would leave just 8h00m of the workday becomes 0h30m for 7h53m, and a reset is then the best rest. The alternative is to round only the rests that would be listed without the setting, but that can leave a driver who is out of time with no rest to take.
+12. **What if rounding a rest up changes what it gives?** The workday can keep running through the extra minutes, so a rounded rest may give less than the exact one, or nothing. Rule 7 has to hold, so each rest is judged at its rounded length: it promises what that length gives, and is listed only if that still helps. Where it now falls short, a longer rest is listed that wouldn't have been needed, and may be the best. With the US limits and 15, a break of 0h23m that would leave just 8h00m of the workday becomes 0h30m for 7h53m, and a reset is then the best rest. The alternative is to round only the rests that would be listed without the setting, but the best rest would then not always be the one that leaves the most (question 7).
 
 ## Settled questions
 The owner has settled all eleven of these. SPEC.md is a short brief. Where it's silent, the program follows the shape of the US hours-of-service rules, with every number taken from the company's policy.

@@ -34,6 +34,9 @@ The report is as of the end of the log, or of a later time such as `--now 2027-0
 | `breaks` (optional) | A break of `minutes` is due after `after_driving_minutes`. With `other_work_counts`, it may be spent on duty |
 | `split` (optional) | `sleeper_minutes` in the berth and another rest of `other_minutes` make a pair, if together they reach `total_minutes`. Neither then counts toward the workday, and the daily limits count from the end of the first |
 | `split.prefer` | How to choose among pairings: `fewest_violations` (in minutes, and then the most time left), `most_time_left` (and then the fewest violations) or `earliest`, which also settles ties |
+| `rest_rounding_minutes` (optional) | Each rest that's suggested, or that a plan adds, is rounded up to a multiple of this. It's a whole number from 1, the default, to 60 |
+
+**A rounded rest promises what its rounded length gives.** It's the length from now that's rounded, and not the time on the clock. The workday can run on through the extra minutes, so the rest may give less than it would to the minute. One that no longer helps isn't listed, and a longer one may become the best. Logged time, waits and a load's own steps are never rounded.
 
 **A reset may begin a pair, but only as the half in the berth.** Its longest unbroken stretch there has to reach `sleeper_minutes`. It's still a reset, and two resets are never a pair. A reset with too little of the berth begins no pair, though a rest just short of a reset might, so a shorter rest can still leave more time. With the US limits, take 4 hours of driving, a rest off duty, 2 hours on duty, 5 driving and 7 in the berth. A rest of 10 hours leaves no minutes, and one that's a minute shorter leaves 360.
 
@@ -53,7 +56,7 @@ The same report is then followed by a plan, which starts at its "As of" time. Th
 - Planned time counts as logged time would, under every limit.
 - Driving goes on until the step ends or no minutes are left. Other steps are never interrupted.
 - One rest is added wherever there's driving to do and no minutes are left. One may also be added just before a step of driving or other work, after any wait, if the driver is already resting.
-- An added rest is one that a report would suggest at that moment, or just enough time off duty to complete a reset or a restart. Before driving, it has to leave at least a minute.
+- An added rest is one that a report would suggest at that moment, or just enough time off duty to complete a reset or a restart, rounded up to `rest_rounding_minutes` even if that makes the load late. Before driving, it has to leave at least a minute.
 
 Of all such plans, you get the one with the fewest late minutes, summed over the steps, and then the one that's done soonest. A tie goes by the first place where they differ: no rest beats a rest, a shorter beats a longer, and off duty beats the berth.
 
@@ -102,6 +105,7 @@ To try out a plan of your own a step at a time, use `hours.Replay` ([src/replay.
 - Had all unlogged time been spent in the berth, each minute in `violations` would still be over its limit, and none in `possible_violations` would. That's with some pairing that the policy would then allow, and which one is only tested. With no unlogged time, there are no possible violations.
 - Hours come back just when a day's work drops out of the week, and by that much.
 - Every suggested rest promises more minutes than the driver has now, and the best one promises the most of those listed.
+- Every suggested rest is a multiple of `rest_rounding_minutes`.
 
 **Proved of later reports** ([promises.stet](promises.stet)):
 - If the next entry drives the reported minutes, or fewer, both lists are just what they were, with unlogged time or without. The minutes that were driven are never in either list, whatever is logged after them.
@@ -113,22 +117,25 @@ To try out a plan of your own a step at a time, use `hours.Replay` ([src/replay.
 - If the plan is logged as given, none of its driving is in either list in the next report, and that report has the minutes that the plan promised.
 - It runs without a gap from the end of the log to `done`. It has every step in full, in order and in its own status, and none before its `not_before`. All else in it is rest. That the search reached the last step is checked on every call.
 - It's on time just when no step goes on after it's due.
+- Every rest that it adds is a multiple of `rest_rounding_minutes`.
 
 **Proved in terms of the log alone,** as a check on the rulebook ([harms.stet](harms.stet)):
 - Only a minute that was logged as driving can be in either list.
 - A gap at the end of the log renews no limit, however long it is. A rest there, after a drive, renews no limit that needs a longer one. These two leave out a weekly limit so high that hours could come back on the way.
 
 **Also proved:**
+- `rest_rounding_minutes` never changes the minutes left, the paired rests, or which minutes are shown over which limit. With no unlogged time, it leaves both lists just as they were ([promises.stet](promises.stet)).
 - A log is accepted unless it's empty or has a minute twice. Every minute then has exactly one status, no entry is lost, and anything filled in is `unlogged`.
 - `Pair.of` accepts two rests exactly when the policy's rule for a pair does.
 
 **Only tested:**
 - That the pairs are the ones that the preference picks, from all the pairings that keep legal minutes legal (question 3 in [NOTES.md](NOTES.md)). The proof shows only that they're the best of those that the replay has kept, so it wouldn't notice a pair that was missed. They're compared with a slow model that tries every pairing, on 25,000 random policies and logs.
 - That the two lists are told apart by the pairs that the preference would pick with the unlogged time in the berth. They're compared with the same model, on 4,000 logs.
-- That the plan has the shape above, and is the best of that shape. It's compared with a slow model that lists every plan, on 11,000 random policies, logs and loads.
+- That the plan has the shape above, and is the best of that shape. It's compared with a slow model that lists every plan, on 15,000 random policies, logs and loads, 4,000 of them with rounded rests.
 - That a load is refused only for the reasons above, how long planning takes, and each step's line under `Due times`.
 - That when one minute too many changes the pairs, the minutes in violation add up to just one more than before.
-- That no better rest than those suggested is missed.
+- That no better rest than those suggested is missed, of the lengths that the rounding allows, and that none is rounded further than it needs to be.
+- That with unlogged time, the rounding moves no minute from one list to the other. Whole reports are compared with and without it, on 4,000 logs.
 - Which limit is named in a tie, the order of each list, that every limit and gap is listed, and that violations which touch are joined within each list.
 - That nothing panics. The proofs are about the reports that are returned.
 - Reading the files and options, and wording the report and the plan.
