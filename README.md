@@ -99,10 +99,12 @@ To try out a plan of your own a step at a time, use `hours.Replay` ([src/replay.
 [src/rulebook.stet](src/rulebook.stet) says what each limit means by counting from the driver's whole past, with none of the replay's logic. In it, a gap counts as driving against all four limits. Only an unbroken stop of the policy's full length is a break, a reset or a restart. It's our reading of the rules, and hasn't been compared with any regulation.
 
 **Proved of `hours.report`,** for every policy and log ([hours.stet](hours.stet)):
-- Each pair is two whole rests from the log that the policy allows to be paired. Only the longest unbroken stretch in the berth counts as sleep. The second rest starts within a workday of the first's end, and no rest between them is a reset. A reset comes first only as the half in the berth, and never with another reset. Pairs don't cross or nest. The rest that a driver started rested from has no time in the berth, and isn't listed as part of a pair.
+- Each pair is two whole rests from the log that are long enough for the policy. Only the longest unbroken stretch in the berth counts as sleep.
+- The second rest starts within a workday of the first's end, with no reset between them. Pairs don't cross or nest.
+- A reset begins a pair only as the half in the berth, and two resets are never a pair. The reset that `--starts-rested` stands for has no time in the berth, and is never listed in a pair.
 - With those pairs, the minutes left are exactly what the rulebook allows, and the limit that's named runs out then. The minutes listed under each limit are exact too.
 - With those pairs, every minute that was driven over a limit is in just one of the two lists, under that limit, and no other minute is in either.
-- Had all unlogged time been spent in the berth, each minute in `violations` would still be over its limit, and none in `possible_violations` would. That's with some pairing that the policy would then allow, and which one is only tested. With no unlogged time, there are no possible violations.
+- Had all unlogged time been spent in the berth, each minute in `violations` would still be over its limit, and none in `possible_violations` would. This is proved for some allowed pairing of that log's rests, but not that it's the preferred one. With no unlogged time, there are no possible violations.
 - Hours come back just when a day's work drops out of the week, and by that much.
 - Every suggested rest promises more minutes than the driver has now, and the best one promises the most of those listed.
 - Every suggested rest is a multiple of `rest_rounding_minutes`.
@@ -110,31 +112,34 @@ To try out a plan of your own a step at a time, use `hours.Replay` ([src/replay.
 **Proved of later reports** ([promises.stet](promises.stet)):
 - If the next entry drives the reported minutes, or fewer, both lists are just what they were, with unlogged time or without. The minutes that were driven are never in either list, whatever is logged after them.
 - One minute more is never free. Under every preference, the next report shows a minute over a limit that wasn't shown over it before, in one list or the other.
-- That very minute is shown over the limit that was named, with one exception: under `fewest_violations`, a minute over the driving or workday limit may change which rests are paired instead (question 9 in [NOTES.md](NOTES.md)).
+- The extra minute itself is shown over the limit that was named. There's one exception: under `fewest_violations`, a minute over the driving or workday limit may change which rests are paired instead (question 9 in [NOTES.md](NOTES.md)).
 - If the next entry is a suggested rest, it gives the minutes that it promised.
 
 **Proved of `hours.plan`,** whenever it gives a plan ([hours.stet](hours.stet), [promises.stet](promises.stet)):
 - If the plan is logged as given, none of its driving is in either list in the next report, and that report has the minutes that the plan promised.
-- It runs without a gap from the end of the log to `done`. It has every step in full, in order and in its own status, and none before its `not_before`. All else in it is rest. That the search reached the last step is checked on every call.
+- It runs without a gap from the end of the log to `done`. It has every step in full, in order and in its own status, and none before its `not_before`. All else in it is a wait off duty or an added rest. That the search reached the last step is checked on every call.
 - It's on time just when no step goes on after it's due.
-- Every rest that it adds is a multiple of `rest_rounding_minutes`.
+- Every stretch that it marks as an added rest is a multiple of `rest_rounding_minutes`. That a wait lasts only until `not_before` is only tested.
 
 **Proved in terms of the log alone,** as a check on the rulebook ([harms.stet](harms.stet)):
 - Only a minute that was logged as driving can be in either list.
-- A gap at the end of the log renews no limit, however long it is. A rest there, after a drive, renews no limit that needs a longer one. These two leave out a weekly limit so high that hours could come back on the way.
+- A gap at the end of the log is never rest, however long it is: its length is taken off every limit.
+- A short rest renews nothing. If the log ends with a drive and then a rest, that drive is still taken off every limit that needs a longer rest.
+
+Those last two count only that one gap or drive. That earlier time still counts is proved only against the rulebook. They also leave out a weekly limit so high that hours could come back on the way.
 
 **Also proved:**
 - `rest_rounding_minutes` never changes the minutes left, the paired rests, or which minutes are shown over which limit. With no unlogged time, it leaves both lists just as they were ([promises.stet](promises.stet)).
-- A log is accepted unless it's empty or has a minute twice. Every minute then has exactly one status, no entry is lost, and anything filled in is `unlogged`.
-- `Pair.of` accepts two rests exactly when the policy's rule for a pair does.
+- `DutyLog.of` accepts a log's entries unless there are none, or they have a minute twice. Every minute then has exactly one status, no entry is lost, and anything filled in is `unlogged`.
+- The check on whether two rests may be paired, `Pair.of`, never refuses two that the policy allows, or accepts two that it doesn't.
 
 **Only tested:**
-- That the pairs are the ones that the preference picks, from all the pairings that keep legal minutes legal (question 3 in [NOTES.md](NOTES.md)). The proof shows only that they're the best of those that the replay has kept, so it wouldn't notice a pair that was missed. They're compared with a slow model that tries every pairing, on 25,000 random policies and logs.
+- That no pair is missed, and that the preference gets its pick of all the pairings that keep legal minutes legal (question 3 in [NOTES.md](NOTES.md)). A missed pair could cost a driver time or show a needless violation, and the proofs wouldn't notice. The pairs are compared with a slow model that tries every pairing, on 25,000 random policies and logs.
 - That the two lists are told apart by the pairs that the preference would pick with the unlogged time in the berth. They're compared with the same model, on 4,000 logs.
 - That the plan has the shape above, and is the best of that shape. It's compared with a slow model that lists every plan, on 15,000 random policies, logs and loads, 4,000 of them with rounded rests.
 - That a load is refused only for the reasons above, how long planning takes, and each step's line under `Due times`.
 - That when one minute too many changes the pairs, the minutes in violation add up to just one more than before.
-- That no better rest than those suggested is missed, of the lengths that the rounding allows, and that none is rounded further than it needs to be.
+- That a rest is suggested whenever one is needed, that no better one is missed among the lengths that the rounding allows, and that none is rounded further than it needs to be.
 - That with unlogged time, the rounding moves no minute from one list to the other. Whole reports are compared with and without it, on 4,000 logs.
 - Which limit is named in a tie, the order of each list, that every limit and gap is listed, and that violations which touch are joined within each list.
 - That nothing panics. The proofs are about the reports that are returned.
