@@ -1213,3 +1213,85 @@ test "a plan's rest is rounded though the load is then late, and its wait isn't"
     """
   expect_with_load(log, load, CommandResult { stdout: "{output}\n" }, policy_with_rounding("15"))
 }
+
+const hour_on_duty = "start,end,status\n2027-01-04T06:00-06:00,2027-01-04T07:00-06:00,on_duty\n"
+
+fn refused_for_a_line_break(file: Str, line: Int) -> CommandResult {
+  refused("{file}: line {line}: a quote isn't closed on its line, or a cell holds a line break")
+}
+
+test "ditto marks don't hide a row of the log" with scenarios {
+  log = """
+    start,end,status,notes
+    2027-01-04T06:00-06:00,2027-01-04T07:00-06:00,on_duty,Dallas
+    2027-01-04T07:00-06:00,2027-01-04T08:00-06:00,driving,"
+    2027-01-04T08:00-06:00,2027-01-04T17:00-06:00,driving,"
+
+    """
+  with_tool(() => {
+    expect run_command("policy - --starts-rested", input: log) == refused_for_a_line_break("log", 3)
+  })
+}
+
+test "ditto marks don't hide a step of the load" with scenarios {
+  load = """
+    status,minutes,not_before,due,notes
+    on_duty,30,,,Dallas
+    driving,60,,,"
+    driving,300,,2027-01-04T11:00-06:00,"
+
+    """
+  expect_with_load(hour_on_duty, load, refused_for_a_line_break("load", 3))
+}
+
+test "other quoted cells are read" with scenarios {
+  log = """
+    start,end,status,notes
+    2027-01-04T06:00-06:00,2027-01-04T07:00-06:00,on_duty,"Dallas, TX"
+    2027-01-04T07:00-06:00,2027-01-04T09:00-06:00,driving,"48"" pallets"
+    """
+  load = """
+    status,minutes,not_before,due,notes
+    on_duty,30,,,"Dallas, TX"
+    driving,420,,2027-01-04T17:00-06:00,"48"" pallets"
+    """
+  output = """
+    As of 2027-01-04 09:00 (all times are UTC-06:00)
+    May drive: 360 minutes (6h00m)
+    Binds first: break
+    Best rest: 0h30m off duty, for 8h00m of driving (break limit)
+
+    Left under each limit:
+      week: 67h00m
+      workday: 11h00m
+      driving: 9h00m
+      break: 6h00m
+
+    Rests that would help, counted from now:
+      0h30m off duty, for 8h00m of driving (break limit)
+
+    Hours that come back to the week:
+      2027-01-12 00:00: 3h00m, making 70h00m
+
+    Violations: none
+
+    Possible violations, which depend on unlogged time: none
+
+    Paired rests: none
+
+    Gaps, counted as driving: none
+
+    Load: on time
+    Done: 2027-01-04 16:30
+    May then drive: 60 minutes (1h00m)
+
+    Due times:
+      step 2: ends 2027-01-04 16:30, 0h30m to spare
+
+    Plan:
+      2027-01-04 09:00 to 2027-01-04 09:30 (0h30m): on_duty, step 1
+      2027-01-04 09:30 to 2027-01-04 16:30 (7h00m): driving, step 2
+    """
+  (log_file, load_file) = ("{log}\n".replace("\n", "\r\n"), "{load}\n".replace("\n", "\r\n"))
+  expect_with_load(log_file, load_file, CommandResult { stdout: "{output}\n" })
+}
