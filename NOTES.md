@@ -30,6 +30,7 @@ The owner has settled all eleven of these. SPEC.md is a short brief. Where it's 
 9. A plan has every step in full and in order, none too early, and says "on time" only if none is late.
 10. Every rest that's suggested, or added to a plan, is a multiple of `rest_rounding_minutes`.
 11. That setting never changes the minutes that I may drive now, either list of violations, or the paired rests.
+12. Every line of my log or load, but for the header and blank ones, counts as a row of its own, or the file is refused.
 
 ## Other rules
 - A rest is an unbroken run of `off_duty` and `sleeper`, in any mix. The whole of a paired rest is left out of the workday, though only its longest unbroken stretch in the berth counts as sleep.
@@ -45,6 +46,7 @@ The owner has settled all eleven of these. SPEC.md is a short brief. Where it's 
 - Hours that come back to the week during a drive count only if the driver can legally drive until then.
 - A suggested rest is counted from now, on top of any that's under way, and its minutes are for a rest of just that length.
 - Rests are listed until one gives as much as the policy's smallest limit. The berth is listed only where it beats time off duty.
+- A line break in a cell is an LF or a CR. A file that has one is refused for the first, before any other fault in its rows.
 - `--now` can't be before the end of the log.
 - Every length in a policy is from 1 minute to 366 days, and every time is in the years 1 to 9997.
 - A policy is refused if it has an unknown name, a restart shorter than its reset, a break longer than its reset, `other_minutes` above `sleeper_minutes`, or a week that could never be filled.

@@ -18,6 +18,8 @@ The report is as of the end of the log, or of a later time such as `--now 2027-0
 
 **The log** is CSV with the columns `start`, `end` and `status`, and `-` reads it from standard input. A status is `driving`, `on_duty`, `off_duty`, `sleeper` or `unlogged`. Times are whole minutes, with an offset from UTC. Rows may come in any order, but may not overlap.
 
+**Each row is one line,** in a log or a load. A cell may be quoted, as in `"Dallas, TX"`, but a file is refused if any cell holds a line break, even in the header or an unused column. So a ditto mark (`"`) alone in a cell is refused, since CSV reads it as the start of a cell that runs on into the rows below.
+
 **Time that isn't logged counts as driving,** and that includes the time before the log. So begin the log with a restart, or pass `--starts-rested` if the driver had full hours when it began.
 
 **Minutes over a limit go in two lists.** One is under `Violations` if it would be over that same limit even had all unlogged time been spent in the berth. Any other is under `Possible violations, which depend on unlogged time`. With that time in the berth, the preference picks its pairs afresh, but no pairing is faulted for a minute that a report just before it would have allowed in the real log. So legal driving never moves a minute between the lists. That's a simple rule for sorting them, and not a finding of what really happened. It changes nothing else in the report, and never gives a driver more time.
@@ -143,4 +145,4 @@ Those last two count only that one gap or drive. That earlier time still counts 
 - That with unlogged time, the rounding moves no minute from one list to the other. Whole reports are compared with and without it, on 4,000 logs.
 - Which limit is named in a tie, the order of each list, that every limit and gap is listed, and that violations which touch are joined within each list.
 - That nothing panics. The proofs are about the reports that are returned.
-- Reading the files and options, and wording the report and the plan.
+- Reading the files and options, including that every line is a row of its own, and wording the report and the plan.

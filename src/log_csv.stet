@@ -4,6 +4,7 @@ import zone
 import ./duty_log { Entry, Minute, Status }
 
 pub table Problem | message: Str {
+  line_break      | "a quote isn't closed on its line, or a cell holds a line break"
   missing_column  | "expected the columns start, end and status"
   not_a_time      | "expected a time such as 2027-01-08T06:00-06:00"
   no_offset       | "a time needs its offset from UTC, such as -06:00 or Z"
@@ -29,11 +30,24 @@ pub fn parse(text: Str) -> List<Entry> {
   entries
 }
 
-// Its columns are found by name, whatever their case and spacing.
+// Each row is one line. CSV would let a quoted cell run on, and swallow the rows below it.
+// Columns are found by name, whatever their case and spacing.
 pub fn reader(text: Str) -> csv.Reader {
+  for at, line in text.lines() {
+    if breaks_in_a_cell(line) { fail InvalidRow { line: at + 1, problem: :line_break } }
+  }
+
   var rows = csv.named_reader(text, ',')
   rows.rename_columns(name => name.trim().lower_ascii())
   rows
+}
+
+// Whether the line ends inside quotes, or has a CR in them. Other faults are left to the reader.
+fn breaks_in_a_cell(line: Str) -> Bool {
+  if not line.has('"') { return false }
+
+  _ = csv.rows(line, ',') catch e { return e.kind == :unclosed_quote }
+  line.has('\r')
 }
 
 // A time with no offset is refused, since it may be either of two on the night that the clocks go

@@ -36,6 +36,11 @@ expect parse("start,status\n2027-01-08T06:00Z,driving") fails InvalidRow {
   ..,
 }
 
+expect parse("start,end,status,note\n,,,48\" pallets") fails csv.ParseError {
+  kind: :bare_quote,
+  ..,
+}
+
 test "a damaged log is read or refused, and never panics" (position: u8, new_byte: u8) {
   var bytes = copy "start,end,status\n2027-01-08T06:00-06:00,2027-01-08T19:00:00Z,sleeper\n".bytes
   bytes[Int(position) % bytes.size] = new_byte

@@ -1330,3 +1330,15 @@ test "every line but the header and blank ones is a row of its own, or the file 
     }
   }
 }
+
+test "a line break in any cell is refused, with the line on which its row begins" {
+  (file, row) = (each("log", "load"), each(0..3))
+  var notes: List<Text> = ["notes", `"Dallas, TX"`, `"48"" pallets"`]
+  notes[row] = each("\"a\nb\"", "\"a\r\nb\"", "\"a\rb\"", "\"\n\n\"", "\"\"\"\n\"", `"`)
+  _ = rows_read(file, "\n{with_notes(file, notes)}") catch log_csv.InvalidRow(refusal) {
+    expect refusal == log_csv.InvalidRow { line: row + 2, problem: :line_break }
+    return
+  }
+
+  expect false
+}
