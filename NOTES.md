@@ -31,6 +31,7 @@ The owner has settled all eleven of these. SPEC.md is a short brief. Where it's 
 10. Every rest that's suggested, or added to a plan, is a multiple of `rest_rounding_minutes`.
 11. That setting never changes the minutes that I may drive now, either list of violations, or the paired rests.
 12. Every line of my log or load, but for the header and blank ones, counts as a row of its own, or the file is refused.
+13. I get the best plan or a refusal. With the example policy and up to 2,000 steps, that takes at most 30 seconds and 2 GB.
 
 ## Other rules
 - A rest is an unbroken run of `off_duty` and `sleeper`, in any mix. The whole of a paired rest is left out of the workday, though only its longest unbroken stretch in the berth counts as sleep.
@@ -52,6 +53,7 @@ The owner has settled all eleven of these. SPEC.md is a short brief. Where it's 
 - A policy is refused if it has an unknown name, a restart shorter than its reset, a break longer than its reset, `other_minutes` above `sleeper_minutes`, or a week that could never be filled.
 - A driver is "already resting" if the last minute, logged or planned, was off duty or in the berth. After a gap up to `--now`, they aren't.
 - A plan adds at most one rest in any one place. A rest that completes a reset or a restart counts the rest that's under way, including the reset that `--starts-rested` stands for. Only the part that's added is rounded.
+- With the example policy, ten steps with 60 hours of driving are planned in seconds, and so are 7 days of 15 stops (`test/limits.py` has that route).
 - A step that ends just at its due time is on time. A due time may be before the step's `not_before`.
 - A step's minutes are written in digits alone.
 - A plan has to be fit to log, so its year 9997 ends in UTC, as a log's does. If the best plan ends later, the load is refused, and no other plan is offered.

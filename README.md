@@ -64,7 +64,19 @@ Of all such plans, you get the one with the fewest late minutes, summed over the
 
 **A plan of another shape may do better,** such as one that stops before the minutes run out, or waits in the berth. So `Load: late` doesn't mean that the load can't be on time.
 
-**A load with too many plans to weigh is refused,** as bad input. The limit is 5 million partial plans for a load with up to 60 hours of driving, and 2 million for a longer one. A partial plan counts as several if the week is very long, or if there are very many steps or open pairings. Reaching the limit can take 20 seconds and over a gigabyte of memory. With the example policy, ten steps with 60 hours of driving usually take well under a second, and the hardest such load that we could find takes 1.3 million partial plans and 3 seconds. Loads of 100 hours are usually planned too.
+**A load with too many plans to weigh is refused,** as bad input. The search stops after the work of 5 million partial plans, or once it would hold about 1.6 GB. A partial plan counts as several if the week is very long, or if there are many steps or open pairings. Both are counted and not timed, so a load gets the same answer on any machine.
+
+**With the example policy, a load of up to 2,000 steps is planned or refused within 30 seconds and 2 GB.** The most that we measured, on over 500 loads, was 11 seconds and 1.63 GB. [slow/limits.sh](slow/limits.sh) measures a sample of them on your machine.
+
+| Load | Result | Time | Memory |
+|-|-|-|-|
+| The hardest ten steps with 60 hours of driving that we could find | planned | 3 s | 0.3 GB |
+| 7 days of 15 stops | planned | 1 s | 0.2 GB |
+| 7 days of 20 stops | planned | 6 s | 1.0 GB |
+| 7 days of 30 stops | refused | 6 s | 1.3 GB |
+| 6 days of 30 stops | planned | under 0.1 s | under 0.1 GB |
+
+The routes of 7 days are hard because the week runs out on the last one, so every plan is very late. Loads of 100 hours with few steps are usually planned.
 
 [NOTES.md](NOTES.md) has the finer rules, and the owner's answers to the questions that the spec left open.
 
@@ -139,7 +151,7 @@ Those last two count only that one gap or drive. That earlier time still counts 
 - That no pair is missed, and that the preference gets its pick of all the pairings that keep legal minutes legal (question 3 in [NOTES.md](NOTES.md)). A missed pair could cost a driver time or show a needless violation, and the proofs wouldn't notice. The pairs are compared with a slow model that tries every pairing, on 25,000 random policies and logs.
 - That the two lists are told apart by the pairs that the preference would pick with the unlogged time in the berth. They're compared with the same model, on 4,000 logs.
 - That the plan has the shape above, and is the best of that shape. It's compared with a slow model that lists every plan, on 15,000 random policies, logs and loads, 4,000 of them with rounded rests.
-- That a load is refused only for the reasons above, how long planning takes, and each step's line under `Due times`.
+- That a load is refused only for the reasons above, the time and memory that planning takes, and each step's line under `Due times`.
 - That when one minute too many changes the pairs, the minutes in violation add up to just one more than before.
 - That a rest is suggested whenever one is needed, that no better one is missed among the lengths that the rounding allows, and that none is rounded further than it needs to be.
 - That with unlogged time, the rounding moves no minute from one list to the other. Whole reports are compared with and without it, on 4,000 logs.

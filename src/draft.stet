@@ -50,7 +50,8 @@ pub fn Draft.is_finished(self) -> Bool { @steps_done == @steps.size }
 
 pub fn Draft.steps_left(self) -> [Step] { @steps[@steps_done..] }
 
-// Returns the rests that may be added here, in the order that settles a tie. None is for no rest.
+// Returns the rests that may be added here, shortest first, in the order that settles a tie. None
+// is for no rest.
 pub fn Draft.choices(self) -> List<Pause?> {
   claim every choice in result { is_round(choice, @driver()) }
 

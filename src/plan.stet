@@ -1,6 +1,7 @@
 // The best plan for a load, and whether it will be on time.
 import ./draft { Draft }
 import ./duty_log { Minute }
+import ./effort
 import ./load { Step }
 import ./replay { Replay }
 import ./schedule { Stretch }
@@ -54,7 +55,7 @@ pub fn best(driver: Replay, steps: [Step]) -> Plan fails PlanError {
   if Minute.of(driver.now() + steps.sum(step => Int(step.minutes))) is none { fail :ends_too_late }
 
   var whole = Draft.new(driver, steps)
-  path = search.best_path(whole, search.max_drafts(steps)) else fail :too_many_plans
+  path = search.best_path(whole, effort.limit) else fail :too_many_plans
   for choice in path { whole.advance(whole.choices()[Int(choice)]) }
   if not whole.is_finished() { panic("the search ends with a finished draft") }
 

@@ -113,13 +113,15 @@ test "so it is when rests are rounded" {
   expect_the_best_of_all_plans(given.rounded(seed), given.load(seed, stints: 6))
 }
 
-test "the search gives up at its limit, and doesn't guess" {
+test "the search gives up at either limit, and doesn't guess" {
   draft = Draft.new(replayed(us, []), [Step { status: :driving, minutes: 20 * 60 }])
-  expect best_path(draft, limit: 10) is none
-  expect best_path(draft, limit: 1000) is some(path) and path == best_path(draft, limit: 1_000_000)
+  expect best_path(draft, Effort { ..effort.limit, work: 10_000 }) is none
+  expect best_path(draft, Effort { ..effort.limit, bytes: 5_000 }) is none
+  expect best_path(draft, Effort { work: 1_000_000, bytes: 500_000 }) is some(path)
+    and path == best_path(draft, effort.limit)
 }
 
 test "steps that leave no choice don't count toward the limit" {
   steps = List.filled(10_000, Step { status: :on_duty, minutes: 1 })
-  expect best_path(Draft.new(replayed(us, [(:on_duty, 1h)]), steps), limit: 0) == []
+  expect best_path(Draft.new(replayed(us, [(:on_duty, 1h)]), steps), limit: Effort {}) == []
 }
