@@ -1342,3 +1342,40 @@ test "a line break in any cell is refused, with the line on which its row begins
 
   expect false
 }
+
+test "a second --load or --now is refused, and doesn't replace the first" with scenarios {
+  header = "status,minutes,not_before,due"
+  files = [
+    ("policy", example_policy),
+    ("log", hour_on_duty),
+    ("a", "{header}\non_duty,30,,\ndriving,60,,\ndriving,300,,2027-01-04T11:00-06:00\n"),
+    ("b", "{header}\ndriving,60,,\n"),
+  ]
+  (options, name) = each(
+    ("--load a --load b", "--load"),
+    ("--now 2027-01-04T15:00-06:00 --now=2027-01-04T08:00-06:00", "--now"),
+  )
+  scenarios.run(main, autostart: false, files: files.map(x => (x.0, x.1.bytes)), () => {
+    result = run_command("policy log --starts-rested {options}")
+    expect result.exit_code == 2 and result.stdout == ""
+    expect result.stderr.contains("{name} was given twice")
+  })
+}
+
+test "so is either one however it's written, and even with the same value" with scenarios {
+  (name, value) = each(("--load", "-"), ("--load", "log"), ("--now", "2027-01-08T17:00Z"))
+  (first, second) = ("{name}{each(" ", "=")}{value}", "{name}{each(" ", "=")}{value}")
+  with_tool(() => {
+    result = run_command("{first} policy log {second}")
+    expect result.exit_code == 2 and result.stdout == ""
+    expect result.stderr.contains("{name} was given twice")
+  })
+}
+
+test "--starts-rested may be repeated" with scenarios {
+  with_tool(() => {
+    once = run_command("policy - --starts-rested", input: hour_on_duty)
+    expect once.stdout.contains("May drive: 480 minutes")
+    expect run_command("--starts-rested policy - --starts-rested", input: hour_on_duty) == once
+  })
+}
