@@ -14,7 +14,7 @@ That prints [examples/report.txt](examples/report.txt), which begins:
     Binds first: break
     Best rest: 10h00m off duty, for 8h00m of driving (break limit)
 
-The report is as of the end of the log, or of a later time such as `--now 2027-01-08T11:00-06:00`. The command exits with 0 after any report, 2 for bad input and 3 if its output was lost.
+The report is as of the end of the log, or of a later time such as `--now 2027-01-08T11:00-06:00`. Giving `--now` or `--load` twice is bad input. The command exits with 0 after any report, 2 for bad input and 3 if its output was lost.
 
 **The log** is CSV with the columns `start`, `end` and `status`, and `-` reads it from standard input. A status is `driving`, `on_duty`, `off_duty`, `sleeper` or `unlogged`. Times are whole minutes, with an offset from UTC. Rows may come in any order, but may not overlap.
 

@@ -82,7 +82,7 @@ fn run(options: Options) -> Text {
 }
 
 fn main() -> u8 {
-  options = cli.read<Options>("hours-left") catch e { return cli.report(e) }
+  options = cli.read<Options>("hours-left", reject_repeats: true) catch e { return cli.report(e) }
   output = run(options) catch e {
     return io.report(2, "hours-left: {system.unquoted_line(e.message)}")
   }
