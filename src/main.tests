@@ -750,6 +750,7 @@ test "a wait begins a pair, and a late load still exits with 0" with scenarios {
     Load: late
     Done: 2027-01-05 05:00
     May then drive: 180 minutes (3h00m)
+    Note: resting at other times, or waiting in the berth, may do better
 
     Due times:
       step 1: ends 2027-01-04 08:00, 1h00m to spare
@@ -1201,6 +1202,7 @@ test "a plan's rest is rounded though the load is then late, and its wait isn't"
     Load: late
     Done: 2027-01-05 09:40
     May then drive: 413 minutes (6h53m)
+    Note: resting at other times, or waiting in the berth, may do better
 
     Due times:
       step 1: ends 2027-01-05 08:14, 0h04m late
@@ -1378,4 +1380,155 @@ test "--starts-rested may be repeated" with scenarios {
     expect once.stdout.contains("May drive: 480 minutes")
     expect run_command("--starts-rested policy - --starts-rested", input: hour_on_duty) == once
   })
+}
+
+test "a late plan with a rest after a wait says that another may do better" with scenarios {
+  log = """
+    start,end,status
+    2027-01-04T06:00-06:00,2027-01-04T09:00-06:00,driving
+    2027-01-04T09:00-06:00,2027-01-04T12:00-06:00,off_duty
+    2027-01-04T12:00-06:00,2027-01-04T16:00-06:00,driving
+    """
+  load = """
+    status,minutes,not_before,due
+    driving,300,2027-01-04T23:00-06:00,2027-01-05T04:00-06:00
+    """
+  output = """
+    As of 2027-01-04 16:00 (all times are UTC-06:00)
+    May drive: 240 minutes (4h00m)
+    Binds first: workday
+    Best rest: 10h00m off duty, for 8h00m of driving (break limit)
+
+    Left under each limit:
+      week: 63h00m
+      workday: 4h00m
+      driving: 4h00m
+      break: 4h00m
+
+    Rests that would help, counted from now:
+      7h00m in the sleeper berth, for 7h00m of driving (driving limit)
+      10h00m off duty, for 8h00m of driving (break limit)
+
+    Hours that come back to the week:
+      2027-01-12 00:00: 7h00m, making 70h00m
+
+    Violations: none
+
+    Possible violations, which depend on unlogged time: none
+
+    Paired rests: none
+
+    Gaps, counted as driving: none
+
+    Load: late
+    Done: 2027-01-05 07:00
+    May then drive: 180 minutes (3h00m)
+    Note: resting at other times, or waiting in the berth, may do better
+
+    Due times:
+      step 1: ends 2027-01-05 07:00, 3h00m late
+
+    Plan:
+      2027-01-04 16:00 to 2027-01-04 23:00 (7h00m): off_duty, waiting
+      2027-01-04 23:00 to 2027-01-05 02:00 (3h00m): off_duty, rest
+      2027-01-05 02:00 to 2027-01-05 07:00 (5h00m): driving, step 1
+    """
+  expect_with_load(log, load, CommandResult { stdout: "{output}\n" })
+}
+
+test "so does one with a break just after a stop" with scenarios {
+  load = """
+    status,minutes,not_before,due
+    driving,420,,
+    on_duty,20,,
+    driving,120,,2027-01-04T16:30-06:00
+    """
+  output = """
+    As of 2027-01-04 07:00 (all times are UTC-06:00)
+    May drive: 480 minutes (8h00m)
+    Binds first: break
+    Best rest: none needed
+
+    Left under each limit:
+      week: 69h00m
+      workday: 13h00m
+      driving: 11h00m
+      break: 8h00m
+
+    Rests that would help, counted from now: none
+
+    Hours that come back to the week:
+      2027-01-12 00:00: 1h00m, making 70h00m
+
+    Violations: none
+
+    Possible violations, which depend on unlogged time: none
+
+    Paired rests: none
+
+    Gaps, counted as driving: none
+
+    Load: late
+    Done: 2027-01-04 16:50
+    May then drive: 120 minutes (2h00m)
+    Note: resting at other times, or waiting in the berth, may do better
+
+    Due times:
+      step 3: ends 2027-01-04 16:50, 0h20m late
+
+    Plan:
+      2027-01-04 07:00 to 2027-01-04 14:00 (7h00m): driving, step 1
+      2027-01-04 14:00 to 2027-01-04 14:20 (0h20m): on_duty, step 2
+      2027-01-04 14:20 to 2027-01-04 15:20 (1h00m): driving, step 3
+      2027-01-04 15:20 to 2027-01-04 15:50 (0h30m): off_duty, rest
+      2027-01-04 15:50 to 2027-01-04 16:50 (1h00m): driving, step 3
+    """
+  expect_with_load(hour_on_duty, load, CommandResult { stdout: "{output}\n" })
+}
+
+test "a late plan with no added rest has no such note" with scenarios {
+  load = """
+    status,minutes,not_before,due
+    on_duty,30,,
+    driving,60,,
+    driving,300,,2027-01-04T11:00-06:00
+    """
+  output = """
+    As of 2027-01-04 07:00 (all times are UTC-06:00)
+    May drive: 480 minutes (8h00m)
+    Binds first: break
+    Best rest: none needed
+
+    Left under each limit:
+      week: 69h00m
+      workday: 13h00m
+      driving: 11h00m
+      break: 8h00m
+
+    Rests that would help, counted from now: none
+
+    Hours that come back to the week:
+      2027-01-12 00:00: 1h00m, making 70h00m
+
+    Violations: none
+
+    Possible violations, which depend on unlogged time: none
+
+    Paired rests: none
+
+    Gaps, counted as driving: none
+
+    Load: late
+    Done: 2027-01-04 13:30
+    May then drive: 120 minutes (2h00m)
+
+    Due times:
+      step 3: ends 2027-01-04 13:30, 2h30m late
+
+    Plan:
+      2027-01-04 07:00 to 2027-01-04 07:30 (0h30m): on_duty, step 1
+      2027-01-04 07:30 to 2027-01-04 08:30 (1h00m): driving, step 2
+      2027-01-04 08:30 to 2027-01-04 13:30 (5h00m): driving, step 3
+    """
+  expect_with_load(hour_on_duty, load, CommandResult { stdout: "{output}\n" })
 }
