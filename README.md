@@ -62,7 +62,9 @@ The same report is then followed by a plan, which starts at its "As of" time. Th
 
 Of all such plans, you get the one with the fewest late minutes, summed over the steps, and then the one that's done soonest. A tie goes by the first place where they differ: no rest beats a rest, a shorter beats a longer, and off duty beats the berth.
 
-**A plan of another shape may do better,** such as one that stops before the minutes run out, or waits in the berth. So `Load: late` doesn't mean that the load can't be on time.
+**A plan of another shape may do better,** such as one that stops before the minutes run out, or waits in the berth. So `Load: late` doesn't mean that the load can't be on time. A late plan with an added rest says so, just after `May then drive`. Waits and the load's own steps aren't added rests.
+
+    Note: resting at other times, or waiting in the berth, may do better
 
 **A load with too many plans to weigh is refused,** as bad input. The search stops after the work of 5 million partial plans, or once it would hold about 1.6 GB. A partial plan counts as several if the week is very long, or if there are many steps or open pairings. Both are counted and not timed, so a load gets the same answer on any machine.
 

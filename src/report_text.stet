@@ -65,12 +65,15 @@ pub fn render(report: Report, clock: WallClock) -> Text {
 }
 
 pub fn render_plan(plan: Plan, clock: WallClock) -> Text {
-  summary = """
+  var summary = """
     Load: {if plan.is_on_time { "on time" } else { "late" }}
     Done: {clock.at(plan.done)}
     May then drive: {describe_time_left(plan.minutes_left)}
 
     """
+  if not plan.is_on_time and plan.stretches.any(each => each.purpose == :rest) {
+    summary.add("Note: resting at other times, or waiting in the berth, may do better\n")
+  }
 
   [
     summary,
