@@ -46,7 +46,7 @@ The owner has settled all eleven of these. SPEC.md is a short brief. Where it's 
 - When limits run out together, the one named is the first of week, workday, driving and break.
 - Hours that come back to the week during a drive count only if the driver can legally drive until then.
 - A suggested rest is counted from now, on top of any that's under way, and its minutes are for a rest of just that length.
-- Rests are listed until one gives as much as the policy's smallest limit. The berth is listed only where it beats time off duty.
+- Rests are listed until one off duty gives as much as the policy's smallest limit, since a driver may have no berth. The berth is listed only where it beats time off duty and every shorter rest, and only until some rest gives that much.
 - A line break in a cell is an LF or a CR. A file that has one is refused for the first, before any other fault in its rows.
 - `--now` can't be before the end of the log.
 - Every length in a policy is from 1 minute to 366 days, and every time is in the years 1 to 9997.

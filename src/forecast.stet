@@ -7,8 +7,8 @@ import ./violation { Limit }
 pub data RestOption { status: Status, minutes: Size, minutes_left: Size, binding_limit: Limit }
 
 // Lists each rest that leaves more time than any shorter one would, shortest first, up to the one
-// that leaves the driver as well off as a fresh one. The berth is listed only where it beats time
-// off duty. Time off duty is compared only with itself, for a driver who can't use the berth.
+// off duty that leaves the driver as well off as a fresh one. The berth is listed only where it
+// beats time off duty, which is compared only with itself, for a driver who can't use the berth.
 //
 // A rest is rounded before it's tried, since the extra minutes can change what it gives. Lengths
 // that round to the same one are listed once, as the second try does no better than the first.

@@ -14,6 +14,11 @@ test "a break, the other half of a split and a reset each give more" {
   expect most_helpful(rest_options(driver))?.minutes == 600
 }
 
+test "the list goes on to a rest off duty, though the berth already gives as much" {
+  expect advice(replayed(us, [(:driving, 3h), (:off_duty, 3h), (:driving, 2h)]))
+    == [(:sleeper, 7h, 8h), (:off_duty, 10h, 8h)]
+}
+
 test "a rest that's under way only has to be finished" {
   expect advice(replayed(us, [(:driving, 11h), (:off_duty, 9h)])) == [(:off_duty, 1h, 8h)]
 }
