@@ -1,22 +1,23 @@
 # Notes
 
 ## Open questions
-12. **What if rounding a rest up changes what it gives?** The workday can keep running through the extra minutes, so a rounded rest may give less than the exact one, or nothing. Rule 7 has to hold, so each rest is judged at its rounded length: it promises what that length gives, and is listed only if that still helps. Where it now falls short, a longer rest is listed that wouldn't have been needed, and may be the best. With the US limits and 15, a break of 0h23m that would leave just 8h00m of the workday becomes 0h30m for 7h53m, and a reset is then the best rest. The alternative is to round only the rests that would be listed without the setting, but the best rest would then not always be the one that leaves the most (question 7).
+None.
 
 ## Settled questions
-The owner has settled all eleven of these. SPEC.md is a short brief. Where it's silent, the program follows the shape of the US hours-of-service rules, with every number taken from the company's policy.
+The owner has settled all twelve of these. SPEC.md is a short brief. Where it's silent, the program follows the shape of the US hours-of-service rules, with every number taken from the company's policy.
 
 1. **What does a gap count as?** SPEC.md only says that it isn't rest. It counts as driving against every limit, since it may have been. A gap isn't reported as a violation itself, but the driving after it can be. A minute that's over a limit is listed as a violation if it would be over that same limit even had all unlogged time been spent in the berth, and otherwise as a possible violation.
 2. **What came before the log?** It's a gap too, unless the caller says that the driver started rested. So by default every limit starts used up, until the log shows the rest that renews it, and driving before then is over that limit. It's listed by the same rule as for any other gap.
 3. **What is "the stated preference"?** SPEC.md states none, so the policy has to: `fewest_violations`, `most_time_left` or `earliest`. Followed blindly, any of them could re-pair old rests and turn minutes that had been reported as legal into a violation. SPEC.md forbids that, so the preference chooses only among the pairings that don't. A minute was legal if a report just before it would have allowed it under all four limits.
 4. **Does half of a split count before the other half is taken?** No, since the driver may never take it. Finishing the pair can therefore clear a violation that an earlier report showed.
-5. **May a full reset be half of a pair?** Yes. It may be the second half, and it may be the first as the half in the berth: its longest unbroken stretch there must reach `sleeper_minutes`, the later rest `other_minutes`, and those two together `total_minutes`. It's still a reset, and may end one pair and begin the next. Two resets are never a pair.
+5. **May a full reset be half of a pair?** Yes. It may be the second half, and it may be the first as the half in the berth: its longest unbroken stretch there must reach `sleeper_minutes`, the later rest `other_minutes`, and those two together `total_minutes`. It's still a reset, and may end one pair and begin the next. Two resets are never a pair. This stands even though a shorter rest, or a gap that cuts a reset short, can then leave more minutes.
 6. **Does a violation between two rests spoil their pair?** No. The violation is reported, and the pair stands.
 7. **Which rest "helps most"?** The one that leaves the most minutes of driving, and not the most for each minute of rest. The shorter rests that help are listed beside it.
 8. **Does the week roll by the day or by the minute?** By the day. Days are 24 hours long, at a fixed offset from UTC, so they don't follow daylight saving time.
 9. **May driving alone change which rests are paired?** Yes, under `fewest_violations`. A driver who goes past a limit can reach a minute at which another pairing has no more violations, and more time. The stated preference still decides which minute is blamed, so the report then shows that pairing's earlier violation, and not this minute. But the minute is never free (rule 2).
 10. **May legal driving move an earlier minute to the other list?** No. With its gaps in the berth, a log can have other pairs and less time left, so a drive that was legal can be over a limit there. Those minutes use up the limits there, but aren't held against any pairing.
 11. **Should legal driving stay harmless after the driver stops?** Yes. It's discounted as question 10 says wherever it is in the log, and not just at the end.
+12. **What if rounding a rest up changes what it gives?** Each rest is judged at its rounded length: it promises what that length gives, and is listed only if that still helps. Where it now falls short, a longer rest is listed, and may be the best, even if it's a reset.
 
 ## Rules that must always hold
 1. If I drive the minutes that I was told I have, they're in neither list of violations, then or later, and the drive leaves both lists just as they were.

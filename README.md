@@ -20,7 +20,7 @@ The report is as of the end of the log, or of a later time such as `--now 2027-0
 
 **Each row is one line,** in a log or a load. A cell may be quoted, as in `"Dallas, TX"`, but a file is refused if any cell holds a line break, even in the header or an unused column. So a ditto mark (`"`) alone in a cell is refused, since CSV reads it as the start of a cell that runs on into the rows below.
 
-**Time that isn't logged counts as driving,** and that includes the time before the log. So begin the log with a restart, or pass `--starts-rested` if the driver had full hours when it began.
+**Time that isn't logged counts as driving,** and that includes the time before the log. So begin the log with a restart, or pass `--starts-rested` if the driver had full hours when it began. Even so, a gap that cuts a reset short can leave more minutes, since the shorter rest may begin a pair where the reset couldn't. With the US limits, take 4 hours of driving, 10 off duty, 2 on duty, 5 driving and 7 in the berth. That leaves no minutes, but it leaves 359 if the last minute of the 10 hours isn't logged.
 
 **Minutes over a limit go in two lists.** One is under `Violations` if it would be over that same limit even had all unlogged time been spent in the berth. Any other is under `Possible violations, which depend on unlogged time`. With that time in the berth, the preference picks its pairs afresh, but no pairing is faulted for a minute that a report just before it would have allowed in the real log. So legal driving never moves a minute between the lists. That's a simple rule for sorting them, and not a finding of what really happened. It changes nothing else in the report, and never gives a driver more time.
 

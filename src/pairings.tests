@@ -65,6 +65,13 @@ test "a night in the berth begins a pair, and leaves no less than one that's a m
   expect left(short) == (359m, :workday)
 }
 
+test "a gap that cuts a reset off duty short can leave more minutes" {
+  shift: List<(Status, Duration)> = [(:on_duty, 2h), (:driving, 5h), (:sleeper, 7h)]
+  expect replayed(us, [(:driving, 4h), (:off_duty, 10h)] + shift).minutes_left() == 0
+  expect replayed(us, [(:driving, 4h), (:off_duty, 599m), (:unlogged, 1m)] + shift).minutes_left()
+    == 359
+}
+
 test "a reset that begins a pair is still a reset, before and after its partner" {
   var driver = replayed(no_breaks, [(:driving, 11h), (:sleeper, 10h)])
   expect driver.pairs() == [] and left(driver) == (11h, :driving)
