@@ -3,7 +3,7 @@
 // The number of plans grows exponentially with the driving. So the draft that's taken further is
 // always the one that could end best, and of drafts with the same future, only the first. Having
 // more time left doesn't make a draft better, since it also changes where the driver has to stop.
-import ./draft { Draft, Pause }
+import ./draft { Draft, Pause, is_round }
 import ./effort { Effort }
 import ./load { Step }
 import ./replay { Outlook }
@@ -12,7 +12,8 @@ import ./replay { Outlook }
 type Score = (Int, Int)
 
 // A draft that isn't finished, and its choices.
-data Fork { draft: Draft, choices: List<Pause?> }
+type Fork { draft: Draft, choices: List<Pause?> }
+  claim every choice in @choices { is_round(choice, @draft.driver()) }
 
 // The next of a fork's choices to try. Those after it are no shorter, so they can't come first.
 // `path` has the position of each choice that led to the fork, and then of this one.
