@@ -68,7 +68,7 @@ Of all such plans, you get the one with the fewest late minutes, summed over the
 
 **A load with too many plans to weigh is refused,** as bad input. The search stops after the work of 5 million partial plans, or once it would hold about 1.6 GB. A partial plan counts as several if the week is very long, or if there are many steps or open pairings. Both are counted and not timed, so a load gets the same answer on any machine.
 
-**With the example policy, a load of up to 2,000 steps is planned or refused within 30 seconds and 2 GB.** The most that we measured, on over 500 loads, was 11 seconds and 1.63 GB. [slow/limits.sh](slow/limits.sh) measures a sample of them on your machine.
+**With the example policy, a load of up to 2,000 steps is planned or refused within 30 seconds and 2 GB.** The most that we measured, on over 500 loads, was 11.3 seconds and 1.63 GB. [slow/limits.sh](slow/limits.sh) measures a sample of them on your machine.
 
 | Load | Result | Time | Memory |
 |-|-|-|-|

@@ -112,15 +112,17 @@ def plan_extremes():
     def waits(status, start):
         return [(status, 1, start + 2 * step, None) for step in range(1990)]
 
-    def drive(minutes, start=None):
-        return [("driving", minutes, start, None)]
+    def drive(minutes):
+        return [("driving", minutes, None, None)]
 
+    # It needs a rest that no earlier choice can save, so all the plans before it have to be weighed.
     day = 1440
+    ending = [("on_duty", 6000, 90 * day, None)] + drive(1)
+
     plan("long paths", HOUR_OFF, waits("on_duty", 62) + drive(3500))
-    plan("long paths that tie", HOUR_OFF, waits("on_duty", 62) + drive(9000) + drive(1, 90 * day))
+    plan("long paths that tie", HOUR_OFF, waits("on_duty", 62) + drive(9000) + ending)
     for status in STATUSES:
-        plan(f"a long tail, {status}", HOUR_OFF,
-             drive(3600) + waits(status, 40 * day) + drive(1, 60 * day))
+        plan(f"a long tail, {status}", HOUR_OFF, drive(3600) + waits(status, 40 * day) + ending)
     plan("the longest steps", HOUR_OFF, drive(366 * day) * 2000)
 
     work = ("on_duty", 1, None, None)
