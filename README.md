@@ -1,6 +1,6 @@
 # Driving Hours Left
 
-A library, and a small command, that replay a trucker's duty log through a company's limits. They say how many minutes the driver may drive without stopping, which limit binds first, what was violated, when hours come back, and which rest would help most. They also plan a load, and say whether it will be on time.
+A library, and a small command, that replay a trucker's duty log through a company's limits. They say how many minutes the driver may drive without stopping, which limit binds first, what was violated, when hours come back, and which rest would help most. They also plan a load, and say whether it will be on time. The rules follow the shape of the US hours-of-service rules, but every number comes from the company's policy.
 
 ## The command
 
@@ -22,7 +22,7 @@ The report is as of the end of the log, or of a later time such as `--now 2027-0
 
 **Time that isn't logged counts as driving,** and that includes the time before the log. So begin the log with a restart, or pass `--starts-rested` if the driver had full hours when it began. Even so, a gap that cuts a reset short can leave more minutes, since the shorter rest may begin a pair where the reset couldn't. With the US limits, take 4 hours of driving, 10 off duty, 2 on duty, 5 driving and 7 in the berth. That leaves no minutes, but it leaves 359 if the last minute of the 10 hours isn't logged.
 
-**Minutes over a limit go in two lists.** One is under `Violations` if it would be over that same limit even had all unlogged time been spent in the berth. Any other is under `Possible violations, which depend on unlogged time`. With that time in the berth, the preference picks its pairs afresh, but no pairing is faulted for a minute that a report just before it would have allowed in the real log. So legal driving never moves a minute between the lists. That's a simple rule for sorting them, and not a finding of what really happened. It changes nothing else in the report, and never gives a driver more time.
+**Minutes over a limit go in two lists.** One is under `Violations` if it would be over that same limit even had all unlogged time been spent in the berth. Any other is under `Possible violations, which depend on unlogged time`. With that time in the berth, the preference picks its pairs afresh. A minute that was legal in the real log, because a report just before it would have allowed it, isn't counted as a violation there. But if that minute is legal with the gaps in the berth too, a pairing that would put it over a limit is still dropped. Legal driving never moves a minute between the lists. That's a simple rule for sorting them, and not a finding of what really happened. It changes nothing else in the report, and never gives a driver more time.
 
 **The policy** is JSON. [examples/policy.json](examples/policy.json) has the US limits for carrying property.
 
@@ -80,7 +80,7 @@ Of all such plans, you get the one with the fewest late minutes, summed over the
 
 The routes of 7 days are hard because the week runs out on the last one, so every plan is very late. Loads of 100 hours with few steps are usually planned.
 
-[NOTES.md](NOTES.md) has the finer rules, and the owner's answers to the questions that the spec left open.
+[NOTES.md](NOTES.md) has the rules that must always hold, and the finer ones that this page leaves out.
 
 ## The library
 
@@ -128,7 +128,7 @@ To try out a plan of your own a step at a time, use `hours.Replay` ([src/replay.
 **Proved of later reports** ([promises.stet](promises.stet)):
 - If the next entry drives the reported minutes, or fewer, both lists are just what they were, with unlogged time or without. The minutes that were driven are never in either list, whatever is logged after them.
 - One minute more is never free. Under every preference, the next report shows a minute over a limit that wasn't shown over it before, in one list or the other.
-- The extra minute itself is shown over the limit that was named. There's one exception: under `fewest_violations`, a minute over the driving or workday limit may change which rests are paired instead (question 9 in [NOTES.md](NOTES.md)).
+- The extra minute itself is shown over the limit that was named. There's one exception: under `fewest_violations`, a minute over the driving or workday limit may change which rests are paired instead (see [Choosing among pairings](NOTES.md#choosing-among-pairings)).
 - If the next entry is a suggested rest, it gives the minutes that it promised.
 
 **Proved of `hours.plan`,** whenever it gives a plan ([hours.stet](hours.stet), [promises.stet](promises.stet)):
@@ -150,7 +150,7 @@ Those last two count only that one gap or drive. That earlier time still counts 
 - The check on whether two rests may be paired, `Pair.of`, never refuses two that the policy allows, or accepts two that it doesn't.
 
 **Only tested:**
-- That no pair is missed, and that the preference gets its pick of all the pairings that keep legal minutes legal (question 3 in [NOTES.md](NOTES.md)). A missed pair could cost a driver time or show a needless violation, and the proofs wouldn't notice. The pairs are compared with a slow model that tries every pairing, on 25,000 random policies and logs.
+- That no pair is missed, and that the preference gets its pick of all the pairings that keep legal minutes legal (see [Choosing among pairings](NOTES.md#choosing-among-pairings)). A missed pair could cost a driver time or show a needless violation, and the proofs wouldn't notice. The pairs are compared with a slow model that tries every pairing, on 25,000 random policies and logs.
 - That the two lists are told apart by the pairs that the preference would pick with the unlogged time in the berth. They're compared with the same model, on 4,000 logs.
 - That the plan has the shape above, and is the best of that shape. It's compared with a slow model that lists every plan, on 15,000 random policies, logs and loads, 4,000 of them with rounded rests.
 - That a load is refused only for the reasons above, the time and memory that planning takes, and each step's line under `Due times`.

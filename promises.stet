@@ -90,7 +90,7 @@ pub proof fn one_more_minute_is_a_violation(
   }
 }
 
-// The one exception, which is question 9 in NOTES.md: that minute has changed the choice of pairs.
+// The one exception: that minute has changed the pairs. See "Choosing among pairings" in NOTES.md.
 spec fn Report.has_tipped_from(self, before: Report, rules: Policy) -> Bool {
   rules.split?.prefer == :fewest_violations
     and before.binding_limit is :workday | :driving
