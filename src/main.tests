@@ -1,32 +1,74 @@
-// These tests run the real main on a simulated machine.
-import server/scenarios { CommandResult, run_command, start_command }
+// Runs the real main on a simulated machine, for the tests in command_tests/.
+import server/scenarios { CommandResult, run_command }
 
-const example_policy: Str = embed "../examples/policy.json"
-const example_log: Str = embed "../examples/log.csv"
-const example_report: Str = embed "../examples/report.txt"
+pub const example_policy: Str = embed "../examples/policy.json"
+pub const example_log: Str = embed "../examples/log.csv"
+pub const example_report: Str = embed "../examples/report.txt"
 
-fn with_tool(scene: fn()) {
-  scenarios.run(
-    main,
-    autostart: false,
-    files: [("policy", example_policy), ("log", example_log), ("blank", "\{}")],
-    scene,
-  )
+pub const hour_on_duty = "start,end,status\n2027-01-04T06:00-06:00,2027-01-04T07:00-06:00,on_duty\n"
+
+// The machine has a file for each field, under the field's name.
+pub data Files {
+  policy: Text = example_policy,
+  log: Text = example_log,
+  load: Text = "",
+  other_load: Text = "",
 }
 
-fn refused(message: Str) -> CommandResult {
+pub fn with_tool(files: Files, scene: fn()) {
+  disk = [
+    ("policy", files.policy.bytes),
+    ("log", files.log.bytes),
+    ("load", files.load.bytes),
+    ("other_load", files.other_load.bytes),
+  ]
+  scenarios.run(main, autostart: false, files: disk, scene)
+}
+
+pub fn run_tool(arguments: Str, files: Files = Files {}, input: Str = "") -> CommandResult {
+  var result: CommandResult? = none
+  with_tool(files, () => { result = run_command(arguments, input: input) })
+  result else panic("the scene always runs")
+}
+
+pub fn refused(message: Str) -> CommandResult {
   CommandResult { exit_code: 2, stderr: "hours-left: {message}\n" }
 }
 
-test "the example, from a file or from standard input" with scenarios {
-  with_tool(() => {
-    expect run_command("policy log") == CommandResult { stdout: example_report }
-    expect run_command("policy -", input: example_log) == CommandResult { stdout: example_report }
+fn refused_for_a_line_break(file: Str, line: Int) -> CommandResult {
+  refused("{file}: line {line}: a quote isn't closed on its line, or a cell holds a line break")
+}
+
+// The example policy, with `rounding` as the JSON for its setting.
+fn policy_with_rounding(rounding: Str) -> Text {
+  example_policy.replace(`"week"`, `"rest_rounding_minutes": ` + rounding + `, "week"`)
+}
+
+fn expect_with_rounding(rounding: Str, log: Str, expected: CommandResult) {
+  policy = policy_with_rounding(rounding)
+  files = [("policy", policy[..]), ("log", log)]
+  scenarios.run(main, autostart: false, files: files.map(x => (x.0, x.1.bytes)), () => {
+    expect run_command("policy log --starts-rested") == expected
+  })
+}
+
+// Runs the tool on the log and the load with the example policy, for a driver who started rested.
+fn expect_with_load(log: Str, load: Str, expected: CommandResult, policy: Str = example_policy) {
+  files = [("policy", policy), ("log", log), ("load", load)]
+  scenarios.run(main, autostart: false, files: files.map(x => (x.0, x.1.bytes)), () => {
+    expect run_command("policy log --starts-rested --load load") == expected
+  })
+}
+
+// Runs the tool on the log with the example policy, and compares all that it prints.
+fn expect_report(arguments: Str, log: Str, report: Str) {
+  with_tool(Files {}, () => {
+    expect run_command(arguments, input: log) == CommandResult { stdout: "{report}\n" }
   })
 }
 
 test "the time from the end of the log until now is a gap" with scenarios {
-  with_tool(() => {
+  with_tool(Files {}, () => {
     output = run_command("policy log --now 2027-01-08T17:00Z").stdout
     expect output.contains("May drive: 45 minutes")
     expect output.ends_with("  2027-01-08 10:00 to 2027-01-08 11:00 (1h00m)\n")
@@ -35,7 +77,7 @@ test "the time from the end of the log until now is a gap" with scenarios {
 
 test "a log that shows no rest gives hours only if the driver started rested" with scenarios {
   input = "start,end,status\n2027-01-08T12:00Z,2027-01-08T13:00Z,on_duty\n"
-  with_tool(() => {
+  with_tool(Files {}, () => {
     expect run_command("policy -", input: input).stdout.contains("May drive: 0 minutes")
     rested = run_command("policy - --starts-rested", input: input).stdout
     expect rested.contains("May drive: 480 minutes") and rested.contains("Best rest: none needed")
@@ -50,43 +92,27 @@ test "a rest that has to be in the berth says so" with scenarios {
     2027-01-08T08:00Z,2027-01-08T10:00Z,off_duty
     2027-01-08T10:00Z,2027-01-08T12:00Z,driving
     """
-  with_tool(() => {
+  with_tool(Files {}, () => {
     output = run_command("policy - --starts-rested", input: input).stdout
     expect output.contains("Best rest: 8h00m in the sleeper berth, for 8h00m of driving")
   })
 }
 
 test "bad input is refused, with no report" with scenarios {
-  with_tool(() => {
-    expect run_command("policy x") == refused(`"x": no such file or folder`)
-    expect run_command("blank log") == refused(`policy: "driving_minutes": is needed`)
-    expect run_command("policy -", input: "start,end,status\n") == refused("log: it has no entries")
-    expect run_command("policy -", input: example_log.replace("T10:00", "T04:00"))
-      == refused("log: line 8: the end has to be after the start")
-    expect run_command("policy -", input: example_log.replace("T04:00", "T03:44")) == refused(
-      "log: sleeper 2027-01-07 20:45 to 2027-01-08 03:45 (7h00m) overlaps "
-        + "driving 2027-01-08 03:44 to 2027-01-08 10:00 (6h16m)"
-    )
-    expect run_command("policy log --now 2027-01-08T15:59Z")
-      == refused("--now: the log goes on until 2027-01-08 10:00")
-    expect run_command("policy log --now soon")
-      == refused("--now: expected a time such as 2027-01-08T06:00-06:00")
-  })
-}
-
-test "a report that nobody reads ends with 3" with scenarios {
-  with_tool(() => {
-    process = start_command("policy log")
-    process.close_output()
-    expect process.wait_for_exit(1m) == 3
-  })
-}
-
-// Runs the tool on the log with the example policy, and compares all that it prints.
-fn expect_report(arguments: Str, log: Str, report: Str) {
-  with_tool(() => {
-    expect run_command(arguments, input: log) == CommandResult { stdout: "{report}\n" }
-  })
+  expect run_tool("policy x") == refused(`"x": no such file or folder`)
+  expect run_tool("policy log", Files { policy: "\{}" })
+    == refused(`policy: "driving_minutes": is needed`)
+  expect run_tool("policy -", input: "start,end,status\n") == refused("log: it has no entries")
+  expect run_tool("policy -", input: example_log.replace("T10:00", "T04:00"))
+    == refused("log: line 8: the end has to be after the start")
+  expect run_tool("policy -", input: example_log.replace("T04:00", "T03:44")) == refused(
+    "log: sleeper 2027-01-07 20:45 to 2027-01-08 03:45 (7h00m) overlaps "
+      + "driving 2027-01-08 03:44 to 2027-01-08 10:00 (6h16m)"
+  )
+  expect run_tool("policy log --now 2027-01-08T15:59Z")
+    == refused("--now: the log goes on until 2027-01-08 10:00")
+  expect run_tool("policy log --now soon")
+    == refused("--now: expected a time such as 2027-01-08T06:00-06:00")
 }
 
 test "a night in the berth begins a pair with a rest at the dock" with scenarios {
@@ -475,14 +501,6 @@ test "driving the reported minutes turns no possible violation into a violation"
   expect_report("policy - --starts-rested", log, report)
 }
 
-// Runs the tool on the log and the load with the example policy, for a driver who started rested.
-fn expect_with_load(log: Str, load: Str, expected: CommandResult, policy: Str = example_policy) {
-  files = [("policy", policy), ("log", log), ("load", load)]
-  scenarios.run(main, autostart: false, files: files.map(x => (x.0, x.1.bytes)), () => {
-    expect run_command("policy log --starts-rested --load load") == expected
-  })
-}
-
 test "a bad load is refused, with no report" with scenarios {
   header = "status,minutes,not_before,due"
   (load, message) = each(
@@ -503,20 +521,8 @@ test "a bad load is refused, with no report" with scenarios {
   expect_with_load(example_log, load, refused("load: {message}"))
 }
 
-test "a load may come from standard input, and is planned from --now" with scenarios {
-  with_tool(() => {
-    input = "status,minutes,not_before,due\ndriving,44,,\n"
-    output = run_command("policy log --now 2027-01-08T17:00Z --load -", input: input).stdout
-    expect output.starts_with(run_command("policy log --now 2027-01-08T17:00Z").stdout)
-    expect output.contains("May then drive: 1 minute (0h01m)\n")
-    expect output.ends_with(
-      "Plan:\n  2027-01-08 11:00 to 2027-01-08 11:44 (0h44m): driving, step 1\n"
-    )
-  })
-}
-
 test "a load that's missing is refused" with scenarios {
-  with_tool(() => {
+  with_tool(Files {}, () => {
     expect run_command("policy log --load x") == refused(`load: "x": no such file or folder`)
   })
 }
@@ -883,19 +889,6 @@ test "a step of rest is lengthened to end a pair, on a line of its own" with sce
   expect_with_load(log, load, CommandResult { stdout: "{output}\n" })
 }
 
-// The example policy, with `rounding` as the JSON for its setting.
-fn policy_with_rounding(rounding: Str) -> Text {
-  example_policy.replace(`"week"`, `"rest_rounding_minutes": ` + rounding + `, "week"`)
-}
-
-fn expect_with_rounding(rounding: Str, log: Str, expected: CommandResult) {
-  policy = policy_with_rounding(rounding)
-  files = [("policy", policy[..]), ("log", log)]
-  scenarios.run(main, autostart: false, files: files.map(x => (x.0, x.1.bytes)), () => {
-    expect run_command("policy log --starts-rested") == expected
-  })
-}
-
 test "a rounding that isn't a whole number from 1 to 60 is refused by name" with scenarios {
   (rounding, reason) = each(
     ("0", "must be 1 to 60"),
@@ -1216,12 +1209,6 @@ test "a plan's rest is rounded though the load is then late, and its wait isn't"
   expect_with_load(log, load, CommandResult { stdout: "{output}\n" }, policy_with_rounding("15"))
 }
 
-const hour_on_duty = "start,end,status\n2027-01-04T06:00-06:00,2027-01-04T07:00-06:00,on_duty\n"
-
-fn refused_for_a_line_break(file: Str, line: Int) -> CommandResult {
-  refused("{file}: line {line}: a quote isn't closed on its line, or a cell holds a line break")
-}
-
 test "ditto marks don't hide a row of the log" with scenarios {
   log = """
     start,end,status,notes
@@ -1230,7 +1217,7 @@ test "ditto marks don't hide a row of the log" with scenarios {
     2027-01-04T08:00-06:00,2027-01-04T17:00-06:00,driving,"
 
     """
-  with_tool(() => {
+  with_tool(Files {}, () => {
     expect run_command("policy - --starts-rested", input: log) == refused_for_a_line_break("log", 3)
   })
 }
@@ -1296,43 +1283,6 @@ test "other quoted cells are read" with scenarios {
     """
   (log_file, load_file) = ("{log}\n".replace("\n", "\r\n"), "{load}\n".replace("\n", "\r\n"))
   expect_with_load(log_file, load_file, CommandResult { stdout: "{output}\n" })
-}
-
-test "a second --load or --now is refused, and doesn't replace the first" with scenarios {
-  header = "status,minutes,not_before,due"
-  files = [
-    ("policy", example_policy),
-    ("log", hour_on_duty),
-    ("a", "{header}\non_duty,30,,\ndriving,60,,\ndriving,300,,2027-01-04T11:00-06:00\n"),
-    ("b", "{header}\ndriving,60,,\n"),
-  ]
-  (options, name) = each(
-    ("--load a --load b", "--load"),
-    ("--now 2027-01-04T15:00-06:00 --now=2027-01-04T08:00-06:00", "--now"),
-  )
-  scenarios.run(main, autostart: false, files: files.map(x => (x.0, x.1.bytes)), () => {
-    result = run_command("policy log --starts-rested {options}")
-    expect result.exit_code == 2 and result.stdout == ""
-    expect result.stderr.contains("{name} was given twice")
-  })
-}
-
-test "so is either one however it's written, and even with the same value" with scenarios {
-  (name, value) = each(("--load", "-"), ("--load", "log"), ("--now", "2027-01-08T17:00Z"))
-  (first, second) = ("{name}{each(" ", "=")}{value}", "{name}{each(" ", "=")}{value}")
-  with_tool(() => {
-    result = run_command("{first} policy log {second}")
-    expect result.exit_code == 2 and result.stdout == ""
-    expect result.stderr.contains("{name} was given twice")
-  })
-}
-
-test "--starts-rested may be repeated" with scenarios {
-  with_tool(() => {
-    once = run_command("policy - --starts-rested", input: hour_on_duty)
-    expect once.stdout.contains("May drive: 480 minutes")
-    expect run_command("--starts-rested policy - --starts-rested", input: hour_on_duty) == once
-  })
 }
 
 test "a late plan with a rest after a wait says that another may do better" with scenarios {
