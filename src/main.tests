@@ -7,6 +7,8 @@ pub const example_report: Str = embed "../examples/report.txt"
 
 pub const hour_on_duty = "start,end,status\n2027-01-04T06:00-06:00,2027-01-04T07:00-06:00,on_duty\n"
 
+const whole_outputs = embed "command_tests/outputs/"
+
 // The machine has a file for each field, under the field's name.
 pub data Files {
   policy: Text = example_policy,
@@ -33,6 +35,31 @@ pub fn run_tool(arguments: Str, files: Files = Files {}, input: Str = "") -> Com
 
 pub fn refused(message: Str) -> CommandResult {
   CommandResult { exit_code: 2, stderr: "hours-left: {message}\n" }
+}
+
+// Expects the command to succeed, and to print just what's in the file `whole` of
+// command_tests/outputs/. `point` has the sections that the test is about, each in full.
+pub fn expect_output(result: CommandResult, point: Str, whole: Str) {
+  titles = point.lines().filter_map(title_of)
+  expect sections(result.stdout, titles) == point
+
+  (_, output) = whole_outputs.first_where(file => file.0 == whole) else panic("no such output")
+  expect result == CommandResult { stdout: output.utf8_lossy() }
+}
+
+// A section is a line such as "Plan:" or "Load: late", with any indented lines below it.
+fn sections(output: Str, titles: [Str]) -> Text {
+  var kept = List<Str>(), is_wanted = false
+  for line in output.lines() {
+    if title_of(line) is some(title) { is_wanted = titles.has(title) }
+    if is_wanted { kept.push(line) }
+  }
+
+  kept.join("\n")
+}
+
+fn title_of(line: Str) -> Str? {
+  if line.starts_with(" ") { none } else { line.cut(':').0 }
 }
 
 fn refused_for_a_line_break(file: Str, line: Int) -> CommandResult {
@@ -85,19 +112,6 @@ test "a log that shows no rest gives hours only if the driver started rested" wi
   })
 }
 
-test "a rest that has to be in the berth says so" with scenarios {
-  input = """
-    start,end,status
-    2027-01-08T00:00Z,2027-01-08T08:00Z,driving
-    2027-01-08T08:00Z,2027-01-08T10:00Z,off_duty
-    2027-01-08T10:00Z,2027-01-08T12:00Z,driving
-    """
-  with_tool(Files {}, () => {
-    output = run_command("policy - --starts-rested", input: input).stdout
-    expect output.contains("Best rest: 8h00m in the sleeper berth, for 8h00m of driving")
-  })
-}
-
 test "bad input is refused, with no report" with scenarios {
   expect run_tool("policy x") == refused(`"x": no such file or folder`)
   expect run_tool("policy log", Files { policy: "\{}" })
@@ -113,210 +127,6 @@ test "bad input is refused, with no report" with scenarios {
     == refused("--now: the log goes on until 2027-01-08 10:00")
   expect run_tool("policy log --now soon")
     == refused("--now: expected a time such as 2027-01-08T06:00-06:00")
-}
-
-test "a night in the berth begins a pair with a rest at the dock" with scenarios {
-  log = """
-    start,end,status
-    2027-01-04T16:00-06:00,2027-01-04T20:00-06:00,driving
-    2027-01-04T20:00-06:00,2027-01-05T06:00-06:00,sleeper
-    2027-01-05T06:00-06:00,2027-01-05T11:00-06:00,on_duty
-    2027-01-05T11:00-06:00,2027-01-05T14:00-06:00,driving
-    2027-01-05T14:00-06:00,2027-01-05T17:00-06:00,off_duty
-    """
-  report = """
-    As of 2027-01-05 17:00 (all times are UTC-06:00)
-    May drive: 360 minutes (6h00m)
-    Binds first: workday
-    Best rest: 7h00m off duty, for 8h00m of driving (break limit)
-
-    Left under each limit:
-      week: 58h00m
-      workday: 6h00m
-      driving: 8h00m
-      break: 8h00m
-
-    Rests that would help, counted from now:
-      7h00m off duty, for 8h00m of driving (break limit)
-
-    Hours that come back to the week:
-      2027-01-12 00:00: 4h00m, making 62h00m
-      2027-01-13 00:00: 8h00m, making 70h00m
-
-    Violations: none
-
-    Possible violations, which depend on unlogged time: none
-
-    Paired rests:
-      10h00m from 2027-01-04 20:00, with 3h00m from 2027-01-05 14:00
-
-    Gaps, counted as driving: none
-    """
-  expect_report("policy - --starts-rested", log, report)
-}
-
-test "a reset with seven hours in the berth needs a partner of three" with scenarios {
-  log = """
-    start,end,status
-    2027-01-04T16:00-06:00,2027-01-04T20:00-06:00,driving
-    2027-01-04T20:00-06:00,2027-01-05T03:00-06:00,sleeper
-    2027-01-05T03:00-06:00,2027-01-05T06:00-06:00,off_duty
-    2027-01-05T06:00-06:00,2027-01-05T11:00-06:00,on_duty
-    2027-01-05T11:00-06:00,2027-01-05T14:00-06:00,driving
-    2027-01-05T14:00-06:00,2027-01-05T16:00-06:00,off_duty
-    """
-  report = """
-    As of 2027-01-05 16:00 (all times are UTC-06:00)
-    May drive: 240 minutes (4h00m)
-    Binds first: workday
-    Best rest: 8h00m off duty, for 8h00m of driving (break limit)
-
-    Left under each limit:
-      week: 58h00m
-      workday: 4h00m
-      driving: 8h00m
-      break: 8h00m
-
-    Rests that would help, counted from now:
-      1h00m off duty, for 6h00m of driving (workday limit)
-      8h00m off duty, for 8h00m of driving (break limit)
-
-    Hours that come back to the week:
-      2027-01-12 00:00: 4h00m, making 62h00m
-      2027-01-13 00:00: 8h00m, making 70h00m
-
-    Violations: none
-
-    Possible violations, which depend on unlogged time: none
-
-    Paired rests: none
-
-    Gaps, counted as driving: none
-    """
-  expect_report("policy - --starts-rested", log, report)
-}
-
-test "a reset off duty begins no pair with a later sleep" with scenarios {
-  log = """
-    start,end,status
-    2027-01-04T16:00-06:00,2027-01-04T20:00-06:00,driving
-    2027-01-04T20:00-06:00,2027-01-05T06:00-06:00,off_duty
-    2027-01-05T06:00-06:00,2027-01-05T08:00-06:00,on_duty
-    2027-01-05T08:00-06:00,2027-01-05T13:00-06:00,driving
-    2027-01-05T13:00-06:00,2027-01-05T20:00-06:00,sleeper
-    """
-  report = """
-    As of 2027-01-05 20:00 (all times are UTC-06:00)
-    May drive: 0 minutes (0h00m)
-    Binds first: workday
-    Best rest: 3h00m off duty, for 8h00m of driving (break limit)
-
-    Left under each limit:
-      week: 59h00m
-      workday: 0h00m
-      driving: 6h00m
-      break: 8h00m
-
-    Rests that would help, counted from now:
-      3h00m off duty, for 8h00m of driving (break limit)
-
-    Hours that come back to the week:
-      2027-01-12 00:00: 4h00m, making 63h00m
-      2027-01-13 00:00: 7h00m, making 70h00m
-
-    Violations: none
-
-    Possible violations, which depend on unlogged time: none
-
-    Paired rests: none
-
-    Gaps, counted as driving: none
-    """
-  expect_report("policy - --starts-rested", log, report)
-}
-
-test "a reset may open the log, or end one pair and begin the next" with scenarios {
-  log = """
-    start,end,status
-    2027-01-04T00:00-06:00,2027-01-04T10:00-06:00,sleeper
-    2027-01-04T10:00-06:00,2027-01-04T13:00-06:00,on_duty
-    2027-01-04T13:00-06:00,2027-01-04T17:00-06:00,driving
-    2027-01-04T17:00-06:00,2027-01-04T19:00-06:00,off_duty
-    2027-01-04T19:00-06:00,2027-01-05T01:00-06:00,driving
-    2027-01-05T01:00-06:00,2027-01-05T11:00-06:00,sleeper
-    2027-01-05T11:00-06:00,2027-01-05T15:00-06:00,on_duty
-    2027-01-05T15:00-06:00,2027-01-05T19:00-06:00,driving
-    2027-01-05T19:00-06:00,2027-01-05T21:00-06:00,off_duty
-    """
-  report = """
-    As of 2027-01-05 21:00 (all times are UTC-06:00)
-    May drive: 360 minutes (6h00m)
-    Binds first: workday
-    Best rest: 8h00m off duty, for 8h00m of driving (break limit)
-
-    Left under each limit:
-      week: 49h00m
-      workday: 6h00m
-      driving: 7h00m
-      break: 8h00m
-
-    Rests that would help, counted from now:
-      8h00m off duty, for 8h00m of driving (break limit)
-
-    Hours that come back to the week:
-      2027-01-12 00:00: 12h00m, making 61h00m
-      2027-01-13 00:00: 9h00m, making 70h00m
-
-    Violations: none
-
-    Possible violations, which depend on unlogged time: none
-
-    Paired rests:
-      10h00m from 2027-01-04 00:00, with 2h00m from 2027-01-04 17:00
-      2h00m from 2027-01-04 17:00, with 10h00m from 2027-01-05 01:00
-      10h00m from 2027-01-05 01:00, with 2h00m from 2027-01-05 19:00
-
-    Gaps, counted as driving: none
-    """
-  expect_report("policy - --starts-rested", log, report)
-}
-
-test "two resets are no pair" with scenarios {
-  log = """
-    start,end,status
-    2027-01-04T16:00-06:00,2027-01-04T20:00-06:00,driving
-    2027-01-04T20:00-06:00,2027-01-05T06:00-06:00,sleeper
-    2027-01-05T06:00-06:00,2027-01-05T08:00-06:00,on_duty
-    2027-01-05T08:00-06:00,2027-01-05T15:00-06:00,driving
-    2027-01-05T15:00-06:00,2027-01-06T01:00-06:00,sleeper
-    """
-  report = """
-    As of 2027-01-06 01:00 (all times are UTC-06:00)
-    May drive: 480 minutes (8h00m)
-    Binds first: break
-    Best rest: none needed
-
-    Left under each limit:
-      week: 57h00m
-      workday: 14h00m
-      driving: 11h00m
-      break: 8h00m
-
-    Rests that would help, counted from now: none
-
-    Hours that come back to the week:
-      2027-01-12 00:00: 4h00m, making 61h00m
-      2027-01-13 00:00: 9h00m, making 70h00m
-
-    Violations: none
-
-    Possible violations, which depend on unlogged time: none
-
-    Paired rests: none
-
-    Gaps, counted as driving: none
-    """
-  expect_report("policy - --starts-rested", log, report)
 }
 
 test "a week that's only full of the time before the log is a possible violation" with scenarios {
