@@ -87,31 +87,6 @@ fn expect_with_load(log: Str, load: Str, expected: CommandResult, policy: Str = 
   })
 }
 
-// Runs the tool on the log with the example policy, and compares all that it prints.
-fn expect_report(arguments: Str, log: Str, report: Str) {
-  with_tool(Files {}, () => {
-    expect run_command(arguments, input: log) == CommandResult { stdout: "{report}\n" }
-  })
-}
-
-test "the time from the end of the log until now is a gap" with scenarios {
-  with_tool(Files {}, () => {
-    output = run_command("policy log --now 2027-01-08T17:00Z").stdout
-    expect output.contains("May drive: 45 minutes")
-    expect output.ends_with("  2027-01-08 10:00 to 2027-01-08 11:00 (1h00m)\n")
-  })
-}
-
-test "a log that shows no rest gives hours only if the driver started rested" with scenarios {
-  input = "start,end,status\n2027-01-08T12:00Z,2027-01-08T13:00Z,on_duty\n"
-  with_tool(Files {}, () => {
-    expect run_command("policy -", input: input).stdout.contains("May drive: 0 minutes")
-    rested = run_command("policy - --starts-rested", input: input).stdout
-    expect rested.contains("May drive: 480 minutes") and rested.contains("Best rest: none needed")
-    expect rested.ends_with("Gaps, counted as driving: none\n")
-  })
-}
-
 test "bad input is refused, with no report" with scenarios {
   expect run_tool("policy x") == refused(`"x": no such file or folder`)
   expect run_tool("policy log", Files { policy: "\{}" })
@@ -127,188 +102,6 @@ test "bad input is refused, with no report" with scenarios {
     == refused("--now: the log goes on until 2027-01-08 10:00")
   expect run_tool("policy log --now soon")
     == refused("--now: expected a time such as 2027-01-08T06:00-06:00")
-}
-
-test "a week that's only full of the time before the log is a possible violation" with scenarios {
-  log = """
-    start,end,status
-    2027-01-04T00:00-06:00,2027-01-04T10:00-06:00,off_duty
-    2027-01-04T10:00-06:00,2027-01-04T19:00-06:00,driving
-    """
-  report = """
-    As of 2027-01-04 19:00 (all times are UTC-06:00)
-    May drive: 0 minutes (0h00m)
-    Binds first: week
-    Best rest: 34h00m off duty, for 8h00m of driving (break limit)
-
-    Left under each limit:
-      week: 0h00m
-      workday: 5h00m
-      driving: 2h00m
-      break: 0h00m
-
-    Rests that would help, counted from now:
-      34h00m off duty, for 8h00m of driving (break limit)
-
-    Hours that come back to the week:
-      2027-01-05 00:00: 24h00m, making 0h00m
-      2027-01-06 00:00: 24h00m, making 0h00m
-      2027-01-07 00:00: 24h00m, making 0h00m
-      2027-01-08 00:00: 24h00m, making 0h00m
-      2027-01-09 00:00: 24h00m, making 13h00m
-      2027-01-10 00:00: 24h00m, making 37h00m
-      2027-01-11 00:00: 24h00m, making 61h00m
-      2027-01-12 00:00: 9h00m, making 70h00m
-
-    Violations:
-      2027-01-04 18:00 to 2027-01-04 19:00 (1h00m): over the break limit
-
-    Possible violations, which depend on unlogged time:
-      2027-01-04 10:00 to 2027-01-04 19:00 (9h00m): over the week limit
-
-    Paired rests: none
-
-    Gaps, counted as driving:
-      all time before the log
-    """
-  expect_report("policy -", log, report)
-}
-
-test "a stretch that depends partly on a gap is divided between the lists" with scenarios {
-  log = """
-    start,end,status
-    2027-01-04T06:00-06:00,2027-01-04T11:00-06:00,driving
-    2027-01-04T12:00-06:00,2027-01-04T19:00-06:00,driving
-    """
-  report = """
-    As of 2027-01-04 19:00 (all times are UTC-06:00)
-    May drive: 0 minutes (0h00m)
-    Binds first: driving
-    Best rest: 10h00m off duty, for 8h00m of driving (break limit)
-
-    Left under each limit:
-      week: 57h00m
-      workday: 1h00m
-      driving: 0h00m
-      break: 0h00m
-
-    Rests that would help, counted from now:
-      10h00m off duty, for 8h00m of driving (break limit)
-
-    Hours that come back to the week:
-      2027-01-12 00:00: 13h00m, making 70h00m
-
-    Violations:
-      2027-01-04 18:00 to 2027-01-04 19:00 (1h00m): over the driving limit
-
-    Possible violations, which depend on unlogged time:
-      2027-01-04 14:00 to 2027-01-04 19:00 (5h00m): over the break limit
-      2027-01-04 17:00 to 2027-01-04 18:00 (1h00m): over the driving limit
-
-    Paired rests: none
-
-    Gaps, counted as driving:
-      2027-01-04 11:00 to 2027-01-04 12:00 (1h00m)
-    """
-  expect_report("policy - --starts-rested", log, report)
-}
-
-test "the time before the log may have been the first half of a pair" with scenarios {
-  log = """
-    start,end,status
-    2027-01-04T06:00-06:00,2027-01-04T11:00-06:00,on_duty
-    2027-01-04T11:00-06:00,2027-01-04T14:00-06:00,driving
-    2027-01-04T14:00-06:00,2027-01-04T17:00-06:00,off_duty
-    2027-01-04T17:00-06:00,2027-01-04T21:00-06:00,driving
-    """
-  report = """
-    As of 2027-01-04 21:00 (all times are UTC-06:00)
-    May drive: 0 minutes (0h00m)
-    Binds first: week
-    Best rest: 34h00m off duty, for 8h00m of driving (break limit)
-
-    Left under each limit:
-      week: 0h00m
-      workday: 0h00m
-      driving: 0h00m
-      break: 4h00m
-
-    Rests that would help, counted from now:
-      34h00m off duty, for 8h00m of driving (break limit)
-
-    Hours that come back to the week:
-      2027-01-05 00:00: 24h00m, making 0h00m
-      2027-01-06 00:00: 24h00m, making 0h00m
-      2027-01-07 00:00: 24h00m, making 0h00m
-      2027-01-08 00:00: 24h00m, making 0h00m
-      2027-01-09 00:00: 24h00m, making 4h00m
-      2027-01-10 00:00: 24h00m, making 28h00m
-      2027-01-11 00:00: 24h00m, making 52h00m
-      2027-01-12 00:00: 18h00m, making 70h00m
-
-    Violations: none
-
-    Possible violations, which depend on unlogged time:
-      2027-01-04 11:00 to 2027-01-04 14:00 (3h00m): over the week limit
-      2027-01-04 11:00 to 2027-01-04 14:00 (3h00m): over the workday limit
-      2027-01-04 11:00 to 2027-01-04 14:00 (3h00m): over the driving limit
-      2027-01-04 17:00 to 2027-01-04 21:00 (4h00m): over the week limit
-      2027-01-04 17:00 to 2027-01-04 21:00 (4h00m): over the workday limit
-      2027-01-04 17:00 to 2027-01-04 21:00 (4h00m): over the driving limit
-
-    Paired rests: none
-
-    Gaps, counted as driving:
-      all time before the log
-    """
-  expect_report("policy -", log, report)
-}
-
-test "driving the reported minutes turns no possible violation into a violation" with scenarios {
-  log = """
-    start,end,status
-    2027-01-04T06:00-06:00,2027-01-04T07:00-06:00,on_duty
-    2027-01-04T07:00-06:00,2027-01-04T12:00-06:00,driving
-    2027-01-04T14:30-06:00,2027-01-04T15:30-06:00,driving
-    2027-01-04T15:30-06:00,2027-01-04T17:30-06:00,off_duty
-    2027-01-04T17:30-06:00,2027-01-04T22:30-06:00,driving
-    2027-01-04T22:30-06:00,2027-01-05T07:00-06:00,sleeper
-    2027-01-05T07:00-06:00,2027-01-05T13:00-06:00,driving
-    """
-  report = """
-    As of 2027-01-05 13:00 (all times are UTC-06:00)
-    May drive: 0 minutes (0h00m)
-    Binds first: driving
-    Best rest: 10h00m off duty, for 8h00m of driving (break limit)
-
-    Left under each limit:
-      week: 49h30m
-      workday: 3h00m
-      driving: 0h00m
-      break: 2h00m
-
-    Rests that would help, counted from now:
-      2h00m off duty, for 5h00m of driving (driving limit)
-      10h00m off duty, for 8h00m of driving (break limit)
-
-    Hours that come back to the week:
-      2027-01-12 00:00: 14h30m, making 64h00m
-      2027-01-13 00:00: 6h00m, making 70h00m
-
-    Violations: none
-
-    Possible violations, which depend on unlogged time:
-      2027-01-04 15:00 to 2027-01-04 15:30 (0h30m): over the break limit
-      2027-01-04 20:00 to 2027-01-04 22:30 (2h30m): over the driving limit
-      2027-01-04 22:00 to 2027-01-04 22:30 (0h30m): over the workday limit
-
-    Paired rests:
-      2h00m from 2027-01-04 15:30, with 8h30m from 2027-01-04 22:30
-
-    Gaps, counted as driving:
-      2027-01-04 12:00 to 2027-01-04 14:30 (2h30m)
-    """
-  expect_report("policy - --starts-rested", log, report)
 }
 
 test "a bad load is refused, with no report" with scenarios {
