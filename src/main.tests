@@ -6,6 +6,7 @@ pub const example_log: Str = embed "../examples/log.csv"
 pub const example_report: Str = embed "../examples/report.txt"
 
 pub const hour_on_duty = "start,end,status\n2027-01-04T06:00-06:00,2027-01-04T07:00-06:00,on_duty\n"
+pub const plan_load = "policy log --starts-rested --load load"
 
 const whole_outputs = embed "command_tests/outputs/"
 
@@ -128,368 +129,6 @@ test "a load that's missing is refused" with scenarios {
   with_tool(Files {}, () => {
     expect run_command("policy log --load x") == refused(`load: "x": no such file or folder`)
   })
-}
-
-test "a load with 14 hours of driving takes a reset, and is on time" with scenarios {
-  log = """
-    start,end,status
-    2027-01-04T00:00-06:00,2027-01-04T06:00-06:00,off_duty
-    """
-  load = """
-    status,minutes,not_before,due
-    driving,60,,
-    on_duty,120,,
-    driving,780,,2027-01-05T12:00-06:00
-    on_duty,60,,
-    """
-  output = """
-    As of 2027-01-04 06:00 (all times are UTC-06:00)
-    May drive: 480 minutes (8h00m)
-    Binds first: break
-    Best rest: none needed
-
-    Left under each limit:
-      week: 70h00m
-      workday: 14h00m
-      driving: 11h00m
-      break: 8h00m
-
-    Rests that would help, counted from now: none
-
-    Hours that come back to the week: none
-
-    Violations: none
-
-    Possible violations, which depend on unlogged time: none
-
-    Paired rests: none
-
-    Gaps, counted as driving: none
-
-    Load: on time
-    Done: 2027-01-05 09:00
-    May then drive: 360 minutes (6h00m)
-
-    Due times:
-      step 3: ends 2027-01-05 08:00, 4h00m to spare
-
-    Plan:
-      2027-01-04 06:00 to 2027-01-04 07:00 (1h00m): driving, step 1
-      2027-01-04 07:00 to 2027-01-04 09:00 (2h00m): on_duty, step 2
-      2027-01-04 09:00 to 2027-01-04 17:00 (8h00m): driving, step 3
-      2027-01-04 17:00 to 2027-01-05 03:00 (10h00m): off_duty, rest
-      2027-01-05 03:00 to 2027-01-05 08:00 (5h00m): driving, step 3
-      2027-01-05 08:00 to 2027-01-05 09:00 (1h00m): on_duty, step 4
-    """
-  expect_with_load(log, load, CommandResult { stdout: "{output}\n" })
-}
-
-test "a rest that's under way is finished first, and the load is just on time" with scenarios {
-  log = """
-    start,end,status
-    2027-01-04T06:00-06:00,2027-01-04T07:00-06:00,on_duty
-    2027-01-04T07:00-06:00,2027-01-04T10:00-06:00,driving
-    2027-01-04T10:00-06:00,2027-01-04T19:00-06:00,off_duty
-    """
-  load = """
-    status,minutes,not_before,due
-    driving,120,,
-    on_duty,120,,
-    driving,480,,2027-01-05T08:00-06:00
-    """
-  output = """
-    As of 2027-01-04 19:00 (all times are UTC-06:00)
-    May drive: 60 minutes (1h00m)
-    Binds first: workday
-    Best rest: 1h00m off duty, for 8h00m of driving (break limit)
-
-    Left under each limit:
-      week: 66h00m
-      workday: 1h00m
-      driving: 8h00m
-      break: 8h00m
-
-    Rests that would help, counted from now:
-      1h00m off duty, for 8h00m of driving (break limit)
-
-    Hours that come back to the week:
-      2027-01-12 00:00: 4h00m, making 70h00m
-
-    Violations: none
-
-    Possible violations, which depend on unlogged time: none
-
-    Paired rests: none
-
-    Gaps, counted as driving: none
-
-    Load: on time
-    Done: 2027-01-05 08:00
-    May then drive: 0 minutes (0h00m)
-
-    Due times:
-      step 3: ends 2027-01-05 08:00, 0h00m to spare
-
-    Plan:
-      2027-01-04 19:00 to 2027-01-04 20:00 (1h00m): off_duty, rest
-      2027-01-04 20:00 to 2027-01-04 22:00 (2h00m): driving, step 1
-      2027-01-04 22:00 to 2027-01-05 00:00 (2h00m): on_duty, step 2
-      2027-01-05 00:00 to 2027-01-05 08:00 (8h00m): driving, step 3
-    """
-  expect_with_load(log, load, CommandResult { stdout: "{output}\n" })
-}
-
-test "a restart comes before the load, where the week wouldn't last" with scenarios {
-  log = """
-    start,end,status
-    2027-01-04T06:00-06:00,2027-01-04T07:00-06:00,on_duty
-    2027-01-04T07:00-06:00,2027-01-04T13:00-06:00,driving
-    2027-01-04T13:00-06:00,2027-01-04T13:30-06:00,off_duty
-    2027-01-04T13:30-06:00,2027-01-04T18:00-06:00,driving
-    2027-01-04T18:00-06:00,2027-01-04T19:00-06:00,on_duty
-    2027-01-04T19:00-06:00,2027-01-05T06:00-06:00,off_duty
-    2027-01-05T06:00-06:00,2027-01-05T07:00-06:00,on_duty
-    2027-01-05T07:00-06:00,2027-01-05T13:00-06:00,driving
-    2027-01-05T13:00-06:00,2027-01-05T13:30-06:00,off_duty
-    2027-01-05T13:30-06:00,2027-01-05T18:00-06:00,driving
-    2027-01-05T18:00-06:00,2027-01-05T19:00-06:00,on_duty
-    2027-01-05T19:00-06:00,2027-01-06T06:00-06:00,off_duty
-    2027-01-06T06:00-06:00,2027-01-06T07:00-06:00,on_duty
-    2027-01-06T07:00-06:00,2027-01-06T13:00-06:00,driving
-    2027-01-06T13:00-06:00,2027-01-06T13:30-06:00,off_duty
-    2027-01-06T13:30-06:00,2027-01-06T18:00-06:00,driving
-    2027-01-06T18:00-06:00,2027-01-06T19:00-06:00,on_duty
-    2027-01-06T19:00-06:00,2027-01-07T06:00-06:00,off_duty
-    2027-01-07T06:00-06:00,2027-01-07T07:00-06:00,on_duty
-    2027-01-07T07:00-06:00,2027-01-07T13:00-06:00,driving
-    2027-01-07T13:00-06:00,2027-01-07T13:30-06:00,off_duty
-    2027-01-07T13:30-06:00,2027-01-07T18:00-06:00,driving
-    2027-01-07T18:00-06:00,2027-01-07T19:00-06:00,on_duty
-    2027-01-07T19:00-06:00,2027-01-08T06:00-06:00,off_duty
-    """
-  load = """
-    status,minutes,not_before,due
-    on_duty,60,,
-    driving,1260,,
-    """
-  output = """
-    As of 2027-01-08 06:00 (all times are UTC-06:00)
-    May drive: 480 minutes (8h00m)
-    Binds first: break
-    Best rest: none needed
-
-    Left under each limit:
-      week: 20h00m
-      workday: 14h00m
-      driving: 11h00m
-      break: 8h00m
-
-    Rests that would help, counted from now: none
-
-    Hours that come back to the week:
-      2027-01-12 00:00: 12h30m, making 32h30m
-      2027-01-13 00:00: 12h30m, making 45h00m
-      2027-01-14 00:00: 12h30m, making 57h30m
-      2027-01-15 00:00: 12h30m, making 70h00m
-
-    Violations: none
-
-    Possible violations, which depend on unlogged time: none
-
-    Paired rests: none
-
-    Gaps, counted as driving: none
-
-    Load: on time
-    Done: 2027-01-10 14:00
-    May then drive: 60 minutes (1h00m)
-
-    Due times: none
-
-    Plan:
-      2027-01-08 06:00 to 2027-01-09 05:00 (23h00m): off_duty, rest
-      2027-01-09 05:00 to 2027-01-09 06:00 (1h00m): on_duty, step 1
-      2027-01-09 06:00 to 2027-01-09 14:00 (8h00m): driving, step 2
-      2027-01-09 14:00 to 2027-01-09 14:30 (0h30m): off_duty, rest
-      2027-01-09 14:30 to 2027-01-09 17:30 (3h00m): driving, step 2
-      2027-01-09 17:30 to 2027-01-10 03:30 (10h00m): off_duty, rest
-      2027-01-10 03:30 to 2027-01-10 11:30 (8h00m): driving, step 2
-      2027-01-10 11:30 to 2027-01-10 12:00 (0h30m): off_duty, rest
-      2027-01-10 12:00 to 2027-01-10 14:00 (2h00m): driving, step 2
-    """
-  expect_with_load(log, load, CommandResult { stdout: "{output}\n" })
-}
-
-test "a wait begins a pair, and a late load still exits with 0" with scenarios {
-  log = """
-    start,end,status
-    2027-01-04T00:00-06:00,2027-01-04T06:00-06:00,off_duty
-    """
-  load = """
-    status,minutes,not_before,due
-    driving,120,,2027-01-04T09:00-06:00
-    on_duty,120,2027-01-04T11:00-06:00,
-    driving,480,,2027-01-05T02:00-06:00
-    on_duty,60,2027-01-05T00:00-06:00,
-    """
-  output = """
-    As of 2027-01-04 06:00 (all times are UTC-06:00)
-    May drive: 480 minutes (8h00m)
-    Binds first: break
-    Best rest: none needed
-
-    Left under each limit:
-      week: 70h00m
-      workday: 14h00m
-      driving: 11h00m
-      break: 8h00m
-
-    Rests that would help, counted from now: none
-
-    Hours that come back to the week: none
-
-    Violations: none
-
-    Possible violations, which depend on unlogged time: none
-
-    Paired rests: none
-
-    Gaps, counted as driving: none
-
-    Load: late
-    Done: 2027-01-05 05:00
-    May then drive: 180 minutes (3h00m)
-    Note: resting at other times, or waiting in the berth, may do better
-
-    Due times:
-      step 1: ends 2027-01-04 08:00, 1h00m to spare
-      step 3: ends 2027-01-05 04:00, 2h00m late
-
-    Plan:
-      2027-01-04 06:00 to 2027-01-04 08:00 (2h00m): driving, step 1
-      2027-01-04 08:00 to 2027-01-04 11:00 (3h00m): off_duty, waiting
-      2027-01-04 11:00 to 2027-01-04 13:00 (2h00m): on_duty, step 2
-      2027-01-04 13:00 to 2027-01-04 20:00 (7h00m): driving, step 3
-      2027-01-04 20:00 to 2027-01-05 03:00 (7h00m): sleeper, rest
-      2027-01-05 03:00 to 2027-01-05 04:00 (1h00m): driving, step 3
-      2027-01-05 04:00 to 2027-01-05 05:00 (1h00m): on_duty, step 4
-    """
-  expect_with_load(log, load, CommandResult { stdout: "{output}\n" })
-}
-
-test "a step that's due comes before finishing a rest" with scenarios {
-  log = """
-    start,end,status
-    2027-01-04T06:00-06:00,2027-01-04T07:00-06:00,on_duty
-    2027-01-04T07:00-06:00,2027-01-04T10:00-06:00,driving
-    2027-01-04T10:00-06:00,2027-01-04T19:00-06:00,off_duty
-    """
-  load = """
-    status,minutes,not_before,due
-    driving,60,,2027-01-04T20:00-06:00
-    on_duty,120,,
-    driving,480,,
-    """
-  output = """
-    As of 2027-01-04 19:00 (all times are UTC-06:00)
-    May drive: 60 minutes (1h00m)
-    Binds first: workday
-    Best rest: 1h00m off duty, for 8h00m of driving (break limit)
-
-    Left under each limit:
-      week: 66h00m
-      workday: 1h00m
-      driving: 8h00m
-      break: 8h00m
-
-    Rests that would help, counted from now:
-      1h00m off duty, for 8h00m of driving (break limit)
-
-    Hours that come back to the week:
-      2027-01-12 00:00: 4h00m, making 70h00m
-
-    Violations: none
-
-    Possible violations, which depend on unlogged time: none
-
-    Paired rests: none
-
-    Gaps, counted as driving: none
-
-    Load: on time
-    Done: 2027-01-05 13:00
-    May then drive: 0 minutes (0h00m)
-
-    Due times:
-      step 1: ends 2027-01-04 20:00, 0h00m to spare
-
-    Plan:
-      2027-01-04 19:00 to 2027-01-04 20:00 (1h00m): driving, step 1
-      2027-01-04 20:00 to 2027-01-04 22:00 (2h00m): on_duty, step 2
-      2027-01-04 22:00 to 2027-01-05 05:00 (7h00m): sleeper, rest
-      2027-01-05 05:00 to 2027-01-05 13:00 (8h00m): driving, step 3
-    """
-  expect_with_load(log, load, CommandResult { stdout: "{output}\n" })
-}
-
-test "a step of rest is lengthened to end a pair, on a line of its own" with scenarios {
-  log = """
-    start,end,status
-    2027-01-04T06:00-06:00,2027-01-04T07:00-06:00,on_duty
-    2027-01-04T07:00-06:00,2027-01-04T11:00-06:00,driving
-    2027-01-04T12:00-06:00,2027-01-04T15:00-06:00,off_duty
-    2027-01-04T15:00-06:00,2027-01-04T19:00-06:00,driving
-    """
-  load = """
-    status,minutes,not_before,due
-    driving,360,,
-    off_duty,120,,
-    driving,180,,2027-01-05T20:00-06:00
-    """
-  output = """
-    As of 2027-01-04 19:00 (all times are UTC-06:00)
-    May drive: 60 minutes (1h00m)
-    Binds first: workday
-    Best rest: 10h00m off duty, for 8h00m of driving (break limit)
-
-    Left under each limit:
-      week: 60h00m
-      workday: 1h00m
-      driving: 2h00m
-      break: 4h00m
-
-    Rests that would help, counted from now:
-      7h00m in the sleeper berth, for 7h00m of driving (driving limit)
-      10h00m off duty, for 8h00m of driving (break limit)
-
-    Hours that come back to the week:
-      2027-01-12 00:00: 10h00m, making 70h00m
-
-    Violations: none
-
-    Possible violations, which depend on unlogged time: none
-
-    Paired rests: none
-
-    Gaps, counted as driving:
-      2027-01-04 11:00 to 2027-01-04 12:00 (1h00m)
-
-    Load: on time
-    Done: 2027-01-05 14:00
-    May then drive: 180 minutes (3h00m)
-
-    Due times:
-      step 3: ends 2027-01-05 14:00, 6h00m to spare
-
-    Plan:
-      2027-01-04 19:00 to 2027-01-04 20:00 (1h00m): driving, step 1
-      2027-01-04 20:00 to 2027-01-05 03:00 (7h00m): sleeper, rest
-      2027-01-05 03:00 to 2027-01-05 08:00 (5h00m): driving, step 1
-      2027-01-05 08:00 to 2027-01-05 10:00 (2h00m): off_duty, step 2
-      2027-01-05 10:00 to 2027-01-05 11:00 (1h00m): off_duty, rest
-      2027-01-05 11:00 to 2027-01-05 14:00 (3h00m): driving, step 3
-    """
-  expect_with_load(log, load, CommandResult { stdout: "{output}\n" })
 }
 
 test "a rounding that isn't a whole number from 1 to 60 is refused by name" with scenarios {
@@ -886,155 +525,4 @@ test "other quoted cells are read" with scenarios {
     """
   (log_file, load_file) = ("{log}\n".replace("\n", "\r\n"), "{load}\n".replace("\n", "\r\n"))
   expect_with_load(log_file, load_file, CommandResult { stdout: "{output}\n" })
-}
-
-test "a late plan with a rest after a wait says that another may do better" with scenarios {
-  log = """
-    start,end,status
-    2027-01-04T06:00-06:00,2027-01-04T09:00-06:00,driving
-    2027-01-04T09:00-06:00,2027-01-04T12:00-06:00,off_duty
-    2027-01-04T12:00-06:00,2027-01-04T16:00-06:00,driving
-    """
-  load = """
-    status,minutes,not_before,due
-    driving,300,2027-01-04T23:00-06:00,2027-01-05T04:00-06:00
-    """
-  output = """
-    As of 2027-01-04 16:00 (all times are UTC-06:00)
-    May drive: 240 minutes (4h00m)
-    Binds first: workday
-    Best rest: 10h00m off duty, for 8h00m of driving (break limit)
-
-    Left under each limit:
-      week: 63h00m
-      workday: 4h00m
-      driving: 4h00m
-      break: 4h00m
-
-    Rests that would help, counted from now:
-      7h00m in the sleeper berth, for 7h00m of driving (driving limit)
-      10h00m off duty, for 8h00m of driving (break limit)
-
-    Hours that come back to the week:
-      2027-01-12 00:00: 7h00m, making 70h00m
-
-    Violations: none
-
-    Possible violations, which depend on unlogged time: none
-
-    Paired rests: none
-
-    Gaps, counted as driving: none
-
-    Load: late
-    Done: 2027-01-05 07:00
-    May then drive: 180 minutes (3h00m)
-    Note: resting at other times, or waiting in the berth, may do better
-
-    Due times:
-      step 1: ends 2027-01-05 07:00, 3h00m late
-
-    Plan:
-      2027-01-04 16:00 to 2027-01-04 23:00 (7h00m): off_duty, waiting
-      2027-01-04 23:00 to 2027-01-05 02:00 (3h00m): off_duty, rest
-      2027-01-05 02:00 to 2027-01-05 07:00 (5h00m): driving, step 1
-    """
-  expect_with_load(log, load, CommandResult { stdout: "{output}\n" })
-}
-
-test "so does one with a break just after a stop" with scenarios {
-  load = """
-    status,minutes,not_before,due
-    driving,420,,
-    on_duty,20,,
-    driving,120,,2027-01-04T16:30-06:00
-    """
-  output = """
-    As of 2027-01-04 07:00 (all times are UTC-06:00)
-    May drive: 480 minutes (8h00m)
-    Binds first: break
-    Best rest: none needed
-
-    Left under each limit:
-      week: 69h00m
-      workday: 13h00m
-      driving: 11h00m
-      break: 8h00m
-
-    Rests that would help, counted from now: none
-
-    Hours that come back to the week:
-      2027-01-12 00:00: 1h00m, making 70h00m
-
-    Violations: none
-
-    Possible violations, which depend on unlogged time: none
-
-    Paired rests: none
-
-    Gaps, counted as driving: none
-
-    Load: late
-    Done: 2027-01-04 16:50
-    May then drive: 120 minutes (2h00m)
-    Note: resting at other times, or waiting in the berth, may do better
-
-    Due times:
-      step 3: ends 2027-01-04 16:50, 0h20m late
-
-    Plan:
-      2027-01-04 07:00 to 2027-01-04 14:00 (7h00m): driving, step 1
-      2027-01-04 14:00 to 2027-01-04 14:20 (0h20m): on_duty, step 2
-      2027-01-04 14:20 to 2027-01-04 15:20 (1h00m): driving, step 3
-      2027-01-04 15:20 to 2027-01-04 15:50 (0h30m): off_duty, rest
-      2027-01-04 15:50 to 2027-01-04 16:50 (1h00m): driving, step 3
-    """
-  expect_with_load(hour_on_duty, load, CommandResult { stdout: "{output}\n" })
-}
-
-test "a late plan with no added rest has no such note" with scenarios {
-  load = """
-    status,minutes,not_before,due
-    on_duty,30,,
-    driving,60,,
-    driving,300,,2027-01-04T11:00-06:00
-    """
-  output = """
-    As of 2027-01-04 07:00 (all times are UTC-06:00)
-    May drive: 480 minutes (8h00m)
-    Binds first: break
-    Best rest: none needed
-
-    Left under each limit:
-      week: 69h00m
-      workday: 13h00m
-      driving: 11h00m
-      break: 8h00m
-
-    Rests that would help, counted from now: none
-
-    Hours that come back to the week:
-      2027-01-12 00:00: 1h00m, making 70h00m
-
-    Violations: none
-
-    Possible violations, which depend on unlogged time: none
-
-    Paired rests: none
-
-    Gaps, counted as driving: none
-
-    Load: late
-    Done: 2027-01-04 13:30
-    May then drive: 120 minutes (2h00m)
-
-    Due times:
-      step 3: ends 2027-01-04 13:30, 2h30m late
-
-    Plan:
-      2027-01-04 07:00 to 2027-01-04 07:30 (0h30m): on_duty, step 1
-      2027-01-04 07:30 to 2027-01-04 08:30 (1h00m): driving, step 2
-      2027-01-04 08:30 to 2027-01-04 13:30 (5h00m): driving, step 3
-    """
-  expect_with_load(hour_on_duty, load, CommandResult { stdout: "{output}\n" })
 }
