@@ -1,0 +1,93 @@
+// How the files are read, and what is refused as bad input.
+import server/scenarios { CommandResult }
+import ../main { Files, example_log, expect_output, hour_on_duty, plan_load, refused, run_tool }
+
+test "a bad policy, log or --now is refused, with no report" with scenarios {
+  expect run_tool("policy x") == refused(`"x": no such file or folder`)
+  expect run_tool("policy log", Files { policy: "\{}" })
+    == refused(`policy: "driving_minutes": is needed`)
+  expect run_tool("policy -", input: "start,end,status\n") == refused("log: it has no entries")
+  expect run_tool("policy -", input: example_log.replace("T10:00", "T04:00"))
+    == refused("log: line 8: the end has to be after the start")
+  expect run_tool("policy -", input: example_log.replace("T04:00", "T03:44")) == refused(
+    "log: sleeper 2027-01-07 20:45 to 2027-01-08 03:45 (7h00m) overlaps "
+      + "driving 2027-01-08 03:44 to 2027-01-08 10:00 (6h16m)"
+  )
+  expect run_tool("policy log --now 2027-01-08T15:59Z")
+    == refused("--now: the log goes on until 2027-01-08 10:00")
+  expect run_tool("policy log --now soon")
+    == refused("--now: expected a time such as 2027-01-08T06:00-06:00")
+}
+
+test "a bad load is refused, with no report" with scenarios {
+  header = "status,minutes,not_before,due"
+  (load, message) = each(
+    ("", "it has no steps"),
+    ("{header}\n", "it has no steps"),
+    (
+      "{header}\ndriving,60,,\nunlogged,120,,\n",
+      "line 3: the status has to be driving, on_duty, off_duty or sleeper",
+    ),
+    ("{header}\ndriving,0,,\n", "line 2: the minutes have to be a whole number from 1 to 527040"),
+    ("{header}\ndriving,1,,noon\n", "line 2: expected a time such as 2027-01-08T06:00-06:00"),
+    (
+      "status,minutes\ndriving,1\n",
+      "line 2: expected the columns status, minutes, not_before and due",
+    ),
+    ("{header}\ndriving,2,9997-12-31T23:59Z,\n", "its plan would end after the year 9997"),
+  )
+  expect run_tool(plan_load, Files { load }) == refused("load: {message}")
+}
+
+test "a load that's missing is refused" with scenarios {
+  expect run_tool("policy log --load x") == refused(`load: "x": no such file or folder`)
+}
+
+fn refused_for_a_line_break(file: Str, line: Int) -> CommandResult {
+  refused("{file}: line {line}: a quote isn't closed on its line, or a cell holds a line break")
+}
+
+test "ditto marks don't hide a row of the log" with scenarios {
+  log = """
+    start,end,status,notes
+    2027-01-04T06:00-06:00,2027-01-04T07:00-06:00,on_duty,Dallas
+    2027-01-04T07:00-06:00,2027-01-04T08:00-06:00,driving,"
+    2027-01-04T08:00-06:00,2027-01-04T17:00-06:00,driving,"
+
+    """
+  expect run_tool("policy - --starts-rested", input: log) == refused_for_a_line_break("log", 3)
+}
+
+test "ditto marks don't hide a step of the load" with scenarios {
+  load = """
+    status,minutes,not_before,due,notes
+    on_duty,30,,,Dallas
+    driving,60,,,"
+    driving,300,,2027-01-04T11:00-06:00,"
+
+    """
+  expect run_tool(plan_load, Files { log: hour_on_duty, load })
+    == refused_for_a_line_break("load", 3)
+}
+
+test "a quoted cell may hold a comma or a quote, in files whose lines end in CR LF" with scenarios {
+  log = """
+    start,end,status,notes
+    2027-01-04T06:00-06:00,2027-01-04T07:00-06:00,on_duty,"Dallas, TX"
+    2027-01-04T07:00-06:00,2027-01-04T09:00-06:00,driving,"48"" pallets"
+    """
+  load = """
+    status,minutes,not_before,due,notes
+    on_duty,30,,,"Dallas, TX"
+    driving,420,,2027-01-04T17:00-06:00,"48"" pallets"
+    """
+  (log_file, load_file) = ("{log}\n".replace("\n", "\r\n"), "{load}\n".replace("\n", "\r\n"))
+  result = run_tool(plan_load, Files { log: log_file, load: load_file })
+  point = """
+    May drive: 360 minutes (6h00m)
+    Plan:
+      2027-01-04 09:00 to 2027-01-04 09:30 (0h30m): on_duty, step 1
+      2027-01-04 09:30 to 2027-01-04 16:30 (7h00m): driving, step 2
+    """
+  expect_output(result, point, whole: "quoted_cells.txt")
+}
