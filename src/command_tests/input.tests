@@ -1,6 +1,8 @@
 // How the files are read, and what is refused as bad input.
 import server/scenarios { CommandResult }
-import ../main { Files, example_log, expect_output, hour_on_duty, plan_load, refused, run_tool }
+import ../main {
+  Files, example_log, example_policy, expect_output, hour_on_duty, plan_load, refused, run_tool,
+}
 
 test "a bad policy, log or --now is refused, with no report" with scenarios {
   expect run_tool("policy x") == refused(`"x": no such file or folder`)
@@ -90,4 +92,55 @@ test "a quoted cell may hold a comma or a quote, in files whose lines end in CR 
       2027-01-04 09:30 to 2027-01-04 16:30 (7h00m): driving, step 2
     """
   expect_output(result, point, whole: "quoted_cells.txt")
+}
+
+test "a log's rows and columns may be in any order, and its words in any case" with scenarios {
+  policy = example_policy.replace(`, "other_work_counts": true`, "")
+  log = """
+     Status ,END,Start
+     DRIVING,2027-01-04T23:00Z,2027-01-04T20:00Z
+     ON_DUTY,2027-01-04T20:00Z,2027-01-04T19:00Z
+     DRIVING,2027-01-04T19:00Z,2027-01-04T13:00Z
+     ON_DUTY,2027-01-04T13:00Z,2027-01-04T12:00Z
+    """
+  result = run_tool("policy - --starts-rested", Files { policy }, input: log)
+  point = """
+    May drive: 0 minutes (0h00m)
+    Violations:
+      2027-01-04 16:00 to 2027-01-04 17:00 (1h00m): over the break limit
+    """
+  expect_output(result, point, whole: "any_order.txt")
+}
+
+test "entries that overlap by a minute are refused" with scenarios {
+  log = """
+    start,end,status
+    2027-01-04T06:00-06:00,2027-01-04T08:00-06:00,driving
+    2027-01-04T07:59-06:00,2027-01-04T09:00-06:00,on_duty
+    """
+  expect run_tool("policy log --starts-rested", Files { log }) == refused(
+    "log: driving 2027-01-04 06:00 to 2027-01-04 08:00 (2h00m) overlaps "
+      + "on_duty 2027-01-04 07:59 to 2027-01-04 09:00 (1h01m)"
+  )
+}
+
+test "a due time with no offset is refused" with scenarios {
+  load = """
+    status,minutes,not_before,due
+    on_duty,30,,
+    driving,60,,2027-01-04T12:00
+    """
+  expect run_tool(plan_load, Files { log: hour_on_duty, load })
+    == refused("load: line 3: a time needs its offset from UTC, such as -06:00 or Z")
+}
+
+test "a line break is refused before a fault in an earlier row" with scenarios {
+  log = """
+    start,end,status,notes
+    2027-01-04T06:00-06:00,2027-01-04T07:00-06:00,lunch,
+    2027-01-04T07:00-06:00,2027-01-04T08:00-06:00,driving,
+    2027-01-04T08:00-06:00,2027-01-04T09:00-06:00,driving,"
+
+    """
+  expect run_tool("policy log --starts-rested", Files { log }) == refused_for_a_line_break("log", 4)
 }

@@ -1,6 +1,6 @@
 // Which rests are paired, and what that leaves the driver.
 import server/scenarios
-import ../main { expect_output, run_tool }
+import ../main { Files, example_policy, expect_output, run_tool }
 
 test "a rest that has to be in the berth says so" with scenarios {
   input = """
@@ -107,4 +107,50 @@ test "two resets are no pair" with scenarios {
     Paired rests: none
     """
   expect_output(result, point, whole: "two_resets.txt")
+}
+
+fn policy_preferring(preference: Str) -> Text {
+  example_policy.replace("fewest_violations", preference)
+}
+
+test "`most_time_left` takes the later partner, though that leaves a violation" with scenarios {
+  log = """
+    start,end,status
+    2027-01-04T06:00-06:00,2027-01-04T12:00-06:00,on_duty
+    2027-01-04T12:00-06:00,2027-01-04T17:00-06:00,off_duty
+    2027-01-04T17:00-06:00,2027-01-04T20:00-06:00,driving
+    2027-01-04T20:00-06:00,2027-01-04T22:00-06:00,off_duty
+    2027-01-04T22:00-06:00,2027-01-05T00:00-06:00,driving
+    2027-01-05T00:00-06:00,2027-01-05T08:00-06:00,sleeper
+    """
+  files = Files { policy: policy_preferring("most_time_left"), log }
+  result = run_tool("policy log --starts-rested", files)
+  point = """
+    May drive: 480 minutes (8h00m)
+    Violations:
+      2027-01-04 22:00 to 2027-01-05 00:00 (2h00m): over the workday limit
+    Paired rests:
+      2h00m from 2027-01-04 20:00, with 8h00m from 2027-01-05 00:00
+    """
+  expect_output(result, point, whole: "most_time_left.txt")
+}
+
+test "`earliest` takes the first partner, though the second would leave more time" with scenarios {
+  log = """
+    start,end,status
+    2027-01-04T06:00-06:00,2027-01-04T08:00-06:00,driving
+    2027-01-04T08:00-06:00,2027-01-04T10:00-06:00,off_duty
+    2027-01-04T10:00-06:00,2027-01-04T13:00-06:00,driving
+    2027-01-04T13:00-06:00,2027-01-04T15:00-06:00,off_duty
+    2027-01-04T15:00-06:00,2027-01-04T16:00-06:00,driving
+    2027-01-04T16:00-06:00,2027-01-05T00:00-06:00,sleeper
+    """
+  files = Files { policy: policy_preferring("earliest"), log }
+  result = run_tool("policy log --starts-rested", files)
+  point = """
+    May drive: 420 minutes (7h00m)
+    Paired rests:
+      2h00m from 2027-01-04 08:00, with 8h00m from 2027-01-04 16:00
+    """
+  expect_output(result, point, whole: "earliest.txt")
 }

@@ -254,3 +254,30 @@ test "a late plan with no added rest doesn't say that another may do better" wit
     """
   expect_output(result, point, whole: "late_without_rest.txt")
 }
+
+test "a gap up to --now takes time from the plan, which is then late" with scenarios {
+  log = """
+    start,end,status
+    2027-01-04T06:00-06:00,2027-01-04T07:00-06:00,on_duty
+    2027-01-04T07:00-06:00,2027-01-04T11:00-06:00,driving
+    2027-01-04T11:00-06:00,2027-01-04T12:00-06:00,off_duty
+    """
+  load = """
+    status,minutes,not_before,due
+    driving,360,,2027-01-04T20:00-06:00
+    on_duty,60,,
+    """
+  arguments = "policy log --now 2027-01-04T13:30-06:00 --load - --starts-rested"
+  result = run_tool(arguments, Files { log }, input: load)
+  point = """
+    Gaps, counted as driving:
+      2027-01-04 12:00 to 2027-01-04 13:30 (1h30m)
+    Load: late
+    Plan:
+      2027-01-04 13:30 to 2027-01-04 19:00 (5h30m): driving, step 1
+      2027-01-04 19:00 to 2027-01-05 05:00 (10h00m): off_duty, rest
+      2027-01-05 05:00 to 2027-01-05 05:30 (0h30m): driving, step 1
+      2027-01-05 05:30 to 2027-01-05 06:30 (1h00m): on_duty, step 2
+    """
+  expect_output(result, point, whole: "late_after_gap.txt")
+}
