@@ -28,7 +28,7 @@ pub fn with_tool(files: Files, scene: fn()) {
   scenarios.run(main, autostart: false, files: disk, scene)
 }
 
-pub fn run_tool(arguments: Str, files: Files = Files {}, input: Str = "") -> CommandResult {
+pub fn run_tool(arguments: Str, files: Files = Files {}, input: [u8] = []) -> CommandResult {
   var result: CommandResult? = none
   with_tool(files, () => { result = run_command(arguments, input: input) })
   result else panic("the scene always runs")

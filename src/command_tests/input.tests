@@ -45,6 +45,42 @@ test "a load that's missing is refused" with scenarios {
   expect run_tool("policy log --load x") == refused(`load: "x": no such file or folder`)
 }
 
+test "a log or a load that isn't UTF-8 is refused" with scenarios {
+  expect run_tool("policy -", input: [0xff]) == refused("log: it isn't UTF-8")
+  expect run_tool("policy log --load -", input: [0xff]) == refused("load: it isn't UTF-8")
+}
+
+test "a log with several faults is refused for the first that's read" with scenarios {
+  (early, late) = ("2027-01-08T06:00Z", "2027-01-08T07:00Z")
+  (log, message) = each(
+    ("status,end\nlunch,noon", "expected the columns start, end and status"),
+    ("start\n2027-01-08T06:00:01Z", "a time has to be a whole minute"),
+    ("end,start\nnoon,9999-01-01T00:00Z", "a time has to be in the years 1 to 9997"),
+    ("status,start,end\nlunch,{early},noon", "expected a time such as 2027-01-08T06:00-06:00"),
+    (
+      "start,end,status\n{late},{early},lunch",
+      "the status has to be driving, on_duty, off_duty, sleeper or unlogged",
+    ),
+    ("start,end,status\n{late},{early},driving\nshort", "the end has to be after the start"),
+  )
+  expect run_tool("policy log", Files { log }) == refused("log: line 2: {message}")
+}
+
+test "a load with several faults is refused for the first that's read" with scenarios {
+  (load, message) = each(
+    ("minutes,status\n0,unlogged", "the status has to be driving, on_duty, off_duty or sleeper"),
+    (
+      "not_before,minutes,status\nnoon,0,driving",
+      "the minutes have to be a whole number from 1 to 527040",
+    ),
+    (
+      "due,not_before,minutes,status\nnoon,2027-01-08T06:00:01Z,1,driving\nshort",
+      "a time has to be a whole minute",
+    ),
+  )
+  expect run_tool(plan_load, Files { load }) == refused("load: line 2: {message}")
+}
+
 fn refused_for_a_line_break(file: Str, line: Int) -> CommandResult {
   refused("{file}: line {line}: a quote isn't closed on its line, or a cell holds a line break")
 }
