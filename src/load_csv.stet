@@ -1,57 +1,31 @@
-// Reads a load's steps from CSV that has the columns status, minutes, not_before and due.
-import csv
-import ./duty_log { Minute, Status }
+// Reads a load's steps from CSV.
+import ./duty_log { Minute }
 import ./load { Step }
-import ./log_csv
 import ./policy { Length, max_minutes }
+import ./rows { Layout, Row }
 
-pub type Problem = missing_column | unknown_status | bad_minutes | bad_time(log_csv.Problem)
-
-pub data InvalidStep { line: Int, problem: Problem }
-
-pub InvalidStep is Shown {
-  fn text(self) -> Text {
-    message: Text = match @problem {
-      :missing_column => "expected the columns status, minutes, not_before and due"
-      :unknown_status => "the status has to be driving, on_duty, off_duty or sleeper"
-      :bad_minutes => "the minutes have to be a whole number from 1 to {max_minutes}"
-      :bad_time(problem) => problem.message
-    }
-
-    "line {@line}: {message}"
-  }
+const layout = Layout {
+  columns: ["status", "minutes", "not_before", "due"],
+  statuses: [:driving, :on_duty, :off_duty, :sleeper],
 }
 
-pub fn parse(text: Str) -> List<Step> {
-  var rows = log_csv.reader(text), steps = List<Step>()
-  while rows.next() {
-    step = parse_step(rows) catch problem { fail InvalidStep { line: rows.line, problem } }
-    steps.push(step)
-  }
+pub fn parse(text: Str) -> List<Step> { rows.parse(text, layout, parse_step) }
 
-  steps
-}
-
-fn parse_step(row: csv.Reader) -> Step {
-  status = Status.from_name(cell(row, "status").lower_ascii()) else fail Problem.unknown_status
-  if status == :unlogged { fail Problem.unknown_status }
+fn parse_step(row: Row) -> Step {
+  status = row.status()
+  minutes = parse_minutes(row.cell("minutes"))
+    else fail row.invalid("the minutes have to be a whole number from 1 to {max_minutes}")
 
   Step {
     status,
-    minutes: parse_minutes(cell(row, "minutes")) else fail Problem.bad_minutes,
-    not_before: parse_optional_time(cell(row, "not_before")),
-    due: parse_optional_time(cell(row, "due")),
+    minutes,
+    not_before: optional_time(row, "not_before"),
+    due: optional_time(row, "due"),
   }
 }
 
 fn parse_minutes(text: Str) -> Length? { Length.of(try text.to_u64()) }
 
-fn parse_optional_time(text: Str) -> Minute? {
-  if text.is_empty() { return none }
-  log_csv.parse_time(text) catch problem { fail Problem.bad_time(problem) }
-}
-
-fn cell(row: csv.Reader, column: Str) -> Str {
-  text = row.get(column) else fail Problem.missing_column
-  text.trim()
+fn optional_time(row: Row, column: Str) -> Minute? {
+  if row.cell(column).is_empty() { none } else { row.time(column) }
 }

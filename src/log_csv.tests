@@ -1,13 +1,7 @@
-expect parse_time("1970-01-01T01:30Z") == 90
-expect parse_time("1969-12-31 17:59:00-06:00") == -1
-expect parse_time("2027-02-29T06:00Z") fails :not_a_time
-expect parse_time("2027-01-08T06:00") fails :no_offset
-expect parse_time("2027-01-08T06:00:01Z") fails :partial_minute
-expect parse_time("2027-01-08T06:00:00.000000001Z") fails :partial_minute
-expect parse_time("2027-01-08T06:00+01:00:30") fails :not_a_time
-expect parse_time("9999-01-01T00:00Z") fails :out_of_range
+import csv
+import ./rows { InvalidRow }
 
-test "columns are found by name, whatever their order, case and spacing" {
+test "a log's columns are found by name, whatever their order, case and spacing" {
   text = "Status, note, start, end\r\nDriving, \tI-80, 1970-01-01T00:00Z, 1970-01-01T02:00Z\r\n"
   expect parse(text) == [Entry { start: 0, end: 120, status: :driving }]
 }
@@ -17,14 +11,17 @@ test "a night on which the clocks go forward is an hour shorter" {
   expect entries[0].minutes() == 9 * 60
 }
 
-test "a bad row is refused with its line" {
-  (row, problem) = each(
-    ("2027-01-08T06:00Z,2027-01-08T06:00Z,driving", Problem.not_after_start),
-    ("2027-01-08T06:00Z,2027-01-08T07:00Z,", Problem.unknown_status),
-    ("2027-01-08T06:00Z,,driving", Problem.not_a_time),
+test "a bad row of a log is refused with its line" {
+  (row, message) = each(
+    ("2027-01-08T06:00Z,2027-01-08T06:00Z,driving", "the end has to be after the start"),
+    (
+      "2027-01-08T06:00Z,2027-01-08T07:00Z,",
+      "the status has to be driving, on_duty, off_duty, sleeper or unlogged",
+    ),
+    ("2027-01-08T06:00Z,,driving", "expected a time such as 2027-01-08T06:00-06:00"),
   )
   _ = parse("start,end,status\n\n{row}\n") catch InvalidRow(refusal) {
-    expect refusal == InvalidRow { line: 3, problem }
+    expect refusal == InvalidRow { line: 3, message }
     return
   }
 
@@ -32,7 +29,7 @@ test "a bad row is refused with its line" {
 }
 
 expect parse("start,status\n2027-01-08T06:00Z,driving") fails InvalidRow {
-  problem: :missing_column,
+  message: "expected the columns start, end and status",
   ..,
 }
 

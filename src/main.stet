@@ -9,6 +9,7 @@ import ./load_csv
 import ./log_csv
 import ./policy { Policy }
 import ./report_text { WallClock }
+import ./time_text
 
 // Says how long a driver may drive, and which rest would help most.
 data Options {
@@ -39,7 +40,7 @@ fn read_log(options: Options, clock: WallClock) -> DutyLog {
   entries = log_csv.parse(text) catch e { fail BadInput { message: "log: {e}" } }
   var log = DutyLog.of(entries) catch e { fail refusal(e, clock) }
   if options.now is some(written) {
-    now = log_csv.parse_time(written) catch e { fail BadInput { message: "--now: {e.message}" } }
+    now = time_text.parse(written) catch e { fail BadInput { message: "--now: {e.message}" } }
     log.extend_to(now) catch e { fail refusal(e, clock) }
   }
 

@@ -41,8 +41,9 @@ test "a line break in any cell is refused, with the line on which its row begins
   (file, row) = (each("log", "load"), each(0..3))
   var notes: List<Text> = ["notes", `"Dallas, TX"`, `"48"" pallets"`]
   notes[row] = each("\"a\nb\"", "\"a\r\nb\"", "\"a\rb\"", "\"\n\n\"", "\"\"\"\n\"", `"`)
-  _ = rows_read(file, "\n{with_notes(file, notes)}") catch log_csv.InvalidRow(refusal) {
-    expect refusal == log_csv.InvalidRow { line: row + 2, problem: :line_break }
+  _ = rows_read(file, "\n{with_notes(file, notes)}") catch InvalidRow(refusal) {
+    message = "a quote isn't closed on its line, or a cell holds a line break"
+    expect refusal == InvalidRow { line: row + 2, message }
     return
   }
 
