@@ -32,12 +32,10 @@ fn read_policy(file: cli.File) -> Policy {
 }
 
 fn read_log(options: Options, clock: WallClock) -> DutyLog {
-  source = io.reader_or_stdin(options.log_file.path()).read_all() catch e {
+  entries = read_csv("log", options.log_file, log_csv.parse) catch io.Error(e) {
     fail BadInput { message: "{e}" }
   }
 
-  text = source.utf8() else fail BadInput { message: "log: it isn't UTF-8" }
-  entries = log_csv.parse(text) catch e { fail BadInput { message: "log: {e}" } }
   var log = DutyLog.of(entries) catch e { fail refusal(e, clock) }
   if options.now is some(written) {
     now = time_text.parse(written) catch e { fail BadInput { message: "--now: {e.message}" } }
@@ -48,12 +46,20 @@ fn read_log(options: Options, clock: WallClock) -> DutyLog {
 }
 
 fn read_load(file: cli.FileOrDash) -> List<Step> {
-  source = io.reader_or_stdin(file.path()).read_all() catch e {
+  read_csv("load", file, load_csv.parse) catch io.Error(e) {
     fail BadInput { message: "load: {e}" }
   }
+}
 
-  text = source.utf8() else fail BadInput { message: "load: it isn't UTF-8" }
-  load_csv.parse(text) catch e { fail BadInput { message: "load: {e}" } }
+// `name` begins the message for a fault in the file. The caller words one that can't be read.
+fn read_csv<T: Owned, E: Shown>(
+  name: Str,
+  file: cli.FileOrDash,
+  parse: fn(Str) -> List<T> fails E,
+) -> List<T> {
+  source = io.reader_or_stdin(file.path()).read_all()
+  text = source.utf8() else fail BadInput { message: "{name}: it isn't UTF-8" }
+  parse(text) catch e { fail BadInput { message: "{name}: {e}" } }
 }
 
 fn refusal(error: LogError, clock: WallClock) -> BadInput {
