@@ -121,6 +121,19 @@ test "the search gives up at either limit, and doesn't guess" {
     and path == best_path(draft, effort.limit)
 }
 
+// The counts decide which loads are refused, so they mustn't move unless that's meant.
+test "a load is planned with just the work and the memory that it's counted to take" {
+  draft = Draft.new(replayed(us, [(:driving, 3h), (:off_duty, 3h), (:driving, 2h)]), [
+    Step { status: :driving, minutes: 20 * 60 },
+    Step { status: :on_duty, minutes: 60, not_before: 50 * 60 },
+    Step { status: :driving, minutes: 10 * 60, due: 60 * 60 },
+  ])
+  enough = Effort { work: 69_692, bytes: 27_536 }
+  expect best_path(draft, enough) is not none
+  expect best_path(draft, Effort { ..enough, work: enough.work - 1 }) is none
+  expect best_path(draft, Effort { ..enough, bytes: enough.bytes - 1 }) is none
+}
+
 test "steps that leave no choice don't count toward the limit" {
   steps = List.filled(10_000, Step { status: :on_duty, minutes: 1 })
   expect best_path(Draft.new(replayed(us, [(:on_duty, 1h)]), steps), limit: Effort {}) == []
