@@ -11,6 +11,10 @@ import ./replay { Outlook }
 // The late minutes, and then when the load is done.
 type Score = (Int, Int)
 
+// A draft, and how the search came to it. `path` has the position of each choice that was made, and
+// the last of those finished `new_steps` steps.
+data Branch { draft: Draft, path: List<u16> = [], new_steps: Int = 0 }
+
 // A draft that isn't finished, and its choices.
 type Fork { draft: Draft, choices: List<Pause?> }
   claim every choice in @choices { is_round(choice, @draft.driver()) }
@@ -19,40 +23,72 @@ type Fork { draft: Draft, choices: List<Pause?> }
 // `path` has the position of each choice that led to the fork, and then of this one.
 data Candidate { best_case: Score, path: List<u16>, fork: Frozen<Fork> }
 
-fn Candidate.new(take fork: Frozen<Fork>, path: [u16], at: Int) -> Candidate {
-  Candidate { best_case: best_case(fork.draft, fork.choices[at]), path: path + [u16(at)], fork }
+// `open` has a candidate for each fork with choices left, and `seen` has the future of every fork.
+type Search {
+  open: Heap<Candidate> = Heap(),
+  seen: Set<(Size, Size, Outlook)> = Set(),
+  spent: Effort = Effort {},
 }
 
 // Returns the position of the choice to make at each place, to finish the draft. Returns none if
 // that takes more than `limit` to settle.
 pub fn best_path(start: Draft, limit: Effort) -> List<u16>? {
-  var spent = Effort {}, open = Heap<Candidate>(), seen = Set<(Size, Size, Outlook)>()
-  var draft = start, path = List<u16>(), new_steps = 0
-  while not draft.is_finished() {
-    if seen.put(future_of(draft)) {
-      fork = Frozen.of(Fork { draft: copy draft, choices: draft.choices() })
-      spent.open_fork(draft, fork.choices.size, path.size, new_steps)
-      open.push(Candidate(fork, path, 0), comes_first)
-    }
-
-    if spent.exceeds(limit) { return none }
-
-    first = open.pop(comes_first) else panic("some rest always lets the driver go on")
-    (fork, depth) = (first.fork, first.path.size - 1)
-    at = Int(first.path[depth])
-    if at + 1 < fork.choices.size {
-      open.push(Candidate(fork, first.path[..depth], at + 1), comes_first)
-    } else {
-      spent.close_fork(fork.draft, depth)
-    }
-
-    (draft, path) = (copy fork.draft, first.path)
-    draft.advance(fork.choices[at])
-    new_steps = draft.steps_done - fork.draft.steps_done
-    spent.make_choice(draft, depth, new_steps)
+  var search = Search {}, branch = Branch { draft: start }
+  while not branch.draft.is_finished() {
+    search.add_fork(branch)
+    if search.spent.exceeds(limit) { return none }
+    branch = search.follow(search.take_first())
   }
 
-  path
+  branch.path
+}
+
+// Queues the branch's choices, unless an earlier branch had the same future.
+fn Search.add_fork(edit self, branch: Branch) {
+  if not @seen.put(future_of(branch.draft)) { return }
+
+  fork = Frozen.of(Fork { draft: branch.draft, choices: branch.draft.choices() })
+  @spent.open_fork(
+    fork.draft,
+    fork.choices.size,
+    depth: branch.path.size,
+    new_steps: branch.new_steps,
+  )
+  @open.push(Candidate(fork, branch.path, 0), comes_first)
+}
+
+// Removes the candidate that could end best, and queues its fork's next choice in its place.
+fn Search.take_first(edit self) -> Candidate {
+  first = @open.pop(comes_first) else panic("some rest always lets the driver go on")
+  if first.next() is some(next) {
+    @open.push(next, comes_first)
+  } else {
+    @spent.close_fork(first.fork.draft, first.depth())
+  }
+
+  first
+}
+
+// Makes the candidate's choice, in a copy of its fork's draft.
+fn Search.follow(edit self, take candidate: Candidate) -> Branch {
+  var draft = copy candidate.fork.draft
+  draft.advance(candidate.fork.choices[candidate.position()])
+  new_steps = draft.steps_done - candidate.fork.draft.steps_done
+  @spent.make_choice(draft, candidate.depth(), new_steps)
+  Branch { draft, path: candidate.path, new_steps }
+}
+
+fn Candidate.new(take fork: Frozen<Fork>, path: [u16], at: Int) -> Candidate {
+  Candidate { best_case: best_case(fork.draft, fork.choices[at]), path: path + [u16(at)], fork }
+}
+
+// How many choices led to its fork, and where it is among that fork's own.
+fn Candidate.depth(self) -> Size { @path.size - 1 }
+fn Candidate.position(self) -> Int { Int(@path[@depth()]) }
+
+fn Candidate.next(self) -> Candidate? {
+  at = @position() + 1
+  if at < @fork.choices.size { Candidate(@fork, @path[..@depth()], at) } else { none }
 }
 
 fn comes_first(one: Candidate, other: Candidate) -> Bool {
