@@ -133,7 +133,7 @@ To try out a plan of your own a step at a time, use `hours.Replay` ([src/replay.
 
 **Proved of `hours.plan`,** whenever it gives a plan ([hours.stet](hours.stet), [promises.stet](promises.stet)):
 - If the plan is logged as given, none of its driving is in either list in the next report, and that report has the minutes that the plan promised.
-- It runs without a gap from the end of the log to `done`. It has every step in full, in order and in its own status, and none before its `not_before`. All else in it is a wait off duty or an added rest. That the search reached the last step is checked on every call.
+- It runs without a gap from the end of the log to `done`. It has every step in full, in order and in its own status, and none before its `not_before`. All else in it is a wait off duty or an added rest.
 - It's on time just when no step goes on after it's due.
 - Every stretch that it marks as an added rest is a multiple of `rest_rounding_minutes`. That a wait lasts only until `not_before` is only tested.
 

@@ -54,11 +54,7 @@ pub fn best(driver: Replay, steps: [Step]) -> Plan fails PlanError {
   // No search is needed if the steps alone take too long, and their late minutes could overflow.
   if Minute.of(driver.now() + steps.sum(step => Int(step.minutes))) is none { fail :ends_too_late }
 
-  var whole = Draft.new(driver, steps)
-  path = search.best_path(whole, effort.limit) else fail :too_many_plans
-  for choice in path { whole.advance(whole.choices()[Int(choice)]) }
-  if not whole.is_finished() { panic("the search ends with a finished draft") }
-
+  whole = search.finish(Draft.new(driver, steps), effort.limit) else fail :too_many_plans
   stretches = whole.planned.stretches.oldest_first()
   Plan {
     is_on_time: whole.minutes_late == 0,

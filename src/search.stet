@@ -30,17 +30,21 @@ type Search {
   spent: Effort = Effort {},
 }
 
-// Returns the position of the choice to make at each place, to finish the draft. Returns none if
-// that takes more than `limit` to settle.
-pub fn best_path(start: Draft, limit: Effort) -> List<u16>? {
+// Finishes the draft in the best way. Returns none if that takes more than `limit` to settle.
+pub fn finish(start: Draft, limit: Effort) -> Draft? {
+  claim if result is some(whole) { whole.is_finished() and whole.has_same_job(start) }
+
   var search = Search {}, branch = Branch { draft: start }
   while not branch.draft.is_finished() {
+    invariant branch.draft.has_same_job(start)
+    invariant every each in search.open.items() { each.fork.draft.has_same_job(start) }
+
     search.add_fork(branch)
     if search.spent.exceeds(limit) { return none }
     branch = search.follow(search.take_first())
   }
 
-  branch.path
+  branch.draft
 }
 
 // Queues the branch's choices, unless an earlier branch had the same future.

@@ -113,12 +113,14 @@ test "so it is when rests are rounded" {
   expect_the_best_of_all_plans(given.rounded(seed), given.load(seed, stints: 6))
 }
 
+fn stretches(draft: Draft) -> List<Stretch> { draft.planned.stretches.oldest_first() }
+
 test "the search gives up at either limit, and doesn't guess" {
   draft = Draft.new(replayed(us, []), [Step { status: :driving, minutes: 20 * 60 }])
-  expect best_path(draft, Effort { ..effort.limit, work: 10_000 }) is none
-  expect best_path(draft, Effort { ..effort.limit, bytes: 5_000 }) is none
-  expect best_path(draft, Effort { work: 1_000_000, bytes: 500_000 }) is some(path)
-    and path == best_path(draft, effort.limit)
+  expect finish(draft, Effort { ..effort.limit, work: 10_000 }) is none
+  expect finish(draft, Effort { ..effort.limit, bytes: 5_000 }) is none
+  expect finish(draft, Effort { work: 1_000_000, bytes: 500_000 }) is some(found)
+    and stretches(found) == finish(draft, effort.limit).map(stretches)
 }
 
 // The counts decide which loads are refused, so they mustn't move unless that's meant.
@@ -129,12 +131,13 @@ test "a load is planned with just the work and the memory that it's counted to t
     Step { status: :driving, minutes: 10 * 60, due: 60 * 60 },
   ])
   enough = Effort { work: 69_692, bytes: 27_536 }
-  expect best_path(draft, enough) is not none
-  expect best_path(draft, Effort { ..enough, work: enough.work - 1 }) is none
-  expect best_path(draft, Effort { ..enough, bytes: enough.bytes - 1 }) is none
+  expect finish(draft, enough) is not none
+  expect finish(draft, Effort { ..enough, work: enough.work - 1 }) is none
+  expect finish(draft, Effort { ..enough, bytes: enough.bytes - 1 }) is none
 }
 
 test "steps that leave no choice don't count toward the limit" {
   steps = List.filled(10_000, Step { status: :on_duty, minutes: 1 })
-  expect best_path(Draft.new(replayed(us, [(:on_duty, 1h)]), steps), limit: Effort {}) == []
+  draft = Draft.new(replayed(us, [(:on_duty, 1h)]), steps)
+  expect finish(draft, limit: Effort {}).map(stretches) == stretches(draft)
 }

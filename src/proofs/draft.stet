@@ -48,6 +48,11 @@ pub spec fn rests_are_round(stretches: [Stretch], rounding: Rounding) -> Bool {
   }
 }
 
+// Whether the two drafts are of the same load, for the same driver.
+pub spec fn Draft.has_same_job(self, other: Draft) -> Bool {
+  @steps == other.steps and identical(@planned.first, other.planned.first)
+}
+
 pub spec fn is_round(choice: Pause?, driver: Replay) -> Bool {
   if choice is some(pause) { pause.minutes % driver.rules().rest_rounding_minutes == 0 }
 }
