@@ -17,23 +17,24 @@ part proofs/replay, proofs/rounding
 // `clocks` stays at its start until it ends. `past` is all that has been added, for claims to read.
 pub type Replay {
   pub readonly start: Minute,  // When the log begins.
-  origin: Int,                 // When `steps` begin, since the first is what came before the log.
-  steps: History<Step>,
+  origin: Int,                 // When `spells` begin, since the first is what came before the log.
+  spells: History<Spell>,
   clocks: Clocks,
   resting: Rest?,
   pub readonly past: ProofOnly<Timeline>,
 }
-  claim @past == past_of(@origin, @steps.items())
+  claim @past == past_of(@origin, @spells.items())
   claim @clocks.past == @past.before_rest()
   claim every minute: Int {
     if @past.is_driving_at(minute) {
-      has_overrun(@steps.items(), minute) or @clocks.has_cleared(minute)
+      has_overrun(@spells.items(), minute) or @clocks.has_cleared(minute)
     }
   }
   claim if @resting is some(taken) { @past.ends_with(taken) } else { @clocks.past == @past }
 
-// A drive's `overruns` are the parts of it that a report, made at the time, wouldn't have allowed.
-data Step { status: Status, minutes: Size, overruns: List<Drive> } where minutes > 0
+// Time in one status, as it was added. A drive's `overruns` are the parts of it that a report, made
+// at the time, wouldn't have allowed.
+data Spell { status: Status, minutes: Size, overruns: List<Drive> } where minutes > 0
 
 type Clocks {
   rules: Policy,
@@ -74,7 +75,7 @@ fn Replay.new(rules: Policy, origin: Int, start: Minute) -> Replay {
   Replay {
     start,
     origin,
-    steps: History.new(),
+    spells: History.new(),
     clocks: Clocks.new(rules, origin),
     resting: none,
     past: proof_only(:begins(origin)),
@@ -120,7 +121,7 @@ pub fn Replay.add(edit self, status: Status, minutes: Size) {
 
   if minutes == 0 { return }
 
-  var step = Step { status, minutes, overruns: [] }
+  var spell = Spell { status, minutes, overruns: [] }
   if status.is_rest {
     var longer = @rest_so_far()
     longer.extend(minutes, is_in_berth: status == :sleeper)
@@ -128,11 +129,11 @@ pub fn Replay.add(edit self, status: Status, minutes: Size) {
   } else {
     @clocks = @clocks_now()
     @resting = none
-    if status == :driving { step.overruns = @clocks.overruns(minutes) }
+    if status == :driving { spell.overruns = @clocks.overruns(minutes) }
     @clocks.work(status, minutes)
   }
 
-  @steps.add(step)
+  @spells.add(spell)
   @past = proof_only(@past.then(status, minutes))
 }
 
@@ -168,7 +169,7 @@ pub fn Replay.divided_violations(self) -> Divided {
   }
 
   all = @violations()
-  if all.is_empty() or not @steps.oldest_first().any(step => step.status == :unlogged) {
+  if all.is_empty() or not @spells.oldest_first().any(spell => spell.status == :unlogged) {
     return Divided { firm: all, possible: [] }
   }
 
@@ -185,29 +186,29 @@ pub spec fn Replay.pairs_in_berth(self) -> [Pair] { @in_berth().whole_pairs() }
 fn Replay.in_berth(self) -> Replay {
   claim result.rules() == @rules() and result.past.is_recut(@past.in_berth())
   claim every minute: Int {
-    if has_overrun(@steps.items(), minute) { result.past.is_driving_at(minute) }
+    if has_overrun(@spells.items(), minute) { result.past.is_driving_at(minute) }
   }
 
   var driver = Replay.new(@rules(), @origin, @start)
-  for at, step in @steps.oldest_first() {
-    invariant driver.past.is_recut(past_of(@origin, @steps.items()[..at]).in_berth())
+  for at, spell in @spells.oldest_first() {
+    invariant driver.past.is_recut(past_of(@origin, @spells.items()[..at]).in_berth())
     invariant every minute: Int {
-      if has_overrun(@steps.items()[..at], minute) { driver.past.is_driving_at(minute) }
+      if has_overrun(@spells.items()[..at], minute) { driver.past.is_driving_at(minute) }
     }
 
-    match step.status {
-      :unlogged => driver.add(:sleeper, step.minutes)
+    match spell.status {
+      :unlogged => driver.add(:sleeper, spell.minutes)
       :driving => {
         spec cut = driver.past
-        driver.repeat_drive(step)
+        driver.repeat_drive(spell)
         proof timeline.driving_on_is_recut(
           driver.past,
           cut,
-          past_of(@origin, @steps.items()[..at]).in_berth(),
-          step.minutes,
+          past_of(@origin, @spells.items()[..at]).in_berth(),
+          spell.minutes,
         )
       }
-      else => driver.add(step.status, step.minutes)
+      else => driver.add(spell.status, spell.minutes)
     }
   }
 
@@ -215,19 +216,19 @@ fn Replay.in_berth(self) -> Replay {
 }
 
 // Adds a drive from another replay, where all but its overruns were legal.
-fn Replay.repeat_drive(edit self, step: Step) {
+fn Replay.repeat_drive(edit self, spell: Spell) {
   claim @rules() == (old self).rules()
-  claim if step.overruns.is_empty() { @violations() == (old self).violations() }
-  claim @past.end() == (old @past).end() + step.minutes and @past.drives_on_from(old @past)
+  claim if spell.overruns.is_empty() { @violations() == (old self).violations() }
+  claim @past.end() == (old @past).end() + spell.minutes and @past.drives_on_from(old @past)
   claim every minute: Int {
-    if includes(step.overruns, minute) { @past.is_driving_at(minute) }
+    if includes(spell.overruns, minute) { @past.is_driving_at(minute) }
   }
 
-  end = @now() + step.minutes
-  for at, overrun in step.overruns {
+  end = @now() + spell.minutes
+  for at, overrun in spell.overruns {
     invariant @past.drives_on_from(old @past)
     invariant every minute: Int {
-      if includes(step.overruns[..at], minute) { @past.is_driving_at(minute) }
+      if includes(spell.overruns[..at], minute) { @past.is_driving_at(minute) }
     }
 
     @add_excused(overrun.start - @now())
@@ -419,6 +420,7 @@ fn Clocks.work(edit self, status: Status, minutes: Size) {
     @blames(allowed.limit, @now - 1) or @has_tipped_from(old self, allowed.limit)
   }
 
+  // The minutes that were allowed are cleared, and those that were cleared stay so.
   claim every minute: Int {
     is_allowed = status == :driving and 0 <= minute - old @now < min(minutes, allowed.minutes)
     if is_allowed { @has_cleared(minute) }
@@ -428,7 +430,8 @@ fn Clocks.work(edit self, status: Status, minutes: Size) {
     if (old self).has_cleared(minute) { @has_cleared(minute) }
   }
 
-  // So are any later minutes that were relied on.
+  // A drive can go over a limit and then become legal again. Up to the last minute that was relied
+  // on, every minute that fits the week is cleared.
   claim if status == :driving and (old self).minutes_relied_on(minutes) returns relied_on {
     every minute: Int {
       if (old self).fits_week_within(relied_on, minute) { @has_cleared(minute) }

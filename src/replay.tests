@@ -269,14 +269,14 @@ test "a drive's overruns are the ticks of it that the model didn't allow" {
   for seed in 0..1000 {
     for given in [contested_scene(seed), overworked_scene(seed)] {
       model = Model.of(given)
-      (steps, allowed) = (given.replay().steps.oldest_first(), model.allowed())
-      overruns = steps.flat_map(step => step.overruns)
+      (spells, allowed) = (given.replay().spells.oldest_first(), model.allowed())
+      overruns = spells.flat_map(spell => spell.overruns)
       for at, status in model.ticks {
         expect overruns.any(each => 0 <= model.minute(at) - each.start < each.minutes)
           == (status == :driving and not allowed.has(at))
       }
 
-      resumed += steps.count(step => step.overruns.size > 1)
+      resumed += spells.count(spell => spell.overruns.size > 1)
     }
   }
 

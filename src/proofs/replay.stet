@@ -1,11 +1,11 @@
 // Proves that the clocks keep to the rulebook, as work and rests are added to them.
 part of replay
 
-spec fn past_of(origin: Int, steps: [Step]) -> Timeline {
-  claim result.has_gap() == any step in steps { step.status == :unlogged }
+spec fn past_of(origin: Int, spells: [Spell]) -> Timeline {
+  claim result.has_gap() == any spell in spells { spell.status == :unlogged }
 
-  last = steps.last() else return :begins(origin)
-  past_of(origin, steps[..steps.size - 1]).then(last.status, last.minutes)
+  last = spells.last() else return :begins(origin)
+  past_of(origin, spells[..spells.size - 1]).then(last.status, last.minutes)
 }
 
 proof fn chosen_follows(clocks: Clocks) {
@@ -226,23 +226,24 @@ spec fn Clocks.fits_week_within(self, minutes: Int, minute: Int) -> Bool {
   0 <= minute - @now < minutes and not @week.is_full_after(minute - @now)
 }
 
-spec fn has_overrun(steps: [Step], minute: Int) -> Bool {
-  last = steps.last() else return false
+spec fn has_overrun(spells: [Spell], minute: Int) -> Bool {
+  last = spells.last() else return false
   (last.status == :driving and includes(last.overruns, minute))
-    or has_overrun(steps[..steps.size - 1], minute)
+    or has_overrun(spells[..spells.size - 1], minute)
 }
 
 spec fn Replay.is_after_legal_drive(self, before: Replay, minutes: Size) -> Bool {
   if minutes == 0 { return identical(self, before) }
   @origin == before.origin
-    and @steps.items() == before.steps.items() + [Step { status: :driving, minutes, overruns: [] }]
+    and @spells.items()
+      == before.spells.items() + [Spell { status: :driving, minutes, overruns: [] }]
 }
 
 // A minute that's over a limit was an overrun, so the berth's replay judges it by the rulebook.
 proof fn berth_tells_apart(driver: Replay, asleep: Replay) {
   require asleep.rules() == driver.rules(), asleep.past.is_recut(driver.past.in_berth())
   require every minute: Int {
-    if has_overrun(driver.steps.items(), minute) { asleep.past.is_driving_at(minute) }
+    if has_overrun(driver.spells.items(), minute) { asleep.past.is_driving_at(minute) }
   }
 
   require driver.violations() returns _
@@ -288,7 +289,7 @@ proof fn berth_tells_apart(driver: Replay, asleep: Replay) {
 }
 
 proof fn berth_excuses_legal_drive(before: Replay, later: Replay, minutes: Size) {
-  spec count = before.steps.items().size
+  spec count = before.spells.items().size
 
   require minutes > 0, later.is_after_legal_drive(before, minutes)
   require later.rules() == before.rules(), later.start == before.start

@@ -2,7 +2,7 @@
 // else are followed side by side, through each function that's given the policy.
 part of replay
 
-// This leaves out `steps`, which are only read to tell the two kinds of violation apart.
+// This leaves out `spells`, which are only read to tell the two kinds of violation apart.
 pub spec fn Replay.is_like(self, other: Replay) -> Bool {
   @start == other.start
     and @clocks.is_like(other.clocks)
