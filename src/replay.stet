@@ -11,7 +11,7 @@ import ./violation { Divided, Drive, Limit, Violation, blames }
 import ./week { HoursBack, Week }
 import ./workday { Workday }
 
-part proofs/replay, proofs/rounding
+part berth, outlook, proofs/replay, proofs/berth, proofs/rounding
 
 // What a rest is worth depends on its whole length, so one that's under way is kept apart, and
 // `clocks` stays at its start until it ends. `past` is all that has been added, for claims to read.
@@ -149,7 +149,6 @@ pub fn Replay.after(self, status: Status, minutes: Size) -> Replay {
 
 pub fn Replay.rules(self) -> Policy { @clocks.rules }
 pub fn Replay.now(self) -> Int { @rest_so_far().end() }
-internal fn Replay.is_resting(self) -> Bool { @resting is not none }
 
 // Returns how long the driver may drive from now without stopping.
 pub fn Replay.minutes_left(self) -> Size { @clocks_now().tightest().minutes }
@@ -159,98 +158,6 @@ pub fn Replay.allowances(self) -> List<Allowance> { @clocks_now().allowances() }
 
 // Returns every minute that was driven over a limit, whether or not that depends on unlogged time.
 pub fn Replay.violations(self) -> List<Violation> { @clocks_now().violations() }
-
-// Tells the two kinds of violation apart, which may take a second replay of all that's been added.
-pub fn Replay.divided_violations(self) -> Divided {
-  claim rulebook.lists_once(@rules(), @past, @whole_pairs(), result.firm, result.possible)
-  claim if not @past.has_gap() { result.firm == @violations() and result.possible.is_empty() }
-  claim if @past.has_gap() and result.firm.size + result.possible.size > 0 {
-    rulebook.tells_apart(@rules(), @past, @pairs_in_berth(), result.firm, result.possible)
-  }
-
-  all = @violations()
-  if all.is_empty() or not @spells.oldest_first().any(spell => spell.status == :unlogged) {
-    return Divided { firm: all, possible: [] }
-  }
-
-  in_berth = @in_berth()
-  proof berth_tells_apart(self, in_berth)
-  violation.divide(all, in_berth.violations())
-}
-
-// The pairs that would be chosen had all unlogged time been spent in the berth.
-pub spec fn Replay.pairs_in_berth(self) -> [Pair] { @in_berth().whole_pairs() }
-
-// Returns the replay as it would be had all unlogged time been spent in the berth. Its minutes left
-// are no driver's, so it's only for telling violations apart.
-fn Replay.in_berth(self) -> Replay {
-  claim result.rules() == @rules() and result.past.is_recut(@past.in_berth())
-  claim every minute: Int {
-    if has_overrun(@spells.items(), minute) { result.past.is_driving_at(minute) }
-  }
-
-  var driver = Replay.new(@rules(), @origin, @start)
-  for at, spell in @spells.oldest_first() {
-    invariant driver.past.is_recut(past_of(@origin, @spells.items()[..at]).in_berth())
-    invariant every minute: Int {
-      if has_overrun(@spells.items()[..at], minute) { driver.past.is_driving_at(minute) }
-    }
-
-    match spell.status {
-      :unlogged => driver.add(:sleeper, spell.minutes)
-      :driving => {
-        spec cut = driver.past
-        driver.repeat_drive(spell)
-        proof timeline.driving_on_is_recut(
-          driver.past,
-          cut,
-          past_of(@origin, @spells.items()[..at]).in_berth(),
-          spell.minutes,
-        )
-      }
-      else => driver.add(spell.status, spell.minutes)
-    }
-  }
-
-  driver
-}
-
-// Adds a drive from another replay, where all but its overruns were legal.
-fn Replay.repeat_drive(edit self, spell: Spell) {
-  claim @rules() == (old self).rules()
-  claim if spell.overruns.is_empty() { @violations() == (old self).violations() }
-  claim @past.end() == (old @past).end() + spell.minutes and @past.drives_on_from(old @past)
-  claim every minute: Int {
-    if includes(spell.overruns, minute) { @past.is_driving_at(minute) }
-  }
-
-  end = @now() + spell.minutes
-  for at, overrun in spell.overruns {
-    invariant @past.drives_on_from(old @past)
-    invariant every minute: Int {
-      if includes(spell.overruns[..at], minute) { @past.is_driving_at(minute) }
-    }
-
-    @add_excused(overrun.start - @now())
-    @add(:driving, overrun.minutes)
-  }
-
-  @add_excused(end - @now())
-}
-
-// Adds driving that mustn't be held against any pairing, or it could tip the choice and move an
-// earlier minute to the other list. What doesn't fit goes in as a gap would, since that uses up
-// every limit but is never judged.
-fn Replay.add_excused(edit self, minutes: Size) {
-  claim @rules() == (old self).rules() and @violations() == (old self).violations()
-  claim @past.end() == (old @past).end() + minutes and @past.drives_on_from(old @past)
-
-  if minutes == 0 { return }
-
-  fits = min(minutes, @minutes_left())
-  @add(:driving, fits)
-  @add(:unlogged, minutes - fits)
-}
 
 pub fn Replay.hours_back(self) -> List<HoursBack> {
   claim rulebook.gives_back_just(@rules(), @past, result) by {
@@ -295,44 +202,6 @@ internal fn Replay.minutes_to_full_rests(self) -> List<Int> {
   var lengths: List<Int> = [rules.reset_minutes - so_far.minutes]
   if rules.week.restart_minutes is some(restart) { lengths.push(restart - so_far.minutes) }
   lengths
-}
-
-// Returns how many ways of pairing the rests are still open.
-internal fn Replay.open_pairings(self) -> Size { @clocks.day.ways.size }
-
-// All that's left of a driver's past that can affect their minutes. A new rule has to add its own
-// state here, or plans that differ in it will be taken for the same.
-internal data Outlook {
-  now: Int,
-  rest: (Int, Int, Int),  // Its minutes, and its longest and latest sleep.
-  room: List<Int>,
-  ways: List<Prospect>,
-  breaks: (Int, Int)?,
-}
-
-// Two drivers with the same outlook will always have the same minutes left, if they do the same
-// things from here on and those come to no more than this much work.
-internal fn Replay.outlook(self, work: Size) -> Outlook {
-  (rules, so_far) = (@rules(), @rest_so_far())
-  var week = copy @clocks.week
-  week.finish_rest(so_far.minutes)
-
-  // A reset leaves nothing of the workday before it, and is a break too.
-  is_reset = so_far.is_reset(rules)
-  full_rest = rules.week.restart_minutes else rules.reset_minutes
-  longest_drive =
-    min(rules.driving_minutes, rules.breaks?.after_driving_minutes else policy.max_minutes)
-  Outlook {
-    now: @now(),
-    rest: (min(so_far.minutes, full_rest), so_far.longest_sleep, so_far.latest_sleep),
-    room: week.room_up_to(work + longest_drive),
-    ways: if is_reset { [] } else { @clocks.day.prospects() },
-    breaks: if is_reset {
-      none
-    } else {
-      @clocks.breaks.map(clock => (clock.driving_left, clock.break_left))
-    },
-  }
 }
 
 // How long one limit, taken alone, lets the driver drive without stopping.
@@ -465,48 +334,6 @@ fn Clocks.work(edit self, status: Status, minutes: Size) {
     chosen_follows(old self)
     chosen_follows(self)
   }
-}
-
-// Returns, in order, the parts of this much driving that a report just before them wouldn't allow.
-fn Clocks.overruns(self, minutes: Size) -> List<Drive> {
-  claim if minutes <= @tightest().minutes { result.is_empty() }
-  claim if minutes > @tightest().minutes {
-    every minute: Int {
-      if 0 <= minute - @now < minutes and not includes(result, minute) {
-        @fits_week_within(@minutes_relied_on(minutes), minute)
-      }
-    }
-  }
-
-  var overruns = List<Drive>(), done = @tightest().minutes
-  if done >= minutes { return overruns }
-
-  // The drive can become legal again, as the week's hours come back or the choice of pairs tips.
-  relied_on = @minutes_relied_on(minutes)
-  while done < relied_on {
-    invariant every minute: Int {
-      if 0 <= minute - @now < done {
-        includes(overruns, minute) or @fits_week_within(relied_on, minute)
-      }
-    }
-
-    resumes = relied_on.partition_point(at => @minutes_relied_on(at + 1) <= done)
-    overruns.push(Drive { start: @now + done, minutes: resumes - done })
-    var ahead = copy self
-    ahead.work(:driving, resumes)
-    done = min(resumes + ahead.tightest().minutes, relied_on)
-    prove every minute: Int {
-      if resumes <= minute - @now < done { @fits_week_within(relied_on, minute) }
-    } by {
-      week.fills_as_it_would_have(@week, ahead.week, resumes, minute - @now)
-    }
-  }
-
-  if done < minutes {
-    overruns.push(Drive { start: @now + done, minutes: minutes - done })
-  }
-
-  overruns
 }
 
 // Returns how far into this much driving the last minute ends that a report, made just before that

@@ -6,8 +6,8 @@ import ./random_logs {
 }
 import ./samples { replayed, us }
 
-// `origin` is the minute at which the first tick starts. No pairing is faulted for the ticks that
-// are `excused`.
+// `origin` is the minute at which the first tick starts. The ticks that are `excused` add nothing
+// to a pairing's minutes in violation.
 data Model { rules: Policy, tick: Int, origin: Int, ticks: List<Status>, excused: List<Int> = [] }
 
 // A rest, as a range of ticks.
