@@ -1,6 +1,7 @@
 // The library's entry point: all that a dispatcher needs to know, from a policy and a log.
 pub module
 
+import ./src/clocks
 import ./src/draft
 import ./src/duty_log
 import ./src/forecast
@@ -37,7 +38,7 @@ pub type LogError = duty_log.LogError
 
 // The parts of a report.
 pub type Limit = violation.Limit
-pub type Allowance = replay.Allowance
+pub type Allowance = clocks.Allowance
 pub type Violation = violation.Violation
 pub type Pair = rest.Pair
 pub type Rest = rest.Rest

@@ -97,42 +97,42 @@ fn Replay.add_excused(edit self, minutes: Size) {
 }
 
 // Returns, in order, the parts of this much driving that a report just before them wouldn't allow.
-fn Clocks.overruns(self, minutes: Size) -> List<Drive> {
-  claim if minutes <= @tightest().minutes { result.is_empty() }
-  claim if minutes > @tightest().minutes {
+fn overruns_of(before: Clocks, minutes: Size) -> List<Drive> {
+  claim if minutes <= before.tightest().minutes { result.is_empty() }
+  claim if minutes > before.tightest().minutes {
     every minute: Int {
-      if 0 <= minute - @now < minutes and not includes(result, minute) {
-        @fits_week_within(@minutes_relied_on(minutes), minute)
+      if 0 <= minute - before.now < minutes and not includes(result, minute) {
+        before.fits_week_within(before.minutes_relied_on(minutes), minute)
       }
     }
   }
 
-  var overruns = List<Drive>(), done = @tightest().minutes
+  var overruns = List<Drive>(), done = before.tightest().minutes
   if done >= minutes { return overruns }
 
   // The drive can become legal again, as the week's hours come back or the choice of pairs tips.
-  relied_on = @minutes_relied_on(minutes)
+  relied_on = before.minutes_relied_on(minutes)
   while done < relied_on {
     invariant every minute: Int {
-      if 0 <= minute - @now < done {
-        includes(overruns, minute) or @fits_week_within(relied_on, minute)
+      if 0 <= minute - before.now < done {
+        includes(overruns, minute) or before.fits_week_within(relied_on, minute)
       }
     }
 
-    resumes = relied_on.partition_point(at => @minutes_relied_on(at + 1) <= done)
-    overruns.push(Drive { start: @now + done, minutes: resumes - done })
-    var ahead = copy self
+    resumes = relied_on.partition_point(at => before.minutes_relied_on(at + 1) <= done)
+    overruns.push(Drive { start: before.now + done, minutes: resumes - done })
+    var ahead = copy before
     ahead.work(:driving, resumes)
     done = min(resumes + ahead.tightest().minutes, relied_on)
     prove every minute: Int {
-      if resumes <= minute - @now < done { @fits_week_within(relied_on, minute) }
+      if resumes <= minute - before.now < done { before.fits_week_within(relied_on, minute) }
     } by {
-      week.fills_as_it_would_have(@week, ahead.week, resumes, minute - @now)
+      week.fills_as_it_would_have(before.week, ahead.week, resumes, minute - before.now)
     }
   }
 
   if done < minutes {
-    overruns.push(Drive { start: @now + done, minutes: minutes - done })
+    overruns.push(Drive { start: before.now + done, minutes: minutes - done })
   }
 
   overruns

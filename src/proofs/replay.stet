@@ -1,4 +1,4 @@
-// Proves that the clocks keep to the rulebook, as work and rests are added to them.
+// Proves what a replay shows of minutes that were allowed, and of one minute more.
 part of replay
 
 spec fn past_of(origin: Int, spells: [Spell]) -> Timeline {
@@ -6,128 +6,6 @@ spec fn past_of(origin: Int, spells: [Spell]) -> Timeline {
 
   last = spells.last() else return :begins(origin)
   past_of(origin, spells[..spells.size - 1]).then(last.status, last.minutes)
-}
-
-proof fn chosen_follows(clocks: Clocks) {
-  spec left = clocks.day.chosen().left
-
-  claim left.driving
-    == rulebook.left_to_drive(clocks.rules, clocks.past, clocks.day.chosen().splits())
-  claim left.workday
-    == rulebook.left_in_workday(clocks.rules, clocks.past, clocks.day.chosen().splits())
-}
-
-proof fn all_run_out_by_the_rulebook(clocks: Clocks) {
-  claim every limit: Limit {
-    every minutes: Size {
-      clocks.is_used_up_by(limit, minutes) == rulebook.is_used_up(
-        clocks.rules,
-        clocks.past.then(:driving, minutes),
-        clocks.day.chosen().splits(),
-        limit,
-      )
-    }
-  }
-}
-
-spec fn Clocks.pairs(self) -> [Pair] { @day.chosen().pairs.items() }
-
-// Whether these are just the minutes that the rulebook finds over the week or the break limit.
-spec fn is_right_record(others: [Violation], rules: Policy, past: Timeline) -> Bool {
-  opaque
-  every limit: Limit {
-    every minute: Int {
-      blames(others, limit, minute) == is_other_violation(rules, past, limit, minute)
-    }
-  }
-}
-
-spec fn is_other_violation(rules: Policy, past: Timeline, limit: Limit, minute: Int) -> Bool {
-  limit is :week | :break_due
-    and rulebook.drove_over(rules, past, Splits { last_pair: none }, limit, minute)
-}
-
-proof fn record_follows_work(before: Clocks, status: Status, minutes: Size, others: [Violation]) {
-  spec later = before.past.then(status, minutes)
-
-  require every limit: Limit {
-    every minute: Int {
-      into = minute - before.now
-      is_over =
-        limit is :week | :break_due and 0 <= into < minutes and before.is_used_up_by(limit, into)
-      blames(others, limit, minute)
-        == (blames(before.other_violations.items(), limit, minute)
-          or (status == :driving and is_over))
-    }
-  }
-
-  claim is_right_record(others, before.rules, later)
-
-  prove every limit: Limit {
-    every minute: Int {
-      blames(others, limit, minute) == is_other_violation(before.rules, later, limit, minute)
-    }
-  }
-}
-
-proof fn ways_follow_work(
-  before: Clocks,
-  status: Status,
-  minutes: Size,
-  judged: [Workday],
-  ways: [Workday],
-) {
-  spec drive = Drive { start: before.now, minutes }
-  spec later = before.past.then(status, minutes)
-
-  require not status.is_rest, ways.size == judged.size, later.end() <= Int.max_value()
-  require every way in judged {
-    any earlier in before.day.ways { way.is_ready_for(earlier, status, drive) }
-  }
-
-  require every at, way in ways {
-    way.is_after_spending(judged[at], minutes, status != :on_duty)
-  }
-
-  claim every way in ways { way.follows(before.rules, later) }
-
-  prove every at in 0..ways.size {
-    every earlier in before.day.ways {
-      if judged[at].is_ready_for(earlier, status, drive) { ways[at].follows(before.rules, later) }
-    }
-  } by {
-    workday.work_is_counted(before.rules, before.past, status, drive, earlier, judged[at], ways[at])
-  }
-}
-
-proof fn ways_follow_rest(before: Clocks, past: Timeline, taken: Rest, ways: [Workday]) {
-  require past.before_rest() == before.past, past.ends_with(taken)
-  require every way in ways {
-    any earlier in before.day.ways { way.is_after_rest(earlier, before.rules, taken) }
-  }
-
-  claim every way in ways { way.follows(before.rules, past) }
-
-  prove every way in ways {
-    every earlier in before.day.ways {
-      if way.is_after_rest(earlier, before.rules, taken) { way.follows(before.rules, past) }
-    }
-  } by {
-    workday.rest_is_counted(before.rules, past, taken, earlier, way)
-  }
-}
-
-proof fn blames_by_the_rulebook(clocks: Clocks) {
-  claim every limit: Limit {
-    every minute: Int {
-      splits = rulebook.splits_at(minute, clocks.pairs(), none)
-      clocks.blames(limit, minute)
-        == rulebook.drove_over(clocks.rules, clocks.past, splits, limit, minute)
-    }
-  } by {
-    splits = rulebook.splits_at(minute, clocks.pairs(), none)
-    rulebook.pairs_affect_only_the_day(clocks.rules, clocks.past, splits, limit, minute)
-  }
 }
 
 pub proof fn cleared_is_not_blamed(driver: Replay, minute: Int) {
@@ -169,29 +47,6 @@ pub proof fn one_more_minute_is_blamed(driver: Replay, minutes: Size) {
   }
 }
 
-// The clocks blame a new minute, whether or not that one has tipped the choice.
-proof fn one_more_minute_is_new(before: Clocks, after: Clocks, named: Limit) {
-  require after.now > before.now
-  require after.blames(named, after.now - 1) or after.has_tipped_from(before, named)
-
-  claim any limit: Limit {
-    any minute: Int {
-      after.blames(limit, minute) and not before.blames(limit, minute)
-    }
-  }
-
-  (was, is_now) = (before.day.chosen(), after.day.chosen())
-
-  // The pairing that took over has been over for one more minute, so one of its minutes is new.
-  if not after.blames(named, after.now - 1) {
-    violation.higher_count_has_a_new_minute(
-      was.violations.items(),
-      is_now.violations.items(),
-      Int.max_value(),
-    )
-  }
-}
-
 pub proof fn one_more_minute_is_not_free(driver: Replay, minutes: Size) {
   spec later = driver.after(:driving, minutes)
 
@@ -201,7 +56,7 @@ pub proof fn one_more_minute_is_not_free(driver: Replay, minutes: Size) {
 
   claim violation.blames_more(later.violations(), driver.violations())
 
-  one_more_minute_is_new(driver.clocks_now(), later.clocks, driver.binding_limit())
+  clocks.one_more_minute_is_new(driver.clocks_now(), later.clocks, driver.binding_limit())
 }
 
 // Leaving out the rest from before the log never makes two pairings look alike.
@@ -215,9 +70,4 @@ proof fn same_listing(past: Timeline, one: [Pair], other: [Pair], listed: [Pair]
   prove every at in 0..one.size { one[at] == other[at] } by {
     timeline.rests_end_apart(past, one[at].first, other[at].first)
   }
-}
-
-// Whether the minute is among the next `minutes`, and the week would allow driving it.
-spec fn Clocks.fits_week_within(self, minutes: Int, minute: Int) -> Bool {
-  0 <= minute - @now < minutes and not @week.is_full_after(minute - @now)
 }

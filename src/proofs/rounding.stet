@@ -10,16 +10,6 @@ pub spec fn Replay.is_like(self, other: Replay) -> Bool {
     and @past == other.past
 }
 
-spec fn Clocks.is_like(self, other: Clocks) -> Bool {
-  @rules.is_like(other.rules)
-    and @now == other.now
-    and identical(@day, other.day)
-    and identical(@week, other.week)
-    and identical(@breaks, other.breaks)
-    and identical(@other_violations, other.other_violations)
-    and @past == other.past
-}
-
 proof fn clocks_now_are_alike(one: Replay, other: Replay) {
   require one.is_like(other), one.clocks_now() returns _, other.clocks_now() returns _
 
