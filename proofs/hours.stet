@@ -1,6 +1,28 @@
 // The steps behind the claims in hours.stet, promises.stet and harms.stet.
 part of hours
 
+// On its way to the end of a longer log, a replay is just what it would be after its beginning.
+proof fn passes_through_its_beginning(first: Replay, entries: [Entry], longer: [Entry]) {
+  require entries.is_prefix_of(longer)
+  require replayed(first, entries) returns _, replayed(first, longer) returns _
+
+  claim replayed.given(first, longer).passes() == longer.size
+  claim identical(
+    replayed.given(first, longer).after(entries.size).driver,
+    replayed(first, entries),
+  )
+  claim identical(replayed.given(first, longer).after(longer.size).driver, replayed(first, longer))
+
+  prove replayed.given(first, entries).passes() == entries.size
+  prove replayed.given(first, longer).passes() == longer.size
+  prove every i in 0..entries.size + 1 {
+    identical(
+      replayed.given(first, longer).after(i).driver,
+      replayed.given(first, entries).after(i).driver,
+    )
+  }
+}
+
 proof fn one_more_entry(first: Replay, entries: [Entry], last: Entry, longer: [Entry]) {
   require longer == entries + [last]
   require replayed(first, entries) returns _, replayed(first, longer) returns _
@@ -11,19 +33,7 @@ proof fn one_more_entry(first: Replay, entries: [Entry], last: Entry, longer: [E
     replayed(first, entries).after(last.status, last.minutes()),
   )
 
-  prove replayed.given(first, entries).passes() == entries.size
-  prove replayed.given(first, longer).passes() == longer.size
-  prove every i in 0..entries.size + 1 {
-    identical(
-      replayed.given(first, longer).after(i).driver,
-      replayed.given(first, entries).after(i).driver,
-    )
-  }
-
-  prove identical(
-    replayed(first, longer),
-    replayed.given(first, longer).after(entries.size + 1).driver,
-  )
+  passes_through_its_beginning(first, entries, longer)
 }
 
 proof fn stays_cleared(
@@ -43,22 +53,11 @@ proof fn stays_cleared(
   claim replayed(first, longer).has_cleared(minute)
 
   prove longer[entries.size] == drive
-  prove replayed.given(first, entries).passes() == entries.size
-  prove replayed.given(first, longer).passes() == longer.size
-  prove every i in 0..entries.size + 1 {
-    identical(
-      replayed.given(first, longer).after(i).driver,
-      replayed.given(first, entries).after(i).driver,
-    )
-  }
-
-  prove identical(driver, replayed.given(first, longer).after(entries.size).driver)
+  passes_through_its_beginning(first, entries, longer)
   prove replayed.given(first, longer).after(entries.size + 1).driver.has_cleared(minute)
   prove every i in entries.size + 1..longer.size + 1 {
     replayed.given(first, longer).after(i).driver.has_cleared(minute)
   }
-
-  prove identical(replayed(first, longer), replayed.given(first, longer).after(longer.size).driver)
 }
 
 proof fn log_stays_cleared(
@@ -294,23 +293,12 @@ proof fn stretches_are_replayed(
   claim schedule.after_legal(driver, stretches) is some(last)
     and identical(last, replayed(first, longer))
 
-  prove replayed.given(first, entries).passes() == entries.size
-  prove replayed.given(first, longer).passes() == longer.size
-  prove every i in 0..entries.size + 1 {
-    identical(
-      replayed.given(first, longer).after(i).driver,
-      replayed.given(first, entries).after(i).driver,
-    )
-  }
-
-  prove identical(driver, replayed.given(first, longer).after(entries.size).driver)
+  passes_through_its_beginning(first, entries, longer)
   prove every i in 0..stretches.size + 1 {
     if schedule.after_legal(driver, stretches[..i]) is some(last) {
       identical(last, replayed.given(first, longer).after(entries.size + i).driver)
     }
   }
-
-  prove identical(replayed(first, longer), replayed.given(first, longer).after(longer.size).driver)
 }
 
 proof fn plan_is_replayed(
