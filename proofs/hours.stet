@@ -1,4 +1,4 @@
-// The steps behind the claims in hours.stet, promises.stet and harms.stet.
+// The lemmas behind the claims in hours.stet, promises.stet and harms.stet.
 part of hours
 
 // On its way to the end of a longer log, a replay is just what it would be after its beginning.
@@ -109,7 +109,7 @@ spec fn Report.shows_just(self, violations: [Violation]) -> Bool {
 }
 
 // Whether these are the reports on the driver before and after the entry.
-spec fn is_step(before: Report, driver: Replay, entry: Entry, after: Report) -> Bool {
+spec fn are_before_and_after(before: Report, driver: Replay, entry: Entry, after: Report) -> Bool {
   opaque
   before.is_about(driver)
     and driver.after(entry.status, entry.minutes()) returns _
@@ -121,7 +121,7 @@ proof fn next_report(rules: Policy, past: Past, log: DutyLog, entry: Entry, long
   require report(rules, log, past) returns _, report(rules, longer, past) returns _
 
   claim replay_log(rules, log, past) returns _
-  claim is_step(
+  claim are_before_and_after(
     report(rules, log, past),
     replay_log(rules, log, past),
     entry,
@@ -147,10 +147,15 @@ proof fn report_is_about_its_replay(rules: Policy, log: DutyLog, past: Past) {
 }
 
 // Nothing cites the next four by name. Their `about` applies them wherever `next_report` is cited.
-proof fn legal_step(before: Report, driver: Replay, drive: Entry, after: Report) {
-  about is_step(before, driver, drive, after)
+proof fn legal_drive_changes_neither_list(
+  before: Report,
+  driver: Replay,
+  drive: Entry,
+  after: Report,
+) {
+  about are_before_and_after(before, driver, drive, after)
 
-  require is_step(before, driver, drive, after)
+  require are_before_and_after(before, driver, drive, after)
 
   claim if drive.status == :driving and drive.end - drive.start <= before.minutes_left {
     after.violations == before.violations
@@ -160,10 +165,16 @@ proof fn legal_step(before: Report, driver: Replay, drive: Entry, after: Report)
   }
 }
 
-proof fn illegal_step(before: Report, driver: Replay, drive: Entry, after: Report) {
-  about is_step(before, driver, drive, after)
+// One minute too many is itself shown over the named limit, unless it tips the choice of pairs.
+proof fn extra_minute_is_blamed_or_tips(
+  before: Report,
+  driver: Replay,
+  drive: Entry,
+  after: Report,
+) {
+  about are_before_and_after(before, driver, drive, after)
 
-  require is_step(before, driver, drive, after)
+  require are_before_and_after(before, driver, drive, after)
 
   claim if drive.status == :driving and drive.end - drive.start == before.minutes_left + 1 {
     after.shows(before.binding_limit, after.now - 1)
@@ -173,10 +184,16 @@ proof fn illegal_step(before: Report, driver: Replay, drive: Entry, after: Repor
   if drive.status == :driving { replay.one_more_minute_is_blamed(driver, drive.minutes()) }
 }
 
-proof fn costly_step(before: Report, driver: Replay, drive: Entry, after: Report) {
-  about is_step(before, driver, drive, after)
+// Even if it does tip the choice, some minute is shown over a limit that wasn't before.
+proof fn extra_minute_shows_something_new(
+  before: Report,
+  driver: Replay,
+  drive: Entry,
+  after: Report,
+) {
+  about are_before_and_after(before, driver, drive, after)
 
-  require is_step(before, driver, drive, after)
+  require are_before_and_after(before, driver, drive, after)
 
   claim if drive.status == :driving and drive.end - drive.start == before.minutes_left + 1 {
     after.shows_more_than(before)
@@ -185,10 +202,10 @@ proof fn costly_step(before: Report, driver: Replay, drive: Entry, after: Report
   }
 }
 
-proof fn suggested_step(before: Report, driver: Replay, taken: Entry, after: Report) {
-  about is_step(before, driver, taken, after)
+proof fn rest_gives_what_was_promised(before: Report, driver: Replay, taken: Entry, after: Report) {
+  about are_before_and_after(before, driver, taken, after)
 
-  require is_step(before, driver, taken, after)
+  require are_before_and_after(before, driver, taken, after)
 
   claim after.gives_what_was_promised(before, taken)
 }
