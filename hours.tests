@@ -77,7 +77,7 @@ fn lists(found: Report) -> (List<Violation>, List<Violation>) {
 
 fn entries_of(given: Scene) -> List<Entry> {
   var entries = List<Entry>(), start = 0
-  for (status, minutes) in given.steps {
+  for (status, minutes) in given.log {
     if status != :unlogged { entries.push(Entry { start, end: start + minutes, status }) }
     start += minutes
   }

@@ -12,10 +12,10 @@ test "driving on without a break is a violation" {
 }
 
 test "other work counts toward a break only where the policy says so" {
-  steps = [(Status.driving, 8h), (Status.sleeper, 15m), (Status.on_duty, 1m), (Status.sleeper, 15m)]
+  log = [(Status.driving, 8h), (Status.sleeper, 15m), (Status.on_duty, 1m), (Status.sleeper, 15m)]
   strict = Policy { ..us, breaks: BreakRule { after_driving_minutes: 480, minutes: 30 } }
-  expect left(replayed(us, steps)) == (3h, :driving)
-  expect left(replayed(strict, steps)) == (0m, :break_due)
+  expect left(replayed(us, log)) == (3h, :driving)
+  expect left(replayed(strict, log)) == (0m, :break_due)
 }
 
 test "a gap is no break, and interrupts one" {

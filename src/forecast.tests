@@ -83,13 +83,18 @@ fn expect_the_options_found_by_resting(given: Scene) {
   var limits: List<Int> = [rules.driving_minutes, rules.workday_minutes, rules.week.duty_minutes]
   if rules.breaks is some(rule) { limits.push(rule.after_driving_minutes) }
 
-  step = if rules.rest_rounding_minutes > 1 { Int(rules.rest_rounding_minutes) } else { given.tick }
+  stride = if rules.rest_rounding_minutes > 1 {
+    Int(rules.rest_rounding_minutes)
+  } else {
+    given.tick
+  }
+
   var expected = List<RestOption>(), best = driver.minutes_left(), best_off_duty = best
   var drivers = [driver, driver], minutes = 0
   while limits.all(limit => best_off_duty < limit) {
-    minutes += step
+    minutes += stride
     for at, status in [Status.off_duty, Status.sleeper] {
-      drivers[at].add(status, step)
+      drivers[at].add(status, stride)
       (minutes_left, binding_limit) = (drivers[at].minutes_left(), drivers[at].binding_limit())
       to_beat = if status == :off_duty { best_off_duty } else { best }
       if minutes_left > to_beat and limits.all(limit => to_beat < limit) {

@@ -16,16 +16,11 @@ fn paired_hours(driver: Replay) -> List<(Int, Int)> {
 }
 
 test "after a pair, the limits count from the end of its first rest, without its second" {
-  steps: List<(Status, Duration)> = [
-    (:driving, 5h),
-    (:sleeper, 7h),
-    (:driving, 6h),
-    (:off_duty, 3h),
-  ]
-  driver = replayed(no_breaks, steps)
+  log: List<(Status, Duration)> = [(:driving, 5h), (:sleeper, 7h), (:driving, 6h), (:off_duty, 3h)]
+  driver = replayed(no_breaks, log)
   expect paired_hours(driver) == [(5, 18)]
   expect driver.allowances().map(each => each.minutes / 60) == [59, 8, 5]
-  expect replayed(Policy { ..no_breaks, split: none }, steps).minutes_left() == 0
+  expect replayed(Policy { ..no_breaks, split: none }, log).minutes_left() == 0
 }
 
 test "half a split earns nothing until the other half is taken" {
@@ -105,7 +100,7 @@ test "a rest at the top of the log is a reset however short, and no berth comes 
 }
 
 test "of two partners for a sleep, the later leaves more time" {
-  steps: List<(Status, Duration)> = [
+  log: List<(Status, Duration)> = [
     (:driving, 2h),
     (:off_duty, 2h),
     (:driving, 3h),
@@ -113,14 +108,14 @@ test "of two partners for a sleep, the later leaves more time" {
     (:driving, 1h),
     (:sleeper, 8h),
   ]
-  soonest = replayed(preferring(:earliest), steps)
+  soonest = replayed(preferring(:earliest), log)
   expect paired_hours(soonest) == [(2, 10)] and left(soonest) == (7h, :driving)
-  best = replayed(preferring(each(:fewest_violations, :most_time_left)), steps)
+  best = replayed(preferring(each(:fewest_violations, :most_time_left)), log)
   expect paired_hours(best) == [(7, 10)] and left(best) == (10h, :driving)
 }
 
 test "the preference decides between a clean record and more time" {
-  steps: List<(Status, Duration)> = [
+  log: List<(Status, Duration)> = [
     (:on_duty, 6h),
     (:off_duty, 5h),
     (:driving, 3h),
@@ -128,10 +123,10 @@ test "the preference decides between a clean record and more time" {
     (:driving, 2h),
     (:sleeper, 8h),
   ]
-  clean = replayed(preferring(:fewest_violations), steps)
+  clean = replayed(preferring(:fewest_violations), log)
   expect paired_hours(clean) == [(6, 18)]
   expect left(clean) == (6h, :driving) and clean.violations() == []
-  longest = replayed(preferring(:most_time_left), steps)
+  longest = replayed(preferring(:most_time_left), log)
   expect paired_hours(longest) == [(14, 18)]
   expect left(longest) == (9h, :driving) and longest.violations() == [over(:workday, 16h, 18h)]
 }

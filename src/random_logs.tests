@@ -11,26 +11,26 @@ pub data Scene {
   tick: Int,
   rules: Policy,
   starts_rested: Bool,
-  steps: List<(Status, Int)>,  // Each status and its minutes, from minute 0.
+  log: List<(Status, Int)>,  // Each status and its minutes, from minute 0.
 }
 
 pub fn scene(seed: Int) -> Scene {
   var rng = random.new(u64(seed))
   tick = [1, 60, 180][rng.below(3)]
   rules = random_policy(edit rng, tick)
-  var steps = List<(Status, Int)>()
+  var log = List<(Status, Int)>()
   for _ in 0..rng.below(9) {
-    for _ in 0..between(edit rng, if steps.is_empty() { 0 } else { 1 }, 2) {
+    for _ in 0..between(edit rng, if log.is_empty() { 0 } else { 1 }, 2) {
       status = [Status.driving, :driving, :driving, :on_duty, :on_duty, :unlogged][rng.below(6)]
-      steps.push((status, tick * between(edit rng, 1, 3)))
+      log.push((status, tick * between(edit rng, 1, 3)))
     }
 
     for _ in 0..[0, 1, 1, 1, 2, 3][rng.below(6)] {
-      steps.push(([Status.off_duty, :sleeper][rng.below(2)], tick * between(edit rng, 1, 5)))
+      log.push(([Status.off_duty, :sleeper][rng.below(2)], tick * between(edit rng, 1, 5)))
     }
   }
 
-  Scene { tick, rules, starts_rested: rng.below(5) > 0, steps }
+  Scene { tick, rules, starts_rested: rng.below(5) > 0, log }
 }
 
 // A log of short rests that can mostly be paired with each other, under only the daily limits. Few
@@ -63,7 +63,7 @@ pub fn overnight_scene(seed: Int) -> Scene {
   var rng = random.new(u64(seed))
   var given = random_contest(edit rng, 1)
   given.rules.reset_minutes = between(edit rng, 3, 4)
-  if rng.below(2) == 0 { given.steps.insert(0, (:sleeper, between(edit rng, 1, 3))) }
+  if rng.below(2) == 0 { given.log.insert(0, (:sleeper, between(edit rng, 1, 3))) }
   given
 }
 
@@ -76,7 +76,7 @@ pub fn patchy_scene(seed: Int) -> Scene {
   given.rules.week.duty_minutes = tick * 20
   given.starts_rested = rng.below(3) > 0
   for _ in 0..between(edit rng, 1, 2) {
-    given.steps.insert(rng.below(given.steps.size + 1), (:unlogged, tick * between(edit rng, 1, 2)))
+    given.log.insert(rng.below(given.log.size + 1), (:unlogged, tick * between(edit rng, 1, 2)))
   }
 
   given
@@ -97,27 +97,27 @@ fn random_contest(edit rng: random.Rng, tick: Int) -> Scene {
     },
   }
 
-  var steps = List<(Status, Int)>()
+  var log = List<(Status, Int)>()
   for _ in 0..between(edit rng, 3, 5) {
     for _ in 0..between(edit rng, 1, 2) {
-      steps.push(([Status.driving, :on_duty][rng.below(2)], tick * between(edit rng, 1, 3)))
+      log.push(([Status.driving, :on_duty][rng.below(2)], tick * between(edit rng, 1, 3)))
     }
 
-    steps.push(([Status.off_duty, :sleeper][rng.below(2)], tick * between(edit rng, 1, 3)))
+    log.push(([Status.off_duty, :sleeper][rng.below(2)], tick * between(edit rng, 1, 3)))
   }
 
   if rng.below(2) == 0 {
-    steps.push(([Status.driving, :on_duty][rng.below(2)], tick * between(edit rng, 1, 8)))
+    log.push(([Status.driving, :on_duty][rng.below(2)], tick * between(edit rng, 1, 8)))
   }
 
-  Scene { tick, rules, starts_rested: true, steps }
+  Scene { tick, rules, starts_rested: true, log }
 }
 
 // A load to follow the scene's log, with up to five steps. The number of plans grows exponentially
 // with the driving, which is kept to `stints` times the policy's smallest limit.
 pub fn Scene.load(self, seed: Int, stints: Int) -> List<Step> {
   var rng = random.new(~u64(seed)), steps = List<Step>()
-  var about_now = @steps.sum(step => step.1), driving_left = stints * @rules.smallest_limit()
+  var about_now = @log.sum(spell => spell.1), driving_left = stints * @rules.smallest_limit()
   for _ in 0..between(edit rng, 1, 5) {
     status = [Status.driving, :driving, :driving, :on_duty, :off_duty, :sleeper][rng.below(6)]
     var step = Step { status, minutes: @tick * between(edit rng, 1, 9) }
@@ -154,7 +154,7 @@ pub fn Scene.replay(self) -> Replay {
     Replay.with_unknown_past(@rules, 0)
   }
 
-  for (status, minutes) in @steps { driver.add(status, minutes) }
+  for (status, minutes) in @log { driver.add(status, minutes) }
   driver
 }
 

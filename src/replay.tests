@@ -23,7 +23,7 @@ fn Model.of(given: Scene) -> Model {
   }
 
   origin = -ticks.size * given.tick
-  for (status, minutes) in given.steps { ticks.grow_by(minutes / given.tick, status) }
+  for (status, minutes) in given.log { ticks.grow_by(minutes / given.tick, status) }
   Model { rules: given.rules, tick: given.tick, origin, ticks }
 }
 
@@ -325,8 +325,8 @@ test "the minutes left add nothing to either list, and one more is never free" {
 test "the minutes left leave both lists just as they were, wherever the log stops" {
   set_time_limit(120s)
   given = patchy_scene(each(0..10_000))
-  var driver = Scene { ..given, steps: [] }.replay()
-  for (status, minutes) in given.steps {
+  var driver = Scene { ..given, log: [] }.replay()
+  for (status, minutes) in given.log {
     driver.add(status, minutes)
     later = driver.after(:driving, driver.minutes_left())
     expect later.divided_violations() == driver.divided_violations()
@@ -345,8 +345,8 @@ test "driving the minutes left is no violation, and one more breaks the binding 
 
 test "minutes that were reported as left never become a violation, whatever follows" {
   given = scene(each(0..10_000))
-  var driver = Scene { ..given, steps: [] }.replay(), allowed = List<(Int, Int)>()
-  for (status, minutes) in given.steps {
+  var driver = Scene { ..given, log: [] }.replay(), allowed = List<(Int, Int)>()
+  for (status, minutes) in given.log {
     if status == :driving and driver.minutes_left() > 0 {
       allowed.push((driver.now(), driver.now() + min(minutes, driver.minutes_left())))
     }
@@ -376,10 +376,10 @@ test "a way that becomes the choice partway through a drive is relied on too" {
 
 test "it makes no difference how a status is cut into entries" {
   given = scene(each(0..30_000))
-  steps = given.steps.flat_map(
+  log = given.log.flat_map(
     ((status, minutes)) => List.filled(minutes / given.tick, (status, given.tick))
   )
-  (whole, cut) = (given.replay(), Scene { ..given, steps }.replay())
+  (whole, cut) = (given.replay(), Scene { ..given, log }.replay())
   expect whole.pairs() == cut.pairs() and whole.violations() == cut.violations()
   expect whole.allowances() == cut.allowances()
 }
@@ -387,11 +387,10 @@ test "it makes no difference how a status is cut into entries" {
 test "nor does it change which list a minute is in" {
   seed = each(0..3000)
   given = if each(true, false) { scene(seed) } else { patchy_scene(seed) }
-  steps = given.steps.flat_map(
+  log = given.log.flat_map(
     ((status, minutes)) => List.filled(minutes / given.tick, (status, given.tick))
   )
-  expect given.replay().divided_violations()
-    == Scene { ..given, steps }.replay().divided_violations()
+  expect given.replay().divided_violations() == Scene { ..given, log }.replay().divided_violations()
 }
 
 // Returns the driver after each way to spend this many spells of `minutes`.

@@ -26,10 +26,10 @@ pub const us_in_quarters = Policy { ..us, rest_rounding_minutes: 15 }
 
 pub fn in_minutes(length: Duration) -> Int { length.seconds() / 60 }
 
-// Replays the steps for a driver who is rested at minute 0, which is a midnight.
-pub fn replayed(rules: Policy, steps: [(Status, Duration)]) -> Replay {
+// Replays the log for a driver who is rested at minute 0, which is a midnight.
+pub fn replayed(rules: Policy, log: [(Status, Duration)]) -> Replay {
   var driver = Replay.rested(rules, 0)
-  for (status, length) in steps { driver.add(status, in_minutes(length)) }
+  for (status, length) in log { driver.add(status, in_minutes(length)) }
   driver
 }
 

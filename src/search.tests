@@ -20,7 +20,7 @@ data Trial {
 
 fn Trial.of(given: Scene) -> Trial {
   var resting = if given.starts_rested { Int(given.rules.reset_minutes) } else { 0 }
-  for (status, minutes) in given.steps {
+  for (status, minutes) in given.log {
     resting = if status.is_rest { resting + minutes } else { 0 }
   }
 
