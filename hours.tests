@@ -75,28 +75,33 @@ fn lists(found: Report) -> (List<Violation>, List<Violation>) {
   (found.violations, found.possible_violations)
 }
 
-fn entries_of(given: Scene) -> List<Entry> {
+// A scene as a caller would give it to the library, with its gaps left out of the entries.
+data Inputs { rules: Policy, entries: List<Entry>, past: Past }
+
+// Returns none if the scene has nothing logged.
+fn Inputs.of(given: Scene) -> Inputs? {
   var entries = List<Entry>(), start = 0
   for (status, minutes) in given.log {
     if status != :unlogged { entries.push(Entry { start, end: start + minutes, status }) }
     start += minutes
   }
 
-  entries
+  if entries.is_empty() { return none }
+  Inputs { rules: given.rules, entries, past: if given.starts_rested { :rested } else { :unknown } }
+}
+
+fn Inputs.report(self, adding: [Entry] = []) -> Report {
+  report(@rules, DutyLog.of(adding + @entries), @past)
 }
 
 test "logging the reported minutes as driving leaves the violations as they were" {
-  given = scene(each(0..3000))
-  past = if given.starts_rested { Past.rested } else { Past.unknown }
-  entries = entries_of(given)
-  if entries.is_empty() { return }
-
-  before = report(given.rules, DutyLog.of(entries), past)
-  expect before.now == entries.last()?.end
+  inputs = Inputs.of(scene(each(0..3000))) else return
+  before = inputs.report()
+  expect before.now == inputs.entries.last()?.end
   if before.minutes_left == 0 { return }
 
   drive = Entry { start: before.now, end: before.now + before.minutes_left, status: :driving }
-  after = report(given.rules, DutyLog.of([drive] + entries), past)
+  after = inputs.report(adding: [drive])
   expect lists(after) == lists(before) and after.pairs == before.pairs
   expect after.minutes_left == 0 and after.binding_limit == before.binding_limit
 }
@@ -104,19 +109,15 @@ test "logging the reported minutes as driving leaves the violations as they were
 test "rounding changes nothing in a report but its rests, which give what they promise" {
   seed = each(0..2000)
   given = each(scene(seed), patchy_scene(seed))
-  past = if given.starts_rested { Past.rested } else { Past.unknown }
-  entries = entries_of(given)
-  if entries.is_empty() { return }
-
-  rules = given.rounded(seed).rules
-  exact = report(given.rules, DutyLog.of(entries), past)
-  rounded = report(rules, DutyLog.of(entries), past)
+  to_the_minute = Inputs.of(given) else return
+  inputs = Inputs { ..to_the_minute, rules: given.rounded(seed).rules }
+  (exact, rounded) = (to_the_minute.report(), inputs.report())
   expect Report { ..rounded, rest_options: exact.rest_options, best_rest: exact.best_rest } == exact
   expect rounded.rest_options.is_empty() == exact.rest_options.is_empty()
   for option in rounded.rest_options {
     taken = Entry { start: exact.now, end: exact.now + option.minutes, status: option.status }
-    expect option.minutes % rules.rest_rounding_minutes == 0
-    expect report(rules, DutyLog.of(entries + [taken]), past).minutes_left == option.minutes_left
+    expect option.minutes % inputs.rules.rest_rounding_minutes == 0
+    expect inputs.report(adding: [taken]).minutes_left == option.minutes_left
   }
 }
 
@@ -124,15 +125,12 @@ test "a plan that's logged as given adds no violation, and leaves the minutes th
   seed = each(0..2000)
   exact = if each(true, false) { scene(seed) } else { patchy_scene(seed) }
   given = each(exact, exact.rounded(seed))
-  past = if given.starts_rested { Past.rested } else { Past.unknown }
-  entries = entries_of(given)
-  if entries.is_empty() { return }
-
-  (log, steps) = (DutyLog.of(entries), given.load(seed, stints: 6))
-  planned = plan(given.rules, log, steps, past)
+  inputs = Inputs.of(given) else return
+  (log, steps) = (DutyLog.of(inputs.entries), given.load(seed, stints: 6))
+  planned = plan(inputs.rules, log, steps, inputs.past)
   logged =
     planned.stretches.map(each => Entry { start: each.start, end: each.end, status: each.status })
-  after = report(given.rules, DutyLog.of(entries + logged), past)
+  after = inputs.report(adding: logged)
   expect after.now == planned.done and after.minutes_left == planned.minutes_left
   expect (after.violations + after.possible_violations).all(each => each.end <= log.end())
   for rest in planned.stretches.filter(each => each.purpose == :rest) {

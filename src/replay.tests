@@ -374,12 +374,17 @@ test "a way that becomes the choice partway through a drive is relied on too" {
   expect driver.clocks_now().minutes_relied_on(driven) == relied_on
 }
 
-test "it makes no difference how a status is cut into entries" {
-  given = scene(each(0..30_000))
+// Returns the same scene, with an entry for each tick.
+fn cut_into_ticks(given: Scene) -> Scene {
   log = given.log.flat_map(
     ((status, minutes)) => List.filled(minutes / given.tick, (status, given.tick))
   )
-  (whole, cut) = (given.replay(), Scene { ..given, log }.replay())
+  Scene { ..given, log }
+}
+
+test "it makes no difference how a status is cut into entries" {
+  given = scene(each(0..30_000))
+  (whole, cut) = (given.replay(), cut_into_ticks(given).replay())
   expect whole.pairs() == cut.pairs() and whole.violations() == cut.violations()
   expect whole.allowances() == cut.allowances()
 }
@@ -387,10 +392,7 @@ test "it makes no difference how a status is cut into entries" {
 test "nor does it change which list a minute is in" {
   seed = each(0..3000)
   given = if each(true, false) { scene(seed) } else { patchy_scene(seed) }
-  log = given.log.flat_map(
-    ((status, minutes)) => List.filled(minutes / given.tick, (status, given.tick))
-  )
-  expect given.replay().divided_violations() == Scene { ..given, log }.replay().divided_violations()
+  expect given.replay().divided_violations() == cut_into_ticks(given).replay().divided_violations()
 }
 
 // Returns the driver after each way to spend this many spells of `minutes`.

@@ -2,22 +2,11 @@
 # Runs the built program, $PROGRAM, on a very long log and on the longest entry that can be written.
 set -eu
 
-policy=$(dirname "$0")/../examples/policy.json
+here=$(dirname "$0")
+policy=$here/../examples/policy.json
 
 # A century of split rests with no reset, so that every rest could pair with the one on either side.
-awk 'BEGIN {
-  print "start,end,status"
-  split("31 28 31 30 31 30 31 31 30 31 30 31", days, " ")
-  for (year = 2000; year < 2100; year++) for (month = 1; month <= 12; month++) {
-    for (day = 1; day <= days[month] + (month == 2 && year % 4 == 0); day++) {
-      date = sprintf("%d-%02d-%02dT", year, month, day)
-      print date "00:00Z," date "04:00Z,driving"
-      print date "04:00Z," date "12:00Z,sleeper"
-      print date "12:00Z," date "16:00Z,driving"
-      print date "16:00Z," date "24:00Z,off_duty"
-    }
-  }
-}' > century.csv
+awk -v first=2000 -v last=2099 -f "$here/split_rests.awk" > century.csv
 "$PROGRAM" "$policy" century.csv --starts-rested > out
 grep -qx 'May drive: 420 minutes (7h00m)' out
 grep -qx 'Violations: none' out

@@ -3,22 +3,11 @@
 # has to refuse.
 set -eu
 
-policy=$(dirname "$0")/../examples/policy.json
+here=$(dirname "$0")
+policy=$here/../examples/policy.json
 
 # Ten years of split rests with no reset, in which the week is always nearly full.
-awk 'BEGIN {
-  print "start,end,status"
-  split("31 28 31 30 31 30 31 31 30 31 30 31", days, " ")
-  for (year = 2017; year < 2027; year++) for (month = 1; month <= 12; month++) {
-    for (day = 1; day <= days[month] + (month == 2 && year % 4 == 0); day++) {
-      date = sprintf("%d-%02d-%02dT", year, month, day)
-      print date "00:00Z," date "04:00Z,driving"
-      print date "04:00Z," date "12:00Z,sleeper"
-      print date "12:00Z," date "16:00Z,driving"
-      print date "16:00Z," date "24:00Z,off_duty"
-    }
-  }
-}' > log.csv
+awk -v first=2017 -v last=2026 -f "$here/split_rests.awk" > log.csv
 
 # Plans the steps on standard input.
 plan() {
