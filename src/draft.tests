@@ -13,14 +13,14 @@ test "a driver who is out of time has to rest, as a report suggests or for a res
     == [off_duty(30), Pause { status: :sleeper, minutes: 480 }, off_duty(600), off_duty(2040)]
 }
 
-test "one who is resting may go on, but not before a step of rest" {
+test "a driver who is resting may go on, but not before a step of rest" {
   log: List<(Status, Duration)> = [(:driving, 1h), (:off_duty, 4h)]
   expect choices_before(each(Status.driving, :on_duty), log)
     == [none, off_duty(360), off_duty(1800)]
   expect choices_before(each(Status.off_duty, :sleeper), log) == [none]
 }
 
-test "one who isn't resting carries on while they can" {
+test "a driver who isn't resting carries on while they can" {
   expect choices_before(:driving, [(each(Status.on_duty, :unlogged), 1h)]) == [none]
   expect choices_before(:on_duty, [(:driving, 11h)]) == [none]
 }

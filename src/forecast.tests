@@ -14,7 +14,7 @@ test "a break, the other half of a split and a reset each give more" {
   expect most_helpful(rest_options(driver))?.minutes == 600
 }
 
-test "the list goes on to a rest off duty, though the berth already gives as much" {
+test "the list of rests goes on to a rest off duty, though the berth already gives as much" {
   expect advice(replayed(us, [(:driving, 3h), (:off_duty, 3h), (:driving, 2h)]))
     == [(:sleeper, 7h, 8h), (:off_duty, 10h, 8h)]
 }
@@ -63,15 +63,15 @@ test "the berth isn't listed once it rounds to the length of a reset" {
     == [(:off_duty, 8h + 15m, 8h)]
 }
 
-test "the options are those found by resting one tick at a time" {
+test "the suggested rests are those found by resting one tick at a time" {
   expect_the_options_found_by_resting(scene(each(0..2000)))
 }
 
-test "so are the options where a reset may begin a pair" {
+test "the suggested rests are those found by resting, where a reset may begin a pair" {
   expect_the_options_found_by_resting(overnight_scene(each(0..2000)))
 }
 
-test "rounded options are those found by resting one multiple at a time" {
+test "rounded rests are those found by resting one multiple at a time" {
   set_time_limit(120s)
   seed = each(0..2000)
   given = each(scene(seed), contested_scene(seed), overnight_scene(seed), overworked_scene(seed))

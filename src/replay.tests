@@ -249,11 +249,11 @@ test "the choice among many rival pairings matches the model" {
   expect_to_match_the_model(contested_scene(each(0..5000)))
 }
 
-test "the choice matches the model when the week or a break stops the driver first" {
+test "the chosen pairing matches the model when the week or a break stops the driver first" {
   expect_to_match_the_model(overworked_scene(each(0..5000)))
 }
 
-test "the choice matches the model when resets are among the rivals" {
+test "the chosen pairing matches the model when resets are among the rivals" {
   expect_to_match_the_model(overnight_scene(each(0..5000)))
 }
 
@@ -358,7 +358,7 @@ test "minutes that were reported as left never become a violation, whatever foll
   }
 }
 
-test "a way that becomes the choice partway through a drive is relied on too" {
+test "a pairing that becomes the choice partway through a drive is relied on" {
   // This leaves one way with 6 hours and a clean record, and one with 9 hours that's 2 hours over.
   driver = replayed(Policy { ..us, breaks: none }, [
     (:on_duty, 6h),
@@ -382,14 +382,14 @@ fn cut_into_ticks(given: Scene) -> Scene {
   Scene { ..given, log }
 }
 
-test "it makes no difference how a status is cut into entries" {
+test "how a status is cut into entries doesn't change the pairs, violations or minutes left" {
   given = scene(each(0..30_000))
   (whole, cut) = (given.replay(), cut_into_ticks(given).replay())
   expect whole.pairs() == cut.pairs() and whole.violations() == cut.violations()
   expect whole.allowances() == cut.allowances()
 }
 
-test "nor does it change which list a minute is in" {
+test "how a status is cut into entries doesn't change which list a minute is in" {
   seed = each(0..3000)
   given = if each(true, false) { scene(seed) } else { patchy_scene(seed) }
   expect given.replay().divided_violations() == cut_into_ticks(given).replay().divided_violations()

@@ -99,14 +99,14 @@ test "the plan is the best of all that the model lists" {
   expect_the_best_of_all_plans(given, given.load(seed, stints: 6))
 }
 
-test "so it is among rival pairings, resets that pair, and weeks that run out" {
+test "the plan is the model's best among rival pairings, resets that pair, and weeks that run out" {
   set_time_limit(120s)
   seed = each(0..2000)
   given = each(contested_scene(seed), overnight_scene(seed), overworked_scene(seed))
   expect_the_best_of_all_plans(given, given.load(seed, stints: 6))
 }
 
-test "so it is when rests are rounded" {
+test "the plan is the model's best when rests are rounded" {
   set_time_limit(120s)
   seed = each(0..1000)
   given = each(scene(seed), contested_scene(seed), overnight_scene(seed), overworked_scene(seed))

@@ -50,7 +50,7 @@ test "a log or a load that isn't UTF-8 is refused" with scenarios {
   expect run_tool("policy log --load -", input: [0xff]) == refused("load: it isn't UTF-8")
 }
 
-test "a log with several faults is refused for the first that's read" with scenarios {
+test "a log with several faults is refused for the first fault that's read" with scenarios {
   (early, late) = ("2027-01-08T06:00Z", "2027-01-08T07:00Z")
   (log, message) = each(
     ("status,end\nlunch,noon", "expected the columns start, end and status"),
@@ -66,7 +66,7 @@ test "a log with several faults is refused for the first that's read" with scena
   expect run_tool("policy log", Files { log }) == refused("log: line 2: {message}")
 }
 
-test "a load with several faults is refused for the first that's read" with scenarios {
+test "a load with several faults is refused for the first fault that's read" with scenarios {
   (load, message) = each(
     ("minutes,status\n0,unlogged", "the status has to be driving, on_duty, off_duty or sleeper"),
     (
