@@ -7,6 +7,17 @@ test "the example log gives the example report, from a file or from standard inp
   expect run_tool("policy -", input: example_log) == CommandResult { stdout: example_report }
 }
 
+const readme: Str = embed "../../README.md"
+const example_load: Str = embed "../../examples/load.csv"
+
+test "README.md shows the example's log and load, and all that's printed for them" with scenarios {
+  output = run_tool("policy log --load -", input: example_load).stdout
+  plan = output.strip_prefix("{example_report}\n") else panic("the report comes first")
+  for shown in [example_log, example_report, example_load, plan] {
+    expect readme.contains("\n{shown}```\n")
+  }
+}
+
 test "a load may come from standard input, and is planned from --now" with scenarios {
   input = "status,minutes,not_before,due\ndriving,44,,\n"
   output = run_tool("policy log --now 2027-01-08T17:00Z --load -", input: input).stdout
