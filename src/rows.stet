@@ -49,13 +49,14 @@ fn breaks_in_a_cell(line: Str) -> Bool {
 
 pub fn Row.invalid(self, message: Str) -> InvalidRow { InvalidRow { line: @reader.line, message } }
 
-pub fn Row.cell(self, column: Str) -> Str {
+// This and `time` are inline so that each column's name is a constant, which is quicker to find.
+pub inline fn Row.cell(self, column: Str) -> Str {
   text = @reader.get(column)
     else fail @invalid("expected the columns {in_words(@layout.columns, "and")}")
   text.trim()
 }
 
-pub fn Row.time(self, column: Str) -> Minute {
+pub inline fn Row.time(self, column: Str) -> Minute {
   text = @cell(column)
   time_text.parse(text) catch problem { fail @invalid(problem.message) }
 }
