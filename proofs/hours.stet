@@ -52,9 +52,7 @@ proof fn stays_cleared(
 
   claim replayed(first, longer).has_cleared(minute)
 
-  prove longer[entries.size] == drive
   passes_through_its_beginning(first, entries, longer)
-  prove replayed.given(first, longer).after(entries.size + 1).driver.has_cleared(minute)
   prove every i in entries.size + 1..longer.size + 1 {
     replayed.given(first, longer).after(i).driver.has_cleared(minute)
   }
