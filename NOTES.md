@@ -26,7 +26,7 @@ These are the rules that neither SPEC.md nor README.md gives.
 
 ### Gaps and the two lists
 - Unlogged time is every gap, including one up to `--now`, and all time before the log unless the driver started rested. So by default every limit starts used up, and driving is over it until the log shows the rest that renews it.
-- To sort the minutes that are over a limit, the log is replayed by all the same rules with its unlogged time in the berth. Driving that was legal in the real log uses up the limits there, but isn't counted as a violation, wherever it is in the log.
+- The replay that sorts the two lists, with the unlogged time in the berth, follows all the same rules. Driving that was legal in the real log is excused there wherever it is in the log, but still uses up the limits.
 - A stretch that's partly a violation and partly a possible one is divided between the lists. Touching minutes over one limit are joined within each list.
 
 ### Rests and pairs
